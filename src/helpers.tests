@@ -1,0 +1,13 @@
+// The steps that the scenes share. A scene runs the real server on a simulated network, disk and
+// clock, which starts on 2027-03-01.
+import server/scenarios { TestClient, anonymous, as_user }
+import ./main
+
+pub fn with_server(scene: fn()) {
+  scenarios.run(main.main, settings: ["ADMIN_NAME=boss", "ADMIN_PASSWORD=boss password"], scene)
+}
+
+pub fn log_in(name: Str) -> TestClient {
+  as_user(name)
+    .with_login(anonymous().post("/login", "name={name}&password={name}+password", :form))
+}
