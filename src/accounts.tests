@@ -1,0 +1,39 @@
+import server/scenarios { anonymous }
+import ./helpers { hire, with_server }
+
+test "nobody can give a role above their own, and collectors can't add anyone" with scenarios {
+  with_server(() => {
+    ada = hire(helpers.log_in("boss"), "ada", "analyst")
+    ann = hire(ada, "ann")
+    expect helpers.add_person(ann, "bob", "collector").status() == 403
+    expect helpers.add_person(ada, "bob", "admin").status() == 403
+    expect helpers.add_person(ada, "ann", "collector").status() == 409
+    expect ann.get("/people").status() == 403
+    expect ada.get("/people").int_at("items.size") == 3
+
+    next = ada.get("/people?limit=2").text_at("next")
+    expect ada.get("/people?from={next}").int_at("items.size") == 1
+  })
+}
+
+test "a disabled collector is shut out" with scenarios {
+  with_server(() => {
+    boss = helpers.log_in("boss")
+    id = helpers.add_person(boss, "ann", "collector").text_at("id")
+    ann = helpers.log_in("ann")
+    expect boss.post("/people/nobody/disable", "").status() == 404
+    expect boss.post("/people/{id}/disable", "").status() == 204
+    expect ann.post("/logout", "").status() == 401
+    expect anonymous().post("/login", `{"name":"ann","password":"ann password"}`).status() == 403
+  })
+}
+
+test "a collector replaces the password that they were given" with scenarios {
+  with_server(() => {
+    ann = hire(helpers.log_in("boss"), "ann")
+    change = `{"old_password":"ann password","password":"only Ann knows"}`
+    expect ann.post("/password", change).status() == 200
+    expect anonymous().post("/login", `{"name":"ann","password":"ann password"}`).status() == 401
+    expect anonymous().post("/login", `{"name":"ann","password":"only Ann knows"}`).status() == 200
+  })
+}
