@@ -1,10 +1,22 @@
-// The routes for what the team follows.
+// The routes for what the team follows: shops, groups of similar products, and the products.
+import error
 import json { Json }
-import server/http { Created, Reply, Request, Response, Staff }
+import server/http { Created, Reply, Request, Response, SignedIn, Staff }
 import server/verbs { Verbs }
-import ./state { database, Label, Shop }
+import ./paging { Page, Wanted }
+import ./state { database, Group, Label, Product, Shop, Unit }
 
-pub fn add_routes(edit router: http.Router<Text>) { router.write("POST /shops", add_shop) }
+pub fn add_routes(edit router: http.Router<Text>) {
+  router.write("POST /shops", add_shop)
+  router.read("GET /shops", list_shops)
+  router.write("POST /groups", add_group)
+  router.read("GET /groups", list_groups)
+  router.write("POST /products", add_product)
+  router.read("GET /products", list_products)
+}
+
+// A shop's list is sent whole, and each report is compared with its whole group.
+const max_products_together = 2_000
 
 data NewShop is Json { name: Label, address: Label }
 data ShopView is Json { id: Text, name: Text, address: Text }
@@ -14,5 +26,71 @@ fn add_shop(caller: Staff<Text>, request: Request, new: NewShop) -> Response {
     id = tx.new_id()
     state.shops.insert(id, Shop { name: new.name, address: new.address })
     Created(ShopView { id, name: new.name, address: new.address }).respond()
+  })
+}
+
+fn list_shops(_: SignedIn<Text>, request: Request, wanted: Wanted) -> Page<ShopView> {
+  database.read(request, state => {
+    page = state.shops.all().page(wanted.from, wanted.limit, (id, shop) => {
+      ShopView { id, name: shop.name, address: shop.address }
+    })
+
+    Page { items: page.items, next: page.next }
+  })
+}
+
+data NewGroup is Json { name: Label, unit: Unit }
+data GroupView is Json { id: Text, name: Text, unit: Unit }
+
+fn add_group(caller: Staff<Text>, request: Request, new: NewGroup) -> Response {
+  database.write(request, caller, (state, tx) => {
+    id = tx.new_id()
+    state.groups.insert(id, Group { name: new.name, unit: new.unit })
+    Created(GroupView { id, name: new.name, unit: new.unit }).respond()
+  })
+}
+
+fn list_groups(_: Staff<Text>, request: Request, wanted: Wanted) -> Page<GroupView> {
+  database.read(request, state => {
+    page = state.groups.all().page(wanted.from, wanted.limit, (id, group) => {
+      GroupView { id, name: group.name, unit: group.unit }
+    })
+
+    Page { items: page.items, next: page.next }
+  })
+}
+
+data NewProduct is Json { shop: Text, group: Text, description: Label }
+data ProductView is Json { id: Text, shop: Text, group: Text, description: Text }
+
+fn product_view(id: Str, product: Product) -> ProductView {
+  ProductView { id, shop: product.shop, group: product.group, description: product.description }
+}
+
+fn add_product(caller: Staff<Text>, request: Request, new: NewProduct) -> Response {
+  database.write(request, caller, (state, tx) => {
+    error.check(state.shops.has(new.shop), "There is no such shop.", code: "unknown_shop")
+    error.check(state.groups.has(new.group), "There is no such group.", code: "unknown_group")
+    in_shop = state.products.count_by(it => it.shop, new.shop)
+    in_group = state.products.count_by(it => it.group, new.group)
+    if max(in_shop, in_group) >= max_products_together {
+      fail error.conflict(
+        "A shop or a group can have {max_products_together} products.",
+        code: "too_many_products",
+      )
+    }
+
+    id = tx.new_id()
+    product = Product { shop: new.shop, group: new.group, description: new.description }
+    state.products.insert(id, product)
+    Created(product_view(id, product)).respond()
+  })
+}
+
+fn list_products(_: Staff<Text>, request: Request, wanted: Wanted) -> Page<ProductView> {
+  database.read(request, state => {
+    page = state.products.all()
+      .page(wanted.from, wanted.limit, (id, product) => product_view(id, product))
+    Page { items: page.items, next: page.next }
   })
 }

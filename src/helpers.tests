@@ -22,3 +22,29 @@ pub fn hire(boss: TestClient, name: Str, role: Str = "collector") -> TestClient 
   expect add_person(boss, name, role).status() == 201
   log_in(name)
 }
+
+// A shop, a group that's measured in grams, the admin and two collectors.
+pub data Team { boss: TestClient, ann: TestClient, bob: TestClient, shop: Text, group: Text }
+
+pub fn Team.new() -> Team {
+  boss = log_in("boss")
+  Team {
+    boss,
+    ann: hire(boss, "ann"),
+    bob: hire(boss, "bob"),
+    shop: boss.post("/shops", `{"name":"Corner Shop","address":"1 High Street"}`).text_at("id"),
+    group: boss.post("/groups", `{"name":"Coffee","unit":"g"}`).text_at("id"),
+  }
+}
+
+pub fn Team.add_product(self, description: Str) -> Reply {
+  product = json.object().put("shop", @shop).put("group", @group).put("description", description)
+  @boss.post("/products", product.finish())
+}
+
+// Adds a product, and returns its id.
+pub fn Team.track(self, description: Str) -> Text { @add_product(description).text_at("id") }
+
+pub fn is_refused(reply: Reply, status: Int, code: Str) -> Bool {
+  reply.status() == status and reply.text_at("error") == code
+}

@@ -1,4 +1,5 @@
 // The stored data, and the rules that every change to it has to follow.
+import json { Json }
 import server/saved_state { Tx }
 import server/store
 import ./roles { Role }
@@ -7,7 +8,30 @@ pub type Label = Text where not it.is_blank() and it.size <= 200, "must be 1 to 
 
 pub data Shop { name: Label, address: Label }
 
-pub type State { pub shops: store.Table<Text, Shop> = store.Table() }
+pub type Unit = g | ml | m | piece
+pub Unit is Json
+
+// Similar products, whose packages are all measured in one unit.
+pub data Group { name: Label, unit: Unit }
+
+// One thing that's priced in one shop every month.
+pub data Product { shop: Text, group: Text, description: Label }
+
+pub data ProductIndexes { shop: store.Index<Text>, group: store.Index<Text> }
+
+pub ProductIndexes is store.Indexes<Text, Product> {
+  fn add_keys(edit self, _id: Text, product: Product) {
+    @shop.add(product.shop)
+    @group.add(product.group)
+  }
+}
+
+pub type State {
+  pub shops: store.Table<Text, Shop> = store.Table(),
+  pub groups: store.Table<Text, Group> = store.Table(),
+  pub products: store.Table<Text, Product, store.InMemory, ProductIndexes> = store.Table(),
+}
+
 pub State is store.Tables
 
 pub const database = saved_state.Database<State>.new()
@@ -16,10 +40,12 @@ pub State is saved_state.Stored {
   keeps_members = true
 
   fn rules(before: State, after: State, edit tx: Tx) {
-    State { shops } = after
+    State { shops, groups, products } = after
 
     is_analyst = tx.role >= Role.analyst.rank
     same_catalog = shops.all_changes(before.shops, (_, _, _) => false)
+      and groups.all_changes(before.groups, (_, _, _) => false)
+      and products.all_changes(before.products, (_, _, _) => false)
     tx.guard_rule("only an analyst changes the catalog", is_analyst or same_catalog)
   }
 }
