@@ -1,0 +1,49 @@
+// Prices, and exact changes in unit price. Nothing here is rounded.
+
+pub type Cents = Int where 1 <= it <= 1_000_000_000
+
+// The size of a package, in its group's unit.
+pub type Amount = Decimal(3)
+pub type PackageSize = Amount where 0.001 <= it <= 1_000_000
+
+// What a shopper pays, and for how much.
+pub data Price { cents: Cents, size: PackageSize, on_sale: Bool = false }
+
+// The largest price times the largest size in thousandths. Two of these multiply within an i128.
+pub const max_term = 1_000_000_000_000_000_000
+pub type Term = Int where 1 <= it <= max_term
+
+// The fraction `after / before`, so a rise of a quarter may be 5 / 4 or 500 / 400.
+pub data Change { after: Term, before: Term }
+
+pub const no_change = Change { after: 1, before: 1 }
+
+pub fn unit_price_change(then: Price, now: Price) -> Change {
+  // A smaller package at the same price is a rise, and so is a higher price for the same package.
+  claim if now.cents == then.cents { (result.after > result.before) == (now.size < then.size) }
+  claim if now.size == then.size { (result.after > result.before) == (now.cents > then.cents) }
+
+  Change { after: now.cents * then.size.units, before: then.cents * now.size.units }
+}
+
+pub fn Change.is_below(self, other: Change) -> Bool {
+  i128(@after) * other.before < i128(other.after) * @before
+}
+
+// Returns the geometric mean, which is how a price index averages similar products: a doubling and
+// a halving cancel out. It's worked out in floating point, so it's only for estimates.
+pub fn mean_change(changes: [Change]) -> Change {
+  if changes.is_empty() { return no_change }
+  var total = 0.0
+  for change in changes { total += (F64(change.after) / F64(change.before)).ln() }
+  mean = total / F64(changes.size)
+
+  // The larger term is always the largest there is, to keep the most digits of the other.
+  smaller = (F64(max_term) * (-mean.abs()).exp()).round().to_int(1, max_term)
+    else panic("a mean lies among the changes")
+  if mean >= 0.0 {
+    Change { after: max_term, before: smaller }
+  } else {
+    Change { after: smaller, before: max_term }
+  }
+}
