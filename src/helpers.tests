@@ -48,3 +48,9 @@ pub fn Team.track(self, description: Str) -> Text { @add_product(description).te
 pub fn is_refused(reply: Reply, status: Int, code: Str) -> Bool {
   reply.status() == status and reply.text_at("error") == code
 }
+
+pub fn Team.try_open(self, month: Str) -> Reply {
+  @boss.post("/rounds", json.object().put("month", month).finish())
+}
+
+pub fn Team.close(self, month: Str) -> Reply { @boss.post("/rounds/{month}/close", "") }

@@ -1,5 +1,7 @@
 // The stored data, and the rules that every change to it has to follow.
+import error
 import json { Json }
+import time { YearMonth }
 import server/saved_state { Tx }
 import server/store
 import ./roles { Role }
@@ -26,26 +28,47 @@ pub ProductIndexes is store.Indexes<Text, Product> {
   }
 }
 
+// Rounds go month by month, and only the latest can be open.
+pub type Round = open | closed
+pub Round is Json
+
 pub type State {
   pub shops: store.Table<Text, Shop> = store.Table(),
   pub groups: store.Table<Text, Group> = store.Table(),
   pub products: store.Table<Text, Product, store.InMemory, ProductIndexes> = store.Table(),
+  pub rounds: store.Table<YearMonth, Round> = store.Table(),
 }
 
 pub State is store.Tables
 
 pub const database = saved_state.Database<State>.new()
 
+pub fn State.latest_round(self) -> (YearMonth, Round)? {
+  @rounds.all().reversed().limit(1).to_list().first()
+}
+
+pub fn State.check_open(self, month: YearMonth) {
+  if error.found(@rounds.get(month)) is :closed {
+    fail error.conflict("That round is closed.", code: "round_closed")
+  }
+}
+
 pub State is saved_state.Stored {
   keeps_members = true
 
   fn rules(before: State, after: State, edit tx: Tx) {
-    State { shops, groups, products } = after
+    State { shops, groups, products, rounds } = after
 
     is_analyst = tx.role >= Role.analyst.rank
     same_catalog = shops.all_changes(before.shops, (_, _, _) => false)
       and groups.all_changes(before.groups, (_, _, _) => false)
       and products.all_changes(before.products, (_, _, _) => false)
     tx.guard_rule("only an analyst changes the catalog", is_analyst or same_catalog)
+
+    in_order = rounds.all_changes(before.rounds, (_, old_round, round) => {
+      is_analyst and (old_round, round) is (none, some(:open)) | (some(:open), some(:closed))
+    })
+
+    tx.guard_rule("an analyst opens a round, and then closes it for good", in_order)
   }
 }
