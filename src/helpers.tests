@@ -54,3 +54,15 @@ pub fn Team.try_open(self, month: Str) -> Reply {
 }
 
 pub fn Team.close(self, month: Str) -> Reply { @boss.post("/rounds/{month}/close", "") }
+
+pub fn Team.list_path(self, month: Str) -> Text { "/rounds/{month}/lists/{@shop}" }
+
+pub fn Team.claim_list(self, by: TestClient, month: Str) -> Reply {
+  by.post("{@list_path(month)}/claim", "")
+}
+
+// Opens a round, in which Ann claims the shop's list.
+pub fn Team.begin(self, month: Str) {
+  expect @try_open(month).status() == 201
+  expect @claim_list(@ann, month).status() == 200
+}

@@ -8,3 +8,5 @@ pub table Role | rank: Int {
 }
 
 pub Role is Json
+
+pub fn is_analyst(rank: Int) -> Bool { rank >= Role.analyst.rank }

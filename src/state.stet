@@ -4,7 +4,8 @@ import json { Json }
 import time { YearMonth }
 import server/saved_state { Tx }
 import server/store
-import ./roles { Role }
+import ./holds { Hold }
+import ./roles
 
 pub type Label = Text where not it.is_blank() and it.size <= 200, "must be 1 to 200 bytes of text"
 
@@ -37,11 +38,16 @@ pub type State {
   pub groups: store.Table<Text, Group> = store.Table(),
   pub products: store.Table<Text, Product, store.InMemory, ProductIndexes> = store.Table(),
   pub rounds: store.Table<YearMonth, Round> = store.Table(),
+  pub list_holds: store.Table<(YearMonth, Text), Hold> = store.Table(),  // by month and shop
 }
 
 pub State is store.Tables
 
 pub const database = saved_state.Database<State>.new()
+
+pub fn State.unit_of(self, product: Product) -> Unit {
+  @groups.get(product.group)?.unit else panic("a group is never removed")
+}
 
 pub fn State.latest_round(self) -> (YearMonth, Round)? {
   @rounds.all().reversed().limit(1).to_list().first()
@@ -57,9 +63,9 @@ pub State is saved_state.Stored {
   keeps_members = true
 
   fn rules(before: State, after: State, edit tx: Tx) {
-    State { shops, groups, products, rounds } = after
+    State { shops, groups, products, rounds, list_holds } = after
 
-    is_analyst = tx.role >= Role.analyst.rank
+    is_analyst = roles.is_analyst(tx.role)
     same_catalog = shops.all_changes(before.shops, (_, _, _) => false)
       and groups.all_changes(before.groups, (_, _, _) => false)
       and products.all_changes(before.products, (_, _, _) => false)
@@ -70,5 +76,14 @@ pub State is saved_state.Stored {
     })
 
     tx.guard_rule("an analyst opens a round, and then closes it for good", in_order)
+
+    lists_stay_held = list_holds.all_changes(before.list_holds, (_, old_hold, _) => {
+      is_analyst or holds.is_free_for(old_hold, tx.user_id, tx.now)
+    })
+
+    tx.guard_rule(
+      "only an analyst can take a list from the collector who holds it",
+      lists_stay_held,
+    )
   }
 }
