@@ -66,3 +66,18 @@ pub fn Team.begin(self, month: Str) {
   expect @try_open(month).status() == 201
   expect @claim_list(@ann, month).status() == 200
 }
+
+pub fn Team.force_close(self, month: Str) {
+  expect @boss.post("/rounds/{month}/close?force=true", "").status() == 200
+}
+
+pub const missing = `{"missing":true}`
+
+pub fn priced(cents: Int, size: Int = 500, on_sale: Bool = false) -> Text {
+  json.object().put("price_cents", cents).put("size", size).put("on_sale", on_sale).finish()
+}
+
+// Ann reports on a product.
+pub fn Team.report(self, month: Str, product: Str, body: Str) -> Reply {
+  @ann.post("/rounds/{month}/reports/{product}", body)
+}

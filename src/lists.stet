@@ -21,12 +21,13 @@ data Summary is Json {
   name: Text,
   address: Text,
   products: Int,
+  reported: Int,
   claimed_by: Text?,
   claimed_until: Moment?,
 }
 
 // A list has no prices, so that a collector has to read each from the shelf.
-data Item is Json { product: Text, description: Text, unit: Unit }
+data Item is Json { product: Text, description: Text, unit: Unit, reported: Bool }
 data ListView is Json { list: Summary, items: List<Item> }
 
 fn summary(state: State, month: YearMonth, shop: Str, now: Moment) -> Summary {
@@ -38,6 +39,7 @@ fn summary(state: State, month: YearMonth, shop: Str, now: Moment) -> Summary {
     name: found.name,
     address: found.address,
     products: state.products.count_by(it => it.shop, shop),
+    reported: state.entries.count_by(it => it.shop, (month, shop)),
     claimed_by,
     claimed_until: if claimed_by is none { none } else { hold?.until },
   }
@@ -69,6 +71,7 @@ fn show(_: SignedIn<Text>, request: Request, month: YearMonth, shop: Str) -> Lis
         product: row.key(),
         description: product.description,
         unit: state.unit_of(product),
+        reported: state.entries.has((month, row.key())),
       })
     }
 

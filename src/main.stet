@@ -12,6 +12,7 @@ import server/saved_state
 import ./accounts
 import ./catalog
 import ./lists
+import ./reports
 import ./roles { Role }
 import ./rounds
 import ./state { database }
@@ -21,6 +22,7 @@ fn add_routes(edit router: http.Router<Text>) {
   catalog.add_routes(edit router)
   rounds.add_routes(edit router)
   lists.add_routes(edit router)
+  reports.add_routes(edit router)
   router.health("/healthz", () => true)
 }
 

@@ -5,7 +5,7 @@ import time { YearMonth }
 import server/http { Created, Reply, Request, Response, SignedIn, Staff }
 import server/verbs { Verbs }
 import ./paging { Page, Wanted }
-import ./state { database, Round }
+import ./state { database, Round, State }
 
 pub fn add_routes(edit router: http.Router<Text>) {
   router.write("POST /rounds", open)
@@ -49,9 +49,20 @@ fn list(_: SignedIn<Text>, request: Request, wanted: Wanted) -> Page<RoundView> 
   })
 }
 
-fn close(caller: Staff<Text>, request: Request, month: YearMonth) -> Response {
+data Closing is http.Query { force: Bool = false }
+
+fn check_finished(state: State, month: YearMonth) {
+  unreported = state.products.size() - state.entries.count_under(month)
+  if unreported > 0 {
+    fail error.conflict("Products without a report: {unreported}.", code: "reports_due")
+  }
+}
+
+// Closing can't be undone, so leaving work unfinished takes `force`.
+fn close(caller: Staff<Text>, request: Request, month: YearMonth, closing: Closing) -> Response {
   database.write(request, caller, (state, _) => {
     state.check_open(month)
+    if not closing.force { check_finished(state, month) }
     state.rounds.put(month, :closed)
     http.json_of(200, RoundView { month, status: :closed })
   })

@@ -4,6 +4,7 @@ import json { Json }
 import time { YearMonth }
 import server/saved_state { Tx }
 import server/store
+import ./entries { Entry }
 import ./holds { Hold }
 import ./roles
 
@@ -33,12 +34,25 @@ pub ProductIndexes is store.Indexes<Text, Product> {
 pub type Round = open | closed
 pub Round is Json
 
+pub data EntryIndexes { product: store.Index<Text>, shop: store.Index<(YearMonth, Text)> }
+
+pub EntryIndexes is store.Indexes<(YearMonth, Text), Entry> {
+  fn add_keys(edit self, key: (YearMonth, Text), entry: Entry) {
+    (month, product) = key
+    @product.add(product)
+    @shop.add((month, entry.shop))
+  }
+}
+
 pub type State {
   pub shops: store.Table<Text, Shop> = store.Table(),
   pub groups: store.Table<Text, Group> = store.Table(),
   pub products: store.Table<Text, Product, store.InMemory, ProductIndexes> = store.Table(),
   pub rounds: store.Table<YearMonth, Round> = store.Table(),
   pub list_holds: store.Table<(YearMonth, Text), Hold> = store.Table(),  // by month and shop
+
+  // by month and product
+  pub entries: store.Table<(YearMonth, Text), Entry, store.InMemory, EntryIndexes> = store.Table(),
 }
 
 pub State is store.Tables
@@ -63,7 +77,7 @@ pub State is saved_state.Stored {
   keeps_members = true
 
   fn rules(before: State, after: State, edit tx: Tx) {
-    State { shops, groups, products, rounds, list_holds } = after
+    State { shops, groups, products, rounds, list_holds, entries } = after
 
     is_analyst = roles.is_analyst(tx.role)
     same_catalog = shops.all_changes(before.shops, (_, _, _) => false)
@@ -85,5 +99,25 @@ pub State is saved_state.Stored {
       "only an analyst can take a list from the collector who holds it",
       lists_stay_held,
     )
+
+    reports_stay = entries.all_changes(before.entries, (_, old_entry, entry) => {
+      earlier = old_entry else return true
+      entry is some(later) and later.keeps_reports_of(earlier)
+    })
+
+    tx.guard_rule("a report is never changed or removed", reports_stay)
+
+    only_open =
+      entries.all_changes(before.entries, ((month, _), _, _) => before.rounds.get(month) == :open)
+    tx.guard_rule("only an open round's figures change", only_open)
+
+    by_list_holder = entries.all_changes(before.entries, ((month, _), old_entry, entry) => {
+      if old_entry is not none { return true }
+      added = entry else return true
+      added.first.collector == tx.user_id
+        and holds.holder(before.list_holds.get((month, added.shop)), tx.now) == tx.user_id
+    })
+
+    tx.guard_rule("a first report comes from the collector who holds the list", by_list_holder)
   }
 }

@@ -1,0 +1,104 @@
+// Collectors' reports of prices and missing products.
+import error
+import json { Json }
+import time { YearMonth }
+import server/http { Created, Reply, Request, Response, SignedIn, Staff }
+import server/verbs { Verbs }
+import ./entries { Entry, Report }
+import ./holds
+import ./paging { Page, Wanted }
+import ./prices { Cents, PackageSize, Price }
+import ./state { database }
+
+pub fn add_routes(edit router: http.Router<Text>) {
+  router.write("POST /rounds/:month/reports/:product", report)
+  router.read("GET /products/:id/reports", history)
+}
+
+// A price always comes with its size. If that could be left out, nobody would notice it shrink.
+pub data NewReport is Json {
+  price_cents: Cents?,
+  size: PackageSize?,
+  on_sale: Bool = false,
+  missing: Bool = false,
+}
+
+// Returns none if the product was missing.
+pub fn NewReport.price(self) -> Price? {
+  if @missing {
+    has_no_price = @price_cents is none and @size is none and not @on_sale
+    error.check(has_no_price, "A missing product has no price, size or sale.")
+    return none
+  }
+
+  Price {
+    cents: error.check_field(
+      "price_cents",
+      @price_cents,
+      "is needed unless the product is missing",
+    ),
+    size: error.check_field("size", @size, "is needed unless the product is missing"),
+    on_sale: @on_sale,
+  }
+}
+
+pub data ReportView is Json {
+  collector: Text,
+  at: Moment,
+  missing: Bool,
+  price_cents: Cents?,
+  size: PackageSize?,
+  on_sale: Bool?,
+}
+
+pub fn report_view(seen: Report) -> ReportView {
+  ReportView {
+    collector: seen.collector,
+    at: seen.at,
+    missing: seen.price is none,
+    price_cents: seen.price?.cents,
+    size: seen.price?.size,
+    on_sale: seen.price?.on_sale,
+  }
+}
+
+fn report(
+  caller: SignedIn<Text>,
+  request: Request,
+  month: YearMonth,
+  product: Str,
+  new: NewReport,
+) -> Response {
+  price = new.price()
+  database.write(request, caller, (state, tx) => {
+    state.check_open(month)
+    tracked = error.found(state.products.get(product))
+    holds.check_held(state.list_holds.get((month, tracked.shop)), tx.user_id, tx.now)
+    if state.entries.has((month, product)) {
+      fail error.conflict("That product has been reported this month.", code: "already_reported")
+    }
+
+    first = Report { collector: tx.user_id, at: tx.now, price }
+    state.entries.insert((month, product), Entry {
+      shop: tracked.shop,
+      group: tracked.group,
+      first,
+    })
+
+    Created(report_view(first)).respond()
+  })
+}
+
+data EntryView is Json { month: YearMonth, first: ReportView }
+
+fn history(_: Staff<Text>, request: Request, id: Str, wanted: Wanted) -> Page<EntryView> {
+  database.read(request, state => {
+    _ = error.found(state.products.get(id))
+    rows = state.entries.all_with_key(it => it.product, id)
+    page = rows.page(wanted.from, wanted.limit, ((month, _), entry) => {
+      EntryView { month, first: report_view(entry.first) }
+    })
+
+    Page { items: page.items, next: page.next }
+  })
+}
