@@ -1,0 +1,42 @@
+// Which changes in unit price are surprising, given those of similar products.
+import ./prices { Change, no_change, Price }
+
+// A median of fewer than this couldn't outvote one wrong price.
+const min_peers = 3
+
+// A product's price beside its last one. It's monthly if that one is from the month before and
+// isn't in doubt, and only then does it say anything about how its group moved this month.
+pub data Movement { then: Price, now: Price, is_monthly: Bool }
+
+pub fn Movement.change(self) -> Change { prices.unit_price_change(@then, @now) }
+
+// A group's median change. An even number of changes has two in the middle, and both are kept.
+pub data Norm { low: Change, high: Change }
+
+// A sale that begins or ends says little about what other products should do, so it's left out.
+pub fn norm(movements: [Movement]) -> Norm {
+  var changes = List<Change>()
+  for movement in movements {
+    if movement.is_monthly and movement.then.on_sale == movement.now.on_sale {
+      changes.push(movement.change())
+    }
+  }
+
+  if changes.size < min_peers { return Norm { low: no_change, high: no_change } }
+  changes.sort_with((a, b) => a.is_below(b))
+  Norm { low: changes[(changes.size - 1) / 2], high: changes[changes.size / 2] }
+}
+
+// A change is an outlier if it's over 1.25 times the norm, or the norm is over 1.25 times it. The
+// factor is 2 where a sale explains the difference.
+pub fn is_outlier(movement: Movement, usual: Norm) -> Bool {
+  Movement { then, now, .. } = movement
+  change = movement.change()
+  is_far_above(change, usual.low, is_explained: then.on_sale and not now.on_sale)
+    or is_far_above(usual.high, change, is_explained: now.on_sale and not then.on_sale)
+}
+
+fn is_far_above(upper: Change, lower: Change, is_explained: Bool) -> Bool {
+  quarters: i128 = if is_explained { 8 } else { 5 }
+  i128(upper.after) * lower.before * 4 > i128(lower.after) * upper.before * quarters
+}
