@@ -81,3 +81,21 @@ pub fn priced(cents: Int, size: Int = 500, on_sale: Bool = false) -> Text {
 pub fn Team.report(self, month: Str, product: Str, body: Str) -> Reply {
   @ann.post("/rounds/{month}/reports/{product}", body)
 }
+
+// Opens a round, and has Ann send one report for each product.
+pub fn Team.collect(self, month: Str, products: [Text], reports: [Text]) {
+  @begin(month)
+  for at, product in products { expect @report(month, product, reports[at]).status() == 201 }
+}
+
+pub fn Team.run_round(self, month: Str, products: [Text], reports: [Text]) {
+  @collect(month, products, reports)
+  expect @close(month).status() == 200
+}
+
+// Tracks products that each cost 1,000 cents for 500 g in January 2026, and closes that round.
+pub fn Team.track_since_january(self, count: Size) -> List<Text> {
+  products = List.filled_by(count, number => @track("Coffee {number}"))
+  @run_round("2026-01", products, products.map(_ => priced(1_000)))
+  products
+}

@@ -12,6 +12,7 @@ import server/saved_state
 import ./accounts
 import ./catalog
 import ./lists
+import ./rechecks
 import ./reports
 import ./roles { Role }
 import ./rounds
@@ -23,6 +24,7 @@ fn add_routes(edit router: http.Router<Text>) {
   rounds.add_routes(edit router)
   lists.add_routes(edit router)
   reports.add_routes(edit router)
+  rechecks.add_routes(edit router)
   router.health("/healthz", () => true)
 }
 

@@ -8,6 +8,7 @@ import ./entries { Entry, Report }
 import ./holds
 import ./paging { Page, Wanted }
 import ./prices { Cents, PackageSize, Price }
+import ./review
 import ./state { database }
 
 pub fn add_routes(edit router: http.Router<Text>) {
@@ -79,24 +80,22 @@ fn report(
     }
 
     first = Report { collector: tx.user_id, at: tx.now, price }
-    state.entries.insert((month, product), Entry {
-      shop: tracked.shop,
-      group: tracked.group,
-      first,
-    })
-
+    baseline = review.find_baseline(state, month, product)
+    entry = Entry { shop: tracked.shop, group: tracked.group, baseline, first }
+    state.entries.insert((month, product), entry)
+    review.review_group(edit state, month, tracked.group)
     Created(report_view(first)).respond()
   })
 }
 
-data EntryView is Json { month: YearMonth, first: ReportView }
+data EntryView is Json { month: YearMonth, first: ReportView, outlier: Bool }
 
 fn history(_: Staff<Text>, request: Request, id: Str, wanted: Wanted) -> Page<EntryView> {
   database.read(request, state => {
     _ = error.found(state.products.get(id))
     rows = state.entries.all_with_key(it => it.product, id)
     page = rows.page(wanted.from, wanted.limit, ((month, _), entry) => {
-      EntryView { month, first: report_view(entry.first) }
+      EntryView { month, first: report_view(entry.first), outlier: entry.is_outlier }
     })
 
     Page { items: page.items, next: page.next }

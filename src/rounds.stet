@@ -56,6 +56,11 @@ fn check_finished(state: State, month: YearMonth) {
   if unreported > 0 {
     fail error.conflict("Products without a report: {unreported}.", code: "reports_due")
   }
+
+  unchecked = state.entries.count_by(it => it.recheck_due, month)
+  if unchecked > 0 {
+    fail error.conflict("Rechecks to do: {unchecked}.", code: "rechecks_due")
+  }
 }
 
 // Closing can't be undone, so leaving work unfinished takes `force`.

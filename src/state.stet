@@ -34,13 +34,20 @@ pub ProductIndexes is store.Indexes<Text, Product> {
 pub type Round = open | closed
 pub Round is Json
 
-pub data EntryIndexes { product: store.Index<Text>, shop: store.Index<(YearMonth, Text)> }
+pub data EntryIndexes {
+  product: store.Index<Text>,
+  shop: store.Index<(YearMonth, Text)>,
+  group: store.Index<(YearMonth, Text)>,
+  recheck_due: store.Index<YearMonth>,
+}
 
 pub EntryIndexes is store.Indexes<(YearMonth, Text), Entry> {
   fn add_keys(edit self, key: (YearMonth, Text), entry: Entry) {
     (month, product) = key
     @product.add(product)
     @shop.add((month, entry.shop))
+    @group.add((month, entry.group))
+    if entry.needs_recheck() { @recheck_due.add(month) }
   }
 }
 
