@@ -1,5 +1,6 @@
 // What collectors saw of one product in one month. There's no place for an estimate in here: those
 // are worked out when a series is read.
+import ./holds { Hold }
 import ./prices { Price }
 import ./screening { Movement }
 
@@ -15,18 +16,38 @@ pub data Entry {
   baseline: Baseline?,
   first: Report,
   is_outlier: Bool = false,  // among the group's reports so far
-}
+  // It's been asked for or claimed, so later reports don't cancel it.
+  is_recheck_fixed: Bool = false,
+  recheck_hold: Hold? = none,
+  second: Report? = none,
+} where second?.collector != first.collector
 
-pub fn Entry.price(self) -> Price? { @first.price }
+// The price that counts is the second collector's, if they found one.
+pub fn Entry.price(self) -> Price? {
+  claim (result is none) == (@first.price is none and @second?.price is none)
+  claim result == @first.price or result == @second?.price
+  claim if @second?.price is some(rechecked) { result == rechecked }
+
+  @second?.price else @first.price
+}
 
 pub fn Entry.movement(self) -> Movement? {
   Baseline { price: then, is_monthly } = try @baseline
   Movement { then, now: try @price(), is_monthly }
 }
 
-pub fn Entry.needs_recheck(self) -> Bool { @is_outlier }
+pub fn Entry.needs_recheck(self) -> Bool { @second is none and (@is_outlier or @is_recheck_fixed) }
 
 // A price in doubt stays in its own series, but no other product is measured against it.
-pub fn Entry.is_unconfirmed(self) -> Bool { @is_outlier }
+pub fn Entry.is_unconfirmed(self) -> Bool {
+  price = @price() else return false
+  second = @second else return @needs_recheck()
+  if second.price is none { return true }
+  both_saw_it =
+    @first.price is some(first) and first.cents == price.cents and first.size == price.size
+  @is_outlier and not both_saw_it
+}
 
-pub fn Entry.keeps_reports_of(self, earlier: Entry) -> Bool { @first == earlier.first }
+pub fn Entry.keeps_reports_of(self, earlier: Entry) -> Bool {
+  @first == earlier.first and (earlier.second is none or @second == earlier.second)
+}

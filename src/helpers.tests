@@ -99,3 +99,9 @@ pub fn Team.track_since_january(self, count: Size) -> List<Text> {
   @run_round("2026-01", products, products.map(_ => priced(1_000)))
   products
 }
+
+// Bob claims a recheck and reports on it.
+pub fn Team.recheck(self, month: Str, product: Str, body: Str) {
+  expect @bob.post("/rounds/{month}/rechecks/{product}/claim", "").status() == 200
+  expect @bob.post("/rounds/{month}/rechecks/{product}/report", body).status() == 201
+}

@@ -1,4 +1,5 @@
-import server/scenarios { TestClient }
+import tasks
+import server/scenarios { TestClient, move_clock }
 import ./helpers { Team, is_refused, missing, priced, with_server }
 
 fn offered(to: TestClient, month: Str = "2026-02") -> List<Text> {
@@ -68,5 +69,100 @@ test "a product that comes back is compared with its last price" with scenarios 
     team.run_round("2026-02", products, [missing, missing, missing])
     team.collect("2026-03", products, [priced(2_000), priced(2_000), priced(1_000)])
     expect offered(team.bob, "2026-03") == products[..2]
+  })
+}
+
+// Returns the path of a recheck that's due in February.
+fn set_up_outlier(team: Team) -> Text {
+  products = team.track_since_january(1)
+  team.collect("2026-02", products, [priced(10_000)])
+  "/rounds/2026-02/rechecks/{products[0]}"
+}
+
+test "a recheck is done once, by a second collector who has claimed it" with scenarios {
+  with_server(() => {
+    team = Team()
+    path = set_up_outlier(team)
+    expect is_refused(team.ann.post("{path}/claim", ""), 403, "own_report")
+    expect is_refused(team.ann.post("{path}/report", priced(10_000)), 403, "own_report")
+    expect is_refused(team.bob.post("{path}/report", priced(1_000)), 409, "not_claimed")
+    expect team.bob.post("{path}/claim", "").contains("claimed_until")
+    expect team.bob.post("{path}/report", priced(1_000)).status() == 201
+    expect is_refused(team.bob.post("{path}/report", priced(1_100)), 409, "no_recheck")
+    expect is_refused(team.boss.post("{path}/claim", ""), 409, "no_recheck")
+    expect is_refused(team.boss.post(path, ""), 409, "already_rechecked")
+    expect team.close("2026-02").status() == 200
+  })
+}
+
+test "of two people who claim a recheck at once, one gets it" with scenarios {
+  with_server(() => {
+    team = Team()
+    path = set_up_outlier(team)
+    statuses = simulate(only: [], () => {
+      tasks.map([team.bob, team.boss], person => person.post("{path}/claim", "").status())
+    })
+
+    expect statuses.sorted() == [200, 409]
+  })
+}
+
+test "a claim on a recheck can be released, and lapses" with scenarios {
+  with_server(() => {
+    team = Team()
+    cat = helpers.hire(team.boss, "cat")
+    path = "{set_up_outlier(team)}/claim"
+    expect team.bob.post(path, "").status() == 200
+    expect is_refused(cat.delete(path), 409, "not_claimed")
+    expect team.bob.delete(path).status() == 204
+    expect cat.post(path, "").status() == 200
+    expect team.boss.delete(path).status() == 204
+    expect team.bob.post(path, "").status() == 200
+    move_clock(48h)
+    expect cat.post(path, "").status() == 200
+  })
+}
+
+test "a recheck that's been claimed isn't canceled by later reports" with scenarios {
+  with_server(() => {
+    team = Team()
+    products = team.track_since_january(3)
+    team.collect("2026-02", products[..2], [priced(1_500), priced(1_500)])
+    expect team.bob.post("/rounds/2026-02/rechecks/{products[0]}/claim", "").status() == 200
+    expect team.report("2026-02", products[2], priced(1_500)).status() == 201
+    expect offered(team.bob) == [products[0]]
+  })
+}
+
+test "a report's own collector or an analyst can ask for a recheck" with scenarios {
+  with_server(() => {
+    team = Team()
+    products = team.track_since_january(2)
+    team.collect("2026-02", products, [priced(1_010), missing])
+    expect team.bob.post("/rounds/2026-02/rechecks/{products[0]}", "").status() == 403
+    expect team.ann.post("/rounds/2026-02/rechecks/{products[0]}", "").status() == 201
+    expect team.boss.post("/rounds/2026-02/rechecks/{products[1]}", "").status() == 201
+    expect offered(team.bob) == products
+  })
+}
+
+test "both reports are kept, and an outlier is confirmed only if they agree" with scenarios {
+  with_server(() => {
+    team = Team()
+    products = team.track_since_january(1)
+    team.collect("2026-02", products, [priced(10_000)])
+    (second, unconfirmed) = each(
+      (priced(10_000), "false"),
+      (priced(1_000), "false"),
+      (priced(9_000), "true"),
+      (priced(10_000, size: 400), "true"),
+      (missing, "true"),
+    )
+    team.recheck("2026-02", products[0], second)
+
+    history = team.boss.get("/products/{products[0]}/reports")
+    expect history.int_at("items.1.first.price_cents") == 10_000
+    expect history.text_at("items.1.second.collector") != history.text_at("items.1.first.collector")
+    expect history.json_at("items.1.unconfirmed") == unconfirmed
   })
 }

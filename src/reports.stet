@@ -82,20 +82,31 @@ fn report(
     first = Report { collector: tx.user_id, at: tx.now, price }
     baseline = review.find_baseline(state, month, product)
     entry = Entry { shop: tracked.shop, group: tracked.group, baseline, first }
-    state.entries.insert((month, product), entry)
-    review.review_group(edit state, month, tracked.group)
+    review.save(edit state, month, product, entry)
     Created(report_view(first)).respond()
   })
 }
 
-data EntryView is Json { month: YearMonth, first: ReportView, outlier: Bool }
+data EntryView is Json {
+  month: YearMonth,
+  first: ReportView,
+  second: ReportView?,
+  outlier: Bool,
+  unconfirmed: Bool,
+}
 
 fn history(_: Staff<Text>, request: Request, id: Str, wanted: Wanted) -> Page<EntryView> {
   database.read(request, state => {
     _ = error.found(state.products.get(id))
     rows = state.entries.all_with_key(it => it.product, id)
     page = rows.page(wanted.from, wanted.limit, ((month, _), entry) => {
-      EntryView { month, first: report_view(entry.first), outlier: entry.is_outlier }
+      EntryView {
+        month,
+        first: report_view(entry.first),
+        second: entry.second.map(second => report_view(second)),
+        outlier: entry.is_outlier,
+        unconfirmed: entry.is_unconfirmed(),
+      }
     })
 
     Page { items: page.items, next: page.next }

@@ -1,7 +1,7 @@
 // Compares a group's reports with each other. This runs again as each report comes in, so what
 // counts as an outlier doesn't depend on which shop was visited first.
 import time { YearMonth }
-import ./entries { Baseline }
+import ./entries { Baseline, Entry }
 import ./screening
 import ./state { State }
 
@@ -16,7 +16,13 @@ pub fn find_baseline(state: State, month: YearMonth, product: Str) -> Baseline? 
   none
 }
 
-pub fn review_group(edit state: State, month: YearMonth, group: Str) {
+// Every route saves an entry through this, so that its group's review is never out of date.
+pub fn save(edit state: State, month: YearMonth, product: Str, entry: Entry) {
+  state.entries.put((month, product), entry)
+  review_group(edit state, month, entry.group)
+}
+
+fn review_group(edit state: State, month: YearMonth, group: Str) {
   rows = state.entries.all_with_key(it => it.group, (month, group)).to_list()
   norm = screening.norm(rows.filter_map(((_, entry)) => entry.movement()))
   for (key, entry) in rows {

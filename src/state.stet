@@ -126,5 +126,27 @@ pub State is saved_state.Stored {
     })
 
     tx.guard_rule("a first report comes from the collector who holds the list", by_list_holder)
+
+    rechecks_stay_held = entries.all_changes(before.entries, (_, old_entry, entry) => {
+      is_analyst
+        or entry?.recheck_hold == old_entry?.recheck_hold
+        or holds.is_free_for(old_entry?.recheck_hold, tx.user_id, tx.now)
+    })
+
+    tx.guard_rule(
+      "only an analyst can take a recheck from the collector who holds it",
+      rechecks_stay_held,
+    )
+
+    by_recheck_holder = entries.all_changes(before.entries, (_, old_entry, entry) => {
+      if old_entry?.second is not none { return true }
+      added = entry?.second else return true
+      added.collector == tx.user_id and holds.holder(old_entry?.recheck_hold, tx.now) == tx.user_id
+    })
+
+    tx.guard_rule(
+      "a second report comes from the collector who holds the recheck",
+      by_recheck_holder,
+    )
   }
 }
