@@ -3,8 +3,10 @@ import error
 import json { Json }
 import server/http { Created, Reply, Request, Response, SignedIn, Staff }
 import server/verbs { Verbs }
+import ./labels { Label }
 import ./paging { Page, Wanted }
-import ./state { database, Group, Label, Product, Shop, Unit }
+import ./products { Product }
+import ./state { database, Group, Shop, Unit }
 
 pub fn add_routes(edit router: http.Router<Text>) {
   router.write("POST /shops", add_shop)
@@ -61,10 +63,25 @@ fn list_groups(_: Staff<Text>, request: Request, wanted: Wanted) -> Page<GroupVi
 }
 
 data NewProduct is Json { shop: Text, group: Text, description: Label }
-data ProductView is Json { id: Text, shop: Text, group: Text, description: Text }
 
-fn product_view(id: Str, product: Product) -> ProductView {
-  ProductView { id, shop: product.shop, group: product.group, description: product.description }
+pub data ProductView is Json {
+  id: Text,
+  shop: Text,
+  group: Text,
+  description: Text,
+  absences: Int,
+  needs_replacement: Bool,
+}
+
+pub fn product_view(id: Str, product: Product) -> ProductView {
+  ProductView {
+    id,
+    shop: product.shop,
+    group: product.group,
+    description: product.description(),
+    absences: product.absences,
+    needs_replacement: product.needs_replacement(),
+  }
 }
 
 fn add_product(caller: Staff<Text>, request: Request, new: NewProduct) -> Response {
@@ -81,7 +98,7 @@ fn add_product(caller: Staff<Text>, request: Request, new: NewProduct) -> Respon
     }
 
     id = tx.new_id()
-    product = Product { shop: new.shop, group: new.group, description: new.description }
+    product = Product { shop: new.shop, group: new.group, descriptions: [new.description] }
     state.products.insert(id, product)
     Created(product_view(id, product)).respond()
   })

@@ -7,12 +7,14 @@ import ./screening { Movement }
 // `price` is none if the product was missing.
 pub data Report { collector: Text, at: Moment, price: Price? }
 
-// The product's last price before this month. It's from a closed round, so it can't go stale.
+// The product's last price before this month, unless that was for a version that it replaced. It's
+// from a closed round, so it can't go stale.
 pub data Baseline { price: Price, is_monthly: Bool }
 
 pub data Entry {
   shop: Text,
   group: Text,
+  version: Size,  // of the product that the collectors looked for
   baseline: Baseline?,
   first: Report,
   is_outlier: Bool = false,  // among the group's reports so far

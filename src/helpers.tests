@@ -105,3 +105,9 @@ pub fn Team.recheck(self, month: Str, product: Str, body: Str) {
   expect @bob.post("/rounds/{month}/rechecks/{product}/claim", "").status() == 200
   expect @bob.post("/rounds/{month}/rechecks/{product}/report", body).status() == 201
 }
+
+// Ann names a replacement for a product.
+pub fn Team.replace(self, month: Str, product: Str, description: Str) -> Reply {
+  choice = json.object().put("description", description).finish()
+  @ann.post("/rounds/{month}/replacements/{product}", choice)
+}

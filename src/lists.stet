@@ -27,7 +27,14 @@ data Summary is Json {
 }
 
 // A list has no prices, so that a collector has to read each from the shelf.
-data Item is Json { product: Text, description: Text, unit: Unit, reported: Bool }
+data Item is Json {
+  product: Text,
+  description: Text,
+  unit: Unit,
+  reported: Bool,
+  needs_replacement: Bool,
+}
+
 data ListView is Json { list: Summary, items: List<Item> }
 
 fn summary(state: State, month: YearMonth, shop: Str, now: Moment) -> Summary {
@@ -69,9 +76,10 @@ fn show(_: SignedIn<Text>, request: Request, month: YearMonth, shop: Str) -> Lis
       product = row.value()
       items.push(Item {
         product: row.key(),
-        description: product.description,
+        description: product.description(),
         unit: state.unit_of(product),
         reported: state.entries.has((month, row.key())),
+        needs_replacement: product.needs_replacement(),
       })
     }
 

@@ -13,6 +13,7 @@ import ./accounts
 import ./catalog
 import ./lists
 import ./rechecks
+import ./replacements
 import ./reports
 import ./roles { Role }
 import ./rounds
@@ -25,6 +26,7 @@ fn add_routes(edit router: http.Router<Text>) {
   lists.add_routes(edit router)
   reports.add_routes(edit router)
   rechecks.add_routes(edit router)
+  replacements.add_routes(edit router)
   router.health("/healthz", () => true)
 }
 

@@ -33,12 +33,12 @@ data RecheckView is Json {
 }
 
 fn view(state: State, product: Str, entry: Entry, now: Moment) -> RecheckView {
-  tracked = state.products.get(product) else panic("a product is never removed")
+  tracked = state.known_product(product)
   shop = state.shops.get(entry.shop) else panic("a shop is never removed")
   claimed_by = holds.holder(entry.recheck_hold, now)
   RecheckView {
     product,
-    description: tracked.description,
+    description: tracked.descriptions[entry.version],
     unit: state.unit_of(tracked),
     shop: entry.shop,
     shop_name: shop.name,
@@ -149,6 +149,14 @@ fn report(
     entry.second = second
     entry.recheck_hold = none
     review.save(edit state, month, product, entry)
+
+    // Finding the product ends its run of absences. Missing it again doesn't count twice.
+    var tracked = state.known_product(product)
+    if price is not none and entry.version == tracked.version() {
+      tracked.note_visit(was_found: true)
+      state.products.put(product, tracked)
+    }
+
     Created(reports.report_view(second)).respond()
   })
 }

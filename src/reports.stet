@@ -73,22 +73,26 @@ fn report(
   price = new.price()
   database.write(request, caller, (state, tx) => {
     state.check_open(month)
-    tracked = error.found(state.products.get(product))
+    var tracked = error.found(state.products.get(product))
     holds.check_held(state.list_holds.get((month, tracked.shop)), tx.user_id, tx.now)
     if state.entries.has((month, product)) {
       fail error.conflict("That product has been reported this month.", code: "already_reported")
     }
 
     first = Report { collector: tx.user_id, at: tx.now, price }
-    baseline = review.find_baseline(state, month, product)
-    entry = Entry { shop: tracked.shop, group: tracked.group, baseline, first }
+    version = tracked.version()
+    baseline = review.find_baseline(state, month, product, version)
+    entry = Entry { shop: tracked.shop, group: tracked.group, version, baseline, first }
     review.save(edit state, month, product, entry)
+    tracked.note_visit(was_found: price is not none)
+    state.products.put(product, tracked)
     Created(report_view(first)).respond()
   })
 }
 
 data EntryView is Json {
   month: YearMonth,
+  description: Text,
   first: ReportView,
   second: ReportView?,
   outlier: Bool,
@@ -97,11 +101,12 @@ data EntryView is Json {
 
 fn history(_: Staff<Text>, request: Request, id: Str, wanted: Wanted) -> Page<EntryView> {
   database.read(request, state => {
-    _ = error.found(state.products.get(id))
+    product = error.found(state.products.get(id))
     rows = state.entries.all_with_key(it => it.product, id)
     page = rows.page(wanted.from, wanted.limit, ((month, _), entry) => {
       EntryView {
         month,
+        description: product.descriptions[entry.version],
         first: report_view(entry.first),
         second: entry.second.map(second => report_view(second)),
         outlier: entry.is_outlier,

@@ -5,9 +5,10 @@ import ./entries { Baseline, Entry }
 import ./screening
 import ./state { State }
 
-pub fn find_baseline(state: State, month: YearMonth, product: Str) -> Baseline? {
+pub fn find_baseline(state: State, month: YearMonth, product: Str, version: Size) -> Baseline? {
   for row in state.entries.all_with_key(it => it.product, product).reversed() {
     ((then, _), entry) = (row.key(), row.value())
+    if entry.version != version { return none }
     price = entry.price() else continue
     is_monthly = then.months_until(month) == 1 and not entry.is_unconfirmed()
     return Baseline { price, is_monthly }

@@ -6,9 +6,9 @@ import server/saved_state { Tx }
 import server/store
 import ./entries { Entry }
 import ./holds { Hold }
+import ./labels { Label }
+import ./products { Product }
 import ./roles
-
-pub type Label = Text where not it.is_blank() and it.size <= 200, "must be 1 to 200 bytes of text"
 
 pub data Shop { name: Label, address: Label }
 
@@ -18,15 +18,17 @@ pub Unit is Json
 // Similar products, whose packages are all measured in one unit.
 pub data Group { name: Label, unit: Unit }
 
-// One thing that's priced in one shop every month.
-pub data Product { shop: Text, group: Text, description: Label }
-
-pub data ProductIndexes { shop: store.Index<Text>, group: store.Index<Text> }
+pub data ProductIndexes {
+  shop: store.Index<Text>,
+  group: store.Index<Text>,
+  replacement_due: store.Index<Text>,
+}
 
 pub ProductIndexes is store.Indexes<Text, Product> {
   fn add_keys(edit self, _id: Text, product: Product) {
     @shop.add(product.shop)
     @group.add(product.group)
+    if product.needs_replacement() { @replacement_due.add(product.shop) }
   }
 }
 
@@ -66,6 +68,11 @@ pub State is store.Tables
 
 pub const database = saved_state.Database<State>.new()
 
+// For an id that came from a stored row.
+pub fn State.known_product(self, id: Str) -> Product {
+  @products.get(id) else panic("a product is never removed")
+}
+
 pub fn State.unit_of(self, product: Product) -> Unit {
   @groups.get(product.group)?.unit else panic("a group is never removed")
 }
@@ -89,8 +96,18 @@ pub State is saved_state.Stored {
     is_analyst = roles.is_analyst(tx.role)
     same_catalog = shops.all_changes(before.shops, (_, _, _) => false)
       and groups.all_changes(before.groups, (_, _, _) => false)
-      and products.all_changes(before.products, (_, _, _) => false)
+      and products.all_changes(before.products, (_, old_product, product) => {
+        old_product?.shop == product?.shop and old_product?.group == product?.group
+      })
+
     tx.guard_rule("only an analyst changes the catalog", is_analyst or same_catalog)
+
+    replaced_when_due = products.all_changes(before.products, (_, old_product, product) => {
+      earlier = old_product else return true
+      product?.descriptions == earlier.descriptions or earlier.needs_replacement()
+    })
+
+    tx.guard_rule("a product is replaced only after repeated absences", replaced_when_due)
 
     in_order = rounds.all_changes(before.rounds, (_, old_round, round) => {
       is_analyst and (old_round, round) is (none, some(:open)) | (some(:open), some(:closed))

@@ -1,0 +1,39 @@
+// One thing that's priced in one shop every month, followed through its replacements.
+import error
+import ./labels { Label }
+
+const absences_before_replacement = 3
+
+pub data Product {
+  shop: Text,
+  group: Text,
+  descriptions: List<Label>,  // the original's, and then each replacement's
+  absences: Size = 0,         // reports of it as missing since it was last priced or replaced
+} where not descriptions.is_empty()
+
+// The original is version 0, and its first replacement is version 1.
+pub fn Product.version(self) -> Size { @descriptions.size - 1 }
+
+pub fn Product.description(self) -> Text { @descriptions[@version()] }
+
+pub fn Product.needs_replacement(self) -> Bool { @absences >= absences_before_replacement }
+
+pub fn Product.note_visit(edit self, was_found: Bool) {
+  claim @needs_replacement() == (not was_found and old @absences >= 2)
+
+  if was_found { @absences = 0 } else { @absences += 1 }
+}
+
+pub fn Product.replace(edit self, description: Label) {
+  claim succeeds == (old @absences >= 3)
+  claim if succeeds {
+    @version() == (old self).version() + 1 and not @needs_replacement()
+  }
+
+  if not @needs_replacement() {
+    fail error.conflict("No replacement has been requested.", code: "no_replacement_due")
+  }
+
+  @descriptions.push(description)
+  @absences = 0
+}
