@@ -17,6 +17,7 @@ import ./replacements
 import ./reports
 import ./roles { Role }
 import ./rounds
+import ./series
 import ./state { database }
 
 fn add_routes(edit router: http.Router<Text>) {
@@ -27,6 +28,7 @@ fn add_routes(edit router: http.Router<Text>) {
   reports.add_routes(edit router)
   rechecks.add_routes(edit router)
   replacements.add_routes(edit router)
+  series.add_routes(edit router)
   router.health("/healthz", () => true)
 }
 

@@ -1,9 +1,11 @@
-// Compares a group's reports with each other. This runs again as each report comes in, so what
-// counts as an outlier doesn't depend on which shop was visited first.
+// Compares a group's reports with each other, to find its outliers and its mean change. This runs
+// again as each report comes in, so it doesn't matter which shop was visited first, and closing a
+// round has nothing left to work out.
 import time { YearMonth }
 import ./entries { Baseline, Entry }
+import ./prices { Change }
 import ./screening
-import ./state { State }
+import ./state { GroupChange, State }
 
 pub fn find_baseline(state: State, month: YearMonth, product: Str, version: Size) -> Baseline? {
   for row in state.entries.all_with_key(it => it.product, product).reversed() {
@@ -24,12 +26,21 @@ pub fn save(edit state: State, month: YearMonth, product: Str, entry: Entry) {
 }
 
 fn review_group(edit state: State, month: YearMonth, group: Str) {
-  rows = state.entries.all_with_key(it => it.group, (month, group)).to_list()
+  var rows = state.entries.all_with_key(it => it.group, (month, group)).to_list()
   norm = screening.norm(rows.filter_map(((_, entry)) => entry.movement()))
-  for (key, entry) in rows {
-    is_outlier = entry.movement() is some(movement) and screening.is_outlier(movement, norm)
+  var trusted = List<Change>()
+  for (key, saved) in take rows {
+    var entry = saved
+    movement = entry.movement() else continue
+    is_outlier = screening.is_outlier(movement, norm)
     if is_outlier != entry.is_outlier {
-      _ = state.entries.update(key, saved => { saved.is_outlier = is_outlier })
+      entry.is_outlier = is_outlier
+      state.entries.put(key, entry)
     }
+
+    if movement.is_monthly and not entry.is_unconfirmed() { trusted.push(movement.change()) }
   }
+
+  change = GroupChange { mean: prices.mean_change(trusted), products: trusted.size }
+  state.group_changes.put((month, group), change)
 }

@@ -7,6 +7,7 @@ import server/store
 import ./entries { Entry }
 import ./holds { Hold }
 import ./labels { Label }
+import ./prices { Change }
 import ./products { Product }
 import ./roles
 
@@ -53,6 +54,10 @@ pub EntryIndexes is store.Indexes<(YearMonth, Text), Entry> {
   }
 }
 
+// How a group moved in a month, going by those of its products that had a trusted price in both
+// that month and the one before.
+pub data GroupChange { mean: Change = prices.no_change, products: Size = 0 }
+
 pub type State {
   pub shops: store.Table<Text, Shop> = store.Table(),
   pub groups: store.Table<Text, Group> = store.Table(),
@@ -62,6 +67,9 @@ pub type State {
 
   // by month and product
   pub entries: store.Table<(YearMonth, Text), Entry, store.InMemory, EntryIndexes> = store.Table(),
+
+  // by month and group
+  pub group_changes: store.Table<(YearMonth, Text), GroupChange> = store.Table(),
 }
 
 pub State is store.Tables
@@ -91,7 +99,7 @@ pub State is saved_state.Stored {
   keeps_members = true
 
   fn rules(before: State, after: State, edit tx: Tx) {
-    State { shops, groups, products, rounds, list_holds, entries } = after
+    State { shops, groups, products, rounds, list_holds, entries, group_changes } = after
 
     is_analyst = roles.is_analyst(tx.role)
     same_catalog = shops.all_changes(before.shops, (_, _, _) => false)
@@ -131,8 +139,14 @@ pub State is saved_state.Stored {
 
     tx.guard_rule("a report is never changed or removed", reports_stay)
 
-    only_open =
-      entries.all_changes(before.entries, ((month, _), _, _) => before.rounds.get(month) == :open)
+    only_open = entries.all_changes(
+      before.entries,
+      ((month, _), _, _) => before.rounds.get(month) == :open,
+    )
+      and group_changes.all_changes(
+        before.group_changes,
+        ((month, _), _, _) => before.rounds.get(month) == :open,
+      )
     tx.guard_rule("only an open round's figures change", only_open)
 
     by_list_holder = entries.all_changes(before.entries, ((month, _), old_entry, entry) => {

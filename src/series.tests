@@ -1,0 +1,130 @@
+import server/scenarios { power_loss, Reply, start }
+import ./helpers { Team, missing, priced, with_server }
+
+fn fetch(team: Team, product: Str) -> Reply { team.boss.get("/products/{product}/series") }
+
+// Each point's index and basis.
+fn outline(team: Team, product: Str) -> Text {
+  series = fetch(team, product)
+  var points = List<Text>()
+  for at in 0..series.int_at("points.size") {
+    point = json.parse(series.json_at("points.{at}"))
+    points.push("{point.at("index").json()} {point.at("basis").text()}")
+  }
+
+  points.join(", ")
+}
+
+test "a smaller package at the same price is a rise" with scenarios {
+  with_server(() => {
+    team = Team()
+    products = team.track_since_january(1)
+    team.run_round("2026-02", products, [priced(1_000, size: 450)])
+    expect fetch(team, products[0]).json_at("points.1")
+      == [
+        `{"month":"2026-02","index":111.1111,"estimated":false,"basis":"observed",`,
+        `"description":"Coffee 0","price_cents":1000,"size":450.000,"on_sale":false,"unconfirmed":false}`,
+      ].join("")
+    expect team.ann.get("/products/{products[0]}/series").status() == 403
+    expect fetch(team, "nothing").status() == 404
+  })
+}
+
+test "a gap is estimated from the group, is marked, and has no price" with scenarios {
+  with_server(() => {
+    team = Team()
+    products = team.track_since_january(3)
+    team.run_round("2026-02", products, [priced(1_000), priced(1_210), missing])
+    expect fetch(team, products[2]).json_at("points.1")
+      == [
+        `{"month":"2026-02","index":110.0000,"estimated":true,"basis":"missing",`,
+        `"estimated_from":2,"description":"Coffee 2"}`,
+      ].join("")
+
+    team.begin("2026-03")
+    team.force_close("2026-03")
+    team.run_round("2026-04", products, [missing, missing, priced(1_050)])
+    expect outline(team, products[2])
+      == "100.0000 observed, 110.0000 missing, 110.0000 not_collected, 105.0000 observed"
+
+    // The one that came back says nothing about April alone.
+    expect fetch(team, products[0]).int_at("points.3.estimated_from") == 0
+  })
+}
+
+test "a replacement joins without a change of its own, whatever it costs" with scenarios {
+  with_server(() => {
+    team = Team()
+    products = team.track_since_january(2)
+    for month in ["2026-02", "2026-03", "2026-04"] {
+      team.run_round(month, products, [priced(1_000), missing])
+    }
+
+    cents = each(10, 70_000)
+    team.begin("2026-05")
+    expect team.replace("2026-05", products[1], "Decaf").status() == 201
+    expect team.report("2026-05", products[0], priced(1_020)).status() == 201
+    expect team.report("2026-05", products[1], priced(cents, size: 250)).status() == 201
+    expect team.close("2026-05").status() == 200
+    team.run_round("2026-06", products, [priced(1_020), priced(cents + cents / 10, size: 250)])
+
+    expect outline(team, products[1])
+      .ends_with("100.0000 missing, 102.0000 replacement, 112.2000 observed")
+    expect fetch(team, products[1]).int_at("points.4.price_cents") == cents
+    expect fetch(team, products[1]).json_at("points.4.estimated") == "true"
+  })
+}
+
+test "the second collector's price counts, in the series and in the group" with scenarios {
+  with_server(() => {
+    team = Team()
+    products = team.track_since_january(2)
+    team.collect("2026-02", products, [priced(15_000), missing])
+    (cents, index) = each((1_100, "110.0000"), (15_000, "1500.0000"))
+    team.recheck("2026-02", products[0], priced(cents))
+    expect team.close("2026-02").status() == 200
+    expect outline(team, products[0]).ends_with(" {index} observed")
+    expect outline(team, products[1]).ends_with(" {index} missing")
+  })
+}
+
+test "an unconfirmed price stays in its own series, and spoils no estimate" with scenarios {
+  with_server(() => {
+    team = Team()
+    products = team.track_since_january(2)
+    doubted = each(10_000, 1_100)
+    team.collect("2026-02", products, [priced(doubted), missing])
+    if doubted == 1_100 {
+      expect team.ann.post("/rounds/2026-02/rechecks/{products[0]}", "").status() == 201
+    }
+
+    if each(true, false) { team.recheck("2026-02", products[0], missing) }
+    team.force_close("2026-02")
+    team.run_round("2026-03", products, [priced(doubted + 100), missing])
+
+    series = fetch(team, products[0])
+    expect series.int_at("points.1.price_cents") == doubted
+    expect series.json_at("points.1.unconfirmed") == "true"
+    expect outline(team, products[1]) == "100.0000 observed, 100.0000 missing, 100.0000 missing"
+  })
+}
+
+test "a series has the closed months from its first price on, and they outlast a power loss"
+    with scenarios {
+  with_server(() => {
+    team = Team()
+    products = [team.track("Beans")]
+    team.run_round("2026-01", products, [missing])
+    team.collect("2026-02", products, [priced(1_000, on_sale: true)])
+    expect outline(team, products[0]) == ""
+    expect team.close("2026-02").status() == 200
+    published = fetch(team, products[0])
+    expect published.text_at("points.0.month") == "2026-02"
+    expect published.json_at("points.0.on_sale") == "true"
+
+    team.collect("2026-03", products, [priced(1_500)])
+    power_loss()
+    start([])
+    expect fetch(team, products[0]).body == published.body
+  })
+}
