@@ -1,12 +1,13 @@
 // The routes for what the team follows: shops, groups of similar products, and the products.
 import error
 import json { Json }
+import time { YearMonth }
 import server/http { Created, Reply, Request, Response, SignedIn, Staff }
 import server/verbs { Verbs }
 import ./labels { Label }
 import ./paging { Page, Wanted }
 import ./products { Product }
-import ./state { database, Group, Shop, Unit }
+import ./state { database, Group, Shop, State, Unit }
 
 pub fn add_routes(edit router: http.Router<Text>) {
   router.write("POST /shops", add_shop)
@@ -15,6 +16,7 @@ pub fn add_routes(edit router: http.Router<Text>) {
   router.read("GET /groups", list_groups)
   router.write("POST /products", add_product)
   router.read("GET /products", list_products)
+  router.write("POST /products/:id/retire", retire)
 }
 
 // A shop's list is sent whole, and each report is compared with its whole group.
@@ -71,6 +73,7 @@ pub data ProductView is Json {
   description: Text,
   absences: Int,
   needs_replacement: Bool,
+  retired_from: YearMonth?,
 }
 
 pub fn product_view(id: Str, product: Product) -> ProductView {
@@ -81,6 +84,7 @@ pub fn product_view(id: Str, product: Product) -> ProductView {
     description: product.description(),
     absences: product.absences,
     needs_replacement: product.needs_replacement(),
+    retired_from: product.retired_from,
   }
 }
 
@@ -110,4 +114,31 @@ fn list_products(_: Staff<Text>, request: Request, wanted: Wanted) -> Page<Produ
       .page(wanted.from, wanted.limit, (id, product) => product_view(id, product))
     Page { items: page.items, next: page.next }
   })
+}
+
+// Takes a product off the lists, as when its shop has closed. Its reports and its series are kept.
+fn retire(caller: Staff<Text>, request: Request, id: Str) -> Response {
+  database.write(request, caller, (state, tx) => {
+    var product = error.found(state.products.get(id))
+    product.check_followed()
+    month = first_unclosed_month(state, tx.now)
+    if state.entries.has((month, id)) {
+      fail error.conflict(
+        "It has a report in the open round. Close that first.",
+        code: "already_reported",
+      )
+    }
+
+    product.retired_from = month
+    state.products.put(id, product)
+    http.json_of(200, product_view(id, product))
+  })
+}
+
+fn first_unclosed_month(state: State, now: Moment) -> YearMonth {
+  match state.latest_round() {
+    none => time.date(now).year_month()
+    some((month, :open)) => month
+    some((month, :closed)) => month.plus_months(1) else panic("no round is far in the future")
+  }
 }

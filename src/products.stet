@@ -1,5 +1,6 @@
 // One thing that's priced in one shop every month, followed through its replacements.
 import error
+import time { YearMonth }
 import ./labels { Label }
 
 const absences_before_replacement = 3
@@ -7,8 +8,9 @@ const absences_before_replacement = 3
 pub data Product {
   shop: Text,
   group: Text,
-  descriptions: List<Label>,  // the original's, and then each replacement's
-  absences: Size = 0,         // reports of it as missing since it was last priced or replaced
+  descriptions: List<Label>,        // the original's, and then each replacement's
+  absences: Size = 0,               // reports of it as missing since it was last priced or replaced
+  retired_from: YearMonth? = none,  // the first month in which it isn't followed
 } where not descriptions.is_empty()
 
 // The original is version 0, and its first replacement is version 1.
@@ -17,6 +19,12 @@ pub fn Product.version(self) -> Size { @descriptions.size - 1 }
 pub fn Product.description(self) -> Text { @descriptions[@version()] }
 
 pub fn Product.needs_replacement(self) -> Bool { @absences >= absences_before_replacement }
+
+pub fn Product.check_followed(self) {
+  if @retired_from is not none {
+    fail error.conflict("That product is retired.", code: "retired")
+  }
+}
 
 pub fn Product.note_visit(edit self, was_found: Bool) {
   claim @needs_replacement() == (not was_found and old @absences >= 2)

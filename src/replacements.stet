@@ -37,6 +37,7 @@ fn choose(
   database.write(request, caller, (state, tx) => {
     state.check_open(month)
     var tracked = error.found(state.products.get(product))
+    tracked.check_followed()
     holds.check_held(state.list_holds.get((month, tracked.shop)), tx.user_id, tx.now)
     tracked.replace(choice.description)
     state.products.put(product, tracked)

@@ -74,6 +74,7 @@ fn report(
   database.write(request, caller, (state, tx) => {
     state.check_open(month)
     var tracked = error.found(state.products.get(product))
+    tracked.check_followed()
     holds.check_held(state.list_holds.get((month, tracked.shop)), tx.user_id, tx.now)
     if state.entries.has((month, product)) {
       fail error.conflict("That product has been reported this month.", code: "already_reported")

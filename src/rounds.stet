@@ -52,7 +52,7 @@ fn list(_: SignedIn<Text>, request: Request, wanted: Wanted) -> Page<RoundView> 
 data Closing is http.Query { force: Bool = false }
 
 fn check_finished(state: State, month: YearMonth) {
-  unreported = state.products.size() - state.entries.count_under(month)
+  unreported = state.products.all_by(it => it.shop).count() - state.entries.count_under(month)
   if unreported > 0 {
     fail error.conflict("Products without a report: {unreported}.", code: "reports_due")
   }

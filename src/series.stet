@@ -38,7 +38,7 @@ fn series_of(state: State, id: Str) -> Series {
   product = error.found(state.products.get(id))
   var points = List<Point>(), so_far: Chain? = none
   for (month, round) in state.rounds.all().to_list() {
-    if round is :open { break }
+    if round is :open or product.retired_from == month { break }
     entry = state.entries.get((month, id))
     seen = sighting_in(entry)
 

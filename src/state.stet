@@ -19,6 +19,7 @@ pub Unit is Json
 // Similar products, whose packages are all measured in one unit.
 pub data Group { name: Label, unit: Unit }
 
+// These leave out the products that are retired.
 pub data ProductIndexes {
   shop: store.Index<Text>,
   group: store.Index<Text>,
@@ -27,6 +28,7 @@ pub data ProductIndexes {
 
 pub ProductIndexes is store.Indexes<Text, Product> {
   fn add_keys(edit self, _id: Text, product: Product) {
+    if product.retired_from is not none { return }
     @shop.add(product.shop)
     @group.add(product.group)
     if product.needs_replacement() { @replacement_due.add(product.shop) }
@@ -105,7 +107,9 @@ pub State is saved_state.Stored {
     same_catalog = shops.all_changes(before.shops, (_, _, _) => false)
       and groups.all_changes(before.groups, (_, _, _) => false)
       and products.all_changes(before.products, (_, old_product, product) => {
-        old_product?.shop == product?.shop and old_product?.group == product?.group
+        old_product?.shop == product?.shop
+          and old_product?.group == product?.group
+          and old_product?.retired_from == product?.retired_from
       })
 
     tx.guard_rule("only an analyst changes the catalog", is_analyst or same_catalog)
