@@ -1,0 +1,106 @@
+// These break each rule in `State.rules` on purpose. The routes never do, so nothing else would
+// notice if a rule were weakened.
+import ./entries { Report }
+import ./prices { Cents, Price }
+
+const january = YearMonth { year: 2026, month: 1 }
+const february = YearMonth { year: 2026, month: 2 }
+
+fn report(collector: Str, cents: Cents = 500) -> Report {
+  Report { collector, at: Moment.epoch(), price: Price { cents, size: 1 } }
+}
+
+fn entry(collector: Str) -> Entry {
+  Entry { shop: "shop", group: "group", version: 0, baseline: none, first: report(collector) }
+}
+
+fn hold(collector: Str) -> Hold { Hold { collector, until: Moment.epoch() + 1h } }
+
+// January is closed. In February, Ann holds the list, Bob holds the recheck of her report on the
+// beans, and he has rechecked the tea.
+fn sample() -> State {
+  var state = State {}
+  state.products.put("beans", Product { shop: "shop", group: "group", descriptions: ["Beans"] })
+  state.rounds.put(january, :closed)
+  state.rounds.put(february, :open)
+  state.list_holds.put((february, "shop"), hold("ann"))
+  state.entries.put((january, "beans"), entry("ann"))
+  state.entries.put((february, "beans"), Entry { ..entry("ann"), recheck_hold: hold("bob") })
+  state.entries.put((february, "tea"), Entry { ..entry("ann"), second: report("bob") })
+  state
+}
+
+// Ada is the only analyst.
+fn is_allowed(person: Str, make_edit: fn(edit State)) -> Bool {
+  before = sample()
+  var after = copy before
+  var tx = saved_state.fake_tx(person, Moment.epoch(), if person == "ada" { 1 } else { 0 })
+  make_edit(edit after)
+  saved_state.run_rules(before, after, edit tx)
+  tx.broken_rule is none
+}
+
+fn may_edit_entry(person: Str, key: (YearMonth, Text), make_edit: fn(edit Entry)) -> Bool {
+  is_allowed(person, state => { expect state.entries.update(key, make_edit) })
+}
+
+fn may_edit_beans(person: Str, make_edit: fn(edit Product)) -> Bool {
+  is_allowed(person, state => { expect state.products.update("beans", make_edit) })
+}
+
+test "only an analyst changes the catalog" {
+  (person, may) = each(("ada", true), ("ann", false))
+  expect is_allowed(person, state => state.shops.put("new", Shop { name: "a", address: "b" }))
+    == may
+  expect is_allowed(person, state => state.groups.put("new", Group { name: "a", unit: :g })) == may
+  expect is_allowed(person, state => state.products.put("new", state.known_product("beans"))) == may
+  expect may_edit_beans(person, product => { product.retired_from = february }) == may
+}
+
+test "a product is replaced only after repeated absences" {
+  expect not may_edit_beans(each("ann", "ada"), product => product.descriptions.push("Decaf"))
+}
+
+test "an analyst opens a round, and then closes it for good" {
+  expect is_allowed("ada", state => state.rounds.put(february, :closed))
+  expect not is_allowed("ann", state => state.rounds.put(february, :closed))
+  expect not is_allowed("ada", state => state.rounds.put(january, :open))
+  expect not is_allowed("ada", state => state.rounds.remove(january))
+}
+
+test "only an analyst can take work from the collector who holds it" {
+  (person, may) = each(("ada", true), ("cat", false))
+  expect is_allowed(person, state => state.list_holds.put((february, "shop"), hold(person))) == may
+  expect may_edit_entry(person, (february, "beans"), saved => { saved.recheck_hold = none }) == may
+}
+
+test "a report is never changed or removed" {
+  person = each("ann", "bob", "ada")
+  expect not may_edit_entry(person, (february, "beans"), saved => {
+    saved.first = report("ann", 501)
+  })
+
+  expect not may_edit_entry(person, (february, "tea"), saved => {
+    saved.second = report("bob", 501)
+  })
+
+  expect not may_edit_entry(person, (february, "tea"), saved => { saved.second = none })
+  expect not is_allowed(person, state => state.entries.remove((february, "beans")))
+}
+
+test "only an open round's figures change" {
+  (month, may) = each((february, true), (january, false))
+  expect may_edit_entry("ada", (month, "beans"), saved => { saved.is_outlier = true }) == may
+  expect is_allowed("ada", state => state.group_changes.put((month, "group"), GroupChange {}))
+    == may
+}
+
+test "a report comes from the collector who holds the work, under their own name" {
+  expect is_allowed("ann", state => state.entries.put((february, "new"), entry("ann")))
+  expect not is_allowed("ann", state => state.entries.put((february, "new"), entry("bob")))
+  expect not is_allowed("bob", state => state.entries.put((february, "new"), entry("bob")))
+
+  expect may_edit_entry("bob", (february, "beans"), saved => { saved.second = report("bob") })
+  expect not may_edit_entry("bob", (february, "beans"), saved => { saved.second = report("cat") })
+  expect not may_edit_entry("cat", (february, "beans"), saved => { saved.second = report("cat") })
+}
