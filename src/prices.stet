@@ -19,6 +19,9 @@ pub data Change { after: Term, before: Term }
 pub const no_change = Change { after: 1, before: 1 }
 
 pub fn unit_price_change(then: Price, now: Price) -> Change {
+  // The unit price now, which is cents / size, is the one before times the result.
+  claim now.cents * then.size.units * result.before == then.cents * now.size.units * result.after
+
   // A smaller package at the same price is a rise, and so is a higher price for the same package.
   claim if now.cents == then.cents { (result.after > result.before) == (now.size < then.size) }
   claim if now.size == then.size { (result.after > result.before) == (now.cents > then.cents) }
