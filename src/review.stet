@@ -5,7 +5,7 @@ import time { YearMonth }
 import ./entries { Baseline, Entry }
 import ./prices { Change }
 import ./screening
-import ./state { GroupChange, State }
+import ./state { Entries, GroupChange, State }
 
 pub fn find_baseline(state: State, month: YearMonth, product: Str, version: Size) -> Baseline? {
   for row in state.entries.all_with_key(it => it.product, product).reversed() {
@@ -22,25 +22,53 @@ pub fn find_baseline(state: State, month: YearMonth, product: Str, version: Size
 // Every route saves an entry through this, so that its group's review is never out of date.
 pub fn save(edit state: State, month: YearMonth, product: Str, entry: Entry) {
   state.entries.put((month, product), entry)
-  review_group(edit state, month, entry.group)
+  verdicts = new_verdicts(state, month, entry.group)
+  mark_outliers(edit state.entries, month, verdicts)
+  state.group_changes.put((month, entry.group), group_change(state, month, entry.group))
 }
 
-fn review_group(edit state: State, month: YearMonth, group: Str) {
-  var rows = state.entries.all_with_key(it => it.group, (month, group)).to_list()
-  norm = screening.norm(rows.filter_map(((_, entry)) => entry.movement()))
-  var trusted = List<Change>()
-  for (key, saved) in take rows {
-    var entry = saved
-    movement = entry.movement() else continue
-    is_outlier = screening.is_outlier(movement, norm)
-    if is_outlier != entry.is_outlier {
-      entry.is_outlier = is_outlier
-      state.entries.put(key, entry)
-    }
+fn mark_outliers(edit entries: Entries, month: YearMonth, verdicts: [(Text, Bool)]) {
+  claim keeps_reports(old entries, entries, month)
 
+  for (product, is_outlier) in verdicts {
+    invariant keeps_reports(old entries, entries, month)
+
+    _ = entries.update((month, product), entry => { entry.is_outlier = is_outlier })
+  }
+}
+
+// No entry comes or goes, other months are untouched, and so are this month's reports and holds.
+spec fn keeps_reports(before: Entries, after: Entries, month: YearMonth) -> Bool {
+  every key: (YearMonth, Text) {
+    if key.0 == month and before.row(key) is some(was) {
+      after.row(key) is some(now)
+        and now.shop == was.shop
+        and now.first == was.first
+        and now.second == was.second
+        and now.recheck_hold == was.recheck_hold
+    } else {
+      after.row(key) == before.row(key)
+    }
+  }
+}
+
+// Returns each product that has become an outlier or stopped being one, and whether it's one now.
+fn new_verdicts(state: State, month: YearMonth, group: Str) -> List<(Text, Bool)> {
+  rows = state.entries.all_with_key(it => it.group, (month, group)).to_list()
+  norm = screening.norm(rows.filter_map(((_, entry)) => entry.movement()))
+  rows.filter_map((((_, product), entry)) => {
+    is_outlier = screening.is_outlier(try entry.movement(), norm)
+    if is_outlier == entry.is_outlier { none } else { (product, is_outlier) }
+  })
+}
+
+fn group_change(state: State, month: YearMonth, group: Str) -> GroupChange {
+  var trusted = List<Change>()
+  for row in state.entries.all_with_key(it => it.group, (month, group)) {
+    entry = row.value()
+    movement = entry.movement() else continue
     if movement.is_monthly and not entry.is_unconfirmed() { trusted.push(movement.change()) }
   }
 
-  change = GroupChange { mean: prices.mean_change(trusted), products: trusted.size }
-  state.group_changes.put((month, group), change)
+  GroupChange { mean: prices.mean_change(trusted), products: trusted.size }
 }

@@ -56,6 +56,9 @@ pub EntryIndexes is store.Indexes<(YearMonth, Text), Entry> {
   }
 }
 
+// by month and product
+pub type Entries = store.Table<(YearMonth, Text), Entry, store.InMemory, EntryIndexes>
+
 // How a group moved in a month, going by those of its products that had a trusted price in both
 // that month and the one before.
 pub data GroupChange { mean: Change = prices.no_change, products: Size = 0 }
@@ -66,9 +69,7 @@ pub type State {
   pub products: store.Table<Text, Product, store.InMemory, ProductIndexes> = store.Table(),
   pub rounds: store.Table<YearMonth, Round> = store.Table(),
   pub list_holds: store.Table<(YearMonth, Text), Hold> = store.Table(),  // by month and shop
-
-  // by month and product
-  pub entries: store.Table<(YearMonth, Text), Entry, store.InMemory, EntryIndexes> = store.Table(),
+  pub entries: Entries = store.Table(),
 
   // by month and group
   pub group_changes: store.Table<(YearMonth, Text), GroupChange> = store.Table(),
@@ -112,36 +113,42 @@ pub State is saved_state.Stored {
           and old_product?.retired_from == product?.retired_from
       })
 
-    tx.guard_rule("only an analyst changes the catalog", is_analyst or same_catalog)
+    kept_catalog = tx.keeps_rule("only an analyst changes the catalog", is_analyst or same_catalog)
+    proved require kept_catalog
 
     replaced_when_due = products.all_changes(before.products, (_, old_product, product) => {
       earlier = old_product else return true
       product?.descriptions == earlier.descriptions or earlier.needs_replacement()
     })
 
-    tx.guard_rule("a product is replaced only after repeated absences", replaced_when_due)
+    kept_replaced_when_due =
+      tx.keeps_rule("a product is replaced only after repeated absences", replaced_when_due)
+    proved require kept_replaced_when_due
 
     in_order = rounds.all_changes(before.rounds, (_, old_round, round) => {
       is_analyst and (old_round, round) is (none, some(:open)) | (some(:open), some(:closed))
     })
 
-    tx.guard_rule("an analyst opens a round, and then closes it for good", in_order)
+    kept_in_order = tx.keeps_rule("an analyst opens a round, and then closes it for good", in_order)
+    proved require kept_in_order
 
     lists_stay_held = list_holds.all_changes(before.list_holds, (_, old_hold, _) => {
       is_analyst or holds.is_free_for(old_hold, tx.user_id, tx.now)
     })
 
-    tx.guard_rule(
+    kept_lists_stay_held = tx.keeps_rule(
       "only an analyst can take a list from the collector who holds it",
       lists_stay_held,
     )
+    proved require kept_lists_stay_held
 
     reports_stay = entries.all_changes(before.entries, (_, old_entry, entry) => {
       earlier = old_entry else return true
       entry is some(later) and later.keeps_reports_of(earlier)
     })
 
-    tx.guard_rule("a report is never changed or removed", reports_stay)
+    kept_reports_stay = tx.keeps_rule("a report is never changed or removed", reports_stay)
+    proved require kept_reports_stay
 
     only_open = entries.all_changes(
       before.entries,
@@ -151,7 +158,8 @@ pub State is saved_state.Stored {
         before.group_changes,
         ((month, _), _, _) => before.rounds.get(month) == :open,
       )
-    tx.guard_rule("only an open round's figures change", only_open)
+    kept_only_open = tx.keeps_rule("only an open round's figures change", only_open)
+    proved require kept_only_open
 
     by_list_holder = entries.all_changes(before.entries, ((month, _), old_entry, entry) => {
       if old_entry is not none { return true }
@@ -160,7 +168,9 @@ pub State is saved_state.Stored {
         and holds.holder(before.list_holds.get((month, added.shop)), tx.now) == tx.user_id
     })
 
-    tx.guard_rule("a first report comes from the collector who holds the list", by_list_holder)
+    kept_by_list_holder =
+      tx.keeps_rule("a first report comes from the collector who holds the list", by_list_holder)
+    proved require kept_by_list_holder
 
     rechecks_stay_held = entries.all_changes(before.entries, (_, old_entry, entry) => {
       is_analyst
@@ -168,10 +178,11 @@ pub State is saved_state.Stored {
         or holds.is_free_for(old_entry?.recheck_hold, tx.user_id, tx.now)
     })
 
-    tx.guard_rule(
+    kept_rechecks_stay_held = tx.keeps_rule(
       "only an analyst can take a recheck from the collector who holds it",
       rechecks_stay_held,
     )
+    proved require kept_rechecks_stay_held
 
     by_recheck_holder = entries.all_changes(before.entries, (_, old_entry, entry) => {
       if old_entry?.second is not none { return true }
@@ -179,9 +190,10 @@ pub State is saved_state.Stored {
       added.collector == tx.user_id and holds.holder(old_entry?.recheck_hold, tx.now) == tx.user_id
     })
 
-    tx.guard_rule(
+    kept_by_recheck_holder = tx.keeps_rule(
       "a second report comes from the collector who holds the recheck",
       by_recheck_holder,
     )
+    proved require kept_by_recheck_holder
   }
 }
