@@ -1,0 +1,42 @@
+#!/usr/bin/env python3
+"""Takes the largest shop and group through two rounds, with the longest descriptions and the most
+extreme prices, sent on eight connections at once."""
+import sys
+import time
+from concurrent.futures import ThreadPoolExecutor
+
+sys.dont_write_bytecode = True
+from service import Service
+
+MOST_PRODUCTS = 2000
+CHEAPEST = {"price_cents": 1, "size": 1_000_000}
+DEAREST = {"price_cents": 1_000_000_000, "size": 0.001}
+
+with Service() as service, ThreadPoolExecutor(8) as pool:
+    boss, ann = service.boss, service.hire("ann")
+    shop = service.add("shops", name="n" * 200, address="a" * 200)
+    group = service.add("groups", name="n" * 200, unit="g")
+    product = {"shop": shop, "group": group, "description": "d" * 200}
+    products = list(pool.map(lambda _: service.add("products", **product), range(MOST_PRODUCTS)))
+
+    other_shop = service.add("shops", name="Other", address="Street")
+    other_group = service.add("groups", name="Other", unit="g")
+    for extra in ({**product, "shop": other_shop}, {**product, "group": other_group}):
+        refusal = service.call(boss, "POST", "/products", extra, expect=[409])
+        assert refusal["error"] == "too_many_products"
+
+    for month, price, last_report in [("2026-01", CHEAPEST, CHEAPEST), ("2026-02", DEAREST, {"missing": True})]:
+        began = time.monotonic()
+        path = f"/rounds/{month}"
+        service.call(boss, "POST", "/rounds", {"month": month})
+        service.call(ann, "POST", f"{path}/lists/{shop}/claim")
+        assert len(service.call(ann, "GET", f"{path}/lists/{shop}")["items"]) == MOST_PRODUCTS
+        list(pool.map(lambda id: service.call(ann, "POST", f"{path}/reports/{id}", price), products[:-1]))
+        service.call(ann, "POST", f"{path}/reports/{products[-1]}", last_report)
+        service.call(boss, "POST", f"{path}/close")
+        print(f"{month} took {time.monotonic() - began:.1f} s")
+
+    assert len(service.items(boss, "/products")) == MOST_PRODUCTS
+    for id, estimated_from in [(products[0], None), (products[-1], MOST_PRODUCTS - 1)]:
+        point = service.call(boss, "GET", f"/products/{id}/series")["points"][1]
+        assert point["index"] == 1e20 and point.get("estimated_from") == estimated_from, point

@@ -1,0 +1,165 @@
+#!/usr/bin/env python3
+"""Runs three years of a made-up market through the built server, and compares its rechecks,
+replacement requests and series with a plain model of what README.md says."""
+import random
+import statistics
+import sys
+from collections import Counter
+from fractions import Fraction
+
+sys.dont_write_bytecode = True
+from service import Service
+
+MONTHS = [f"{year}-{month:02}" for year in (2023, 2024, 2025) for month in range(1, 13)]
+MISSING = {"missing": True}
+dice = random.Random(1)
+cases_met = Counter()
+
+
+def unit_price(report):
+    return Fraction(report["price_cents"], report["size"])
+
+
+class Product:
+    def __init__(self, service, shop, group):
+        self.id = service.add("products", shop=shop, group=group, description="Coffee")
+        self.group = group
+        self.absences = 0
+        self.index = None
+        self.points = []
+        self.restock()
+
+    def restock(self):
+        self.cents, self.size = dice.randint(200, 2000), dice.randint(200, 900)
+        self.is_gone = False
+        self.last = None  # the month's number, report, index and doubt, when it was last priced
+
+    def on_shelf(self, inflation):
+        self.cents = round(self.cents * inflation * dice.uniform(0.95, 1.05))
+        if dice.random() < 0.05:
+            self.size = round(self.size * dice.uniform(0.7, 0.95))
+        self.is_gone |= dice.random() < 0.04
+        if self.is_gone or dice.random() < 0.1:
+            return MISSING
+        on_sale = dice.random() < 0.1
+        cents = round(self.cents * dice.uniform(0.4, 0.9)) if on_sale else self.cents
+        return {"price_cents": cents, "size": self.size, "on_sale": on_sale}
+
+    def change(self):
+        if self.last and self.report not in (None, MISSING):
+            return unit_price(self.report) / unit_price(self.last[1])
+
+    def is_monthly(self, number):
+        return self.change() and self.last[0] == number - 1 and not self.last[3]
+
+    def sale_step(self):
+        return self.report["on_sale"] - self.last[1]["on_sale"]
+
+
+def is_outlier(product, products, number):
+    if not product.change():
+        return False
+    peers = [
+        peer.change()
+        for peer in products
+        if peer.group == product.group and peer.is_monthly(number) and peer.sale_step() == 0
+    ]
+    medians = [statistics.median_low(peers), statistics.median_high(peers)] if len(peers) >= 3 else [1]
+    least = Fraction(1, 2) if product.sale_step() > 0 else Fraction(4, 5)
+    most = 2 if product.sale_step() < 0 else Fraction(5, 4)
+    return not all(least <= product.change() / median <= most for median in medians)
+
+
+def collect(service, collector, products, month):
+    inflation = dice.choice([1, 1.01, 1.02, 0.98, 1.3])
+    for product in dice.sample(products, len(products)):
+        if product.absences >= 3 and dice.random() < 0.7:
+            path = f"/rounds/{month}/replacements/{product.id}"
+            service.call(collector, "POST", path, {"description": "Other coffee"})
+            product.restock()
+            product.absences = 0
+        product.truth = product.on_shelf(inflation)
+        product.report = product.second = None
+        if dice.random() < 0.03:
+            continue
+        product.report = product.first = product.truth
+        if product.truth != MISSING and dice.random() < 0.05:
+            product.report = product.first = {**product.truth, "price_cents": product.cents * 10}
+        service.call(collector, "POST", f"/rounds/{month}/reports/{product.id}", product.first)
+        product.absences = product.absences + 1 if product.first == MISSING else 0
+
+
+def recheck(service, collector, products, month, number):
+    while True:
+        due = [each for each in products if not each.second and is_outlier(each, products, number)]
+        offered = service.items(collector, f"/rounds/{month}/rechecks")
+        assert {item["product"] for item in offered} == {each.id for each in due}, month
+        if not due or dice.random() < 0.1:
+            return
+        product = dice.choice(due)
+        product.second = MISSING if dice.random() < 0.1 else product.truth
+        service.call(collector, "POST", f"/rounds/{month}/rechecks/{product.id}/claim")
+        service.call(collector, "POST", f"/rounds/{month}/rechecks/{product.id}/report", product.second)
+        if product.second != MISSING:
+            product.report = product.second
+        cases_met["recheck"] += 1
+
+
+def publish(products, month, number):
+    doubted = {
+        each
+        for each in products
+        if each.second == MISSING or (is_outlier(each, products, number) and each.second != each.first)
+    }
+    trusted = [(each.group, each.change()) for each in products if each.is_monthly(number) and each not in doubted]
+    for product in products:
+        is_priced = product.report not in (None, MISSING)
+        if product.index is None and not is_priced:
+            continue
+        point = {"month": month, "basis": "observed", "estimated": False}
+        if product.index is None:
+            product.index = 100
+        elif product.change():
+            product.index = product.last[2] * product.change()
+        else:
+            peers = [change for group, change in trusted if group == product.group]
+            product.index *= statistics.geometric_mean(peers) if peers else 1
+            basis = "replacement" if is_priced else "missing" if product.report else "not_collected"
+            point.update(basis=basis, estimated=True, estimated_from=len(peers))
+        if is_priced:
+            point.update(product.report, unconfirmed=product in doubted)
+            product.last = (number, product.report, product.index, product in doubted)
+        product.points.append((product.index, point))
+        cases_met[point["basis"]] += 1
+    cases_met["unconfirmed"] += len(doubted)
+
+
+with Service() as service:
+    ann, bob = service.hire("ann"), service.hire("bob")
+    shops = [service.add("shops", name="Shop", address="Street") for _ in range(3)]
+    products = []
+    for count in (1, 3, 4, 12):
+        group = service.add("groups", name="Coffee", unit="g")
+        products += [Product(service, dice.choice(shops), group) for _ in range(count)]
+
+    for number, month in enumerate(MONTHS):
+        service.call(service.boss, "POST", "/rounds", {"month": month})
+        for shop in shops:
+            service.call(ann, "POST", f"/rounds/{month}/lists/{shop}/claim")
+        collect(service, ann, products, month)
+        recheck(service, bob, products, month, number)
+        service.call(service.boss, "POST", f"/rounds/{month}/close?force=true")
+        publish(products, month, number)
+        requested = {item["id"] for item in service.items(service.boss, "/replacements")}
+        assert requested == {each.id for each in products if each.absences >= 3}, month
+
+    service.kill()
+    service.start()
+    for product in products:
+        points = service.call(service.boss, "GET", f"/products/{product.id}/series")["points"]
+        for point, (index, expected) in zip(points, product.points, strict=True):
+            assert abs(point.pop("index") - index) < 0.0000501, (point, float(index))
+            point.pop("description", None)
+            assert point == expected, (point, expected)
+
+assert len(cases_met) == 6 and min(cases_met.values()) >= 5, cases_met
