@@ -1,3 +1,113 @@
 # Price Collectors' Rounds
 
-An HTTP service for a consumer price index team. SPEC.md says what it's for.
+An HTTP service for a consumer price index team. Each month, collectors claim a shop's list and report
+what's on the shelf. The service sends surprising prices to a second collector, asks for a replacement
+when a product has gone, and gives analysts a linked series for each product.
+
+## Running it
+
+    stet build
+    ADMIN_NAME=boss ADMIN_PASSWORD='a long password' tmp/main
+
+It listens on `HOST` and `PORT` (127.0.0.1:8080), and keeps its data in the folder `DATA` (./data).
+The two `ADMIN_` settings create the first account. In another shell, this follows a bag of coffee that
+shrinks:
+
+```sh
+call() { curl -s "127.0.0.1:8080$2" -H "Authorization: Bearer $1" ${3:+--json "$3"}; echo; }
+field() { sed "s/.*\"$1\":\"\([^\"]*\)\".*/\1/"; }
+log_in() { curl -s 127.0.0.1:8080/login --json "$1" | field token; }
+
+boss=$(log_in '{"name":"boss","password":"a long password"}')
+call $boss /people '{"name":"ann","password":"another password","role":"collector"}'
+ann=$(log_in '{"name":"ann","password":"another password"}')
+shop=$(call $boss /shops '{"name":"Corner Shop","address":"1 High Street"}' | field id)
+group=$(call $boss /groups '{"name":"Coffee","unit":"g"}' | field id)
+beans=$(call $boss /products '{"shop":"'$shop'","group":"'$group'","description":"Beans"}' | field id)
+
+round() {
+  call $boss /rounds '{"month":"'$1'"}'
+  call $ann /rounds/$1/lists/$shop/claim '{}'
+  call $ann /rounds/$1/reports/$beans "$2"
+  call $boss /rounds/$1/close '{}'
+}
+round 2026-01 '{"price_cents":799,"size":500}'
+round 2026-02 '{"price_cents":799,"size":450}'
+round 2026-03 '{"missing":true}'
+call $boss /products/$beans/series  # 100.0000, 111.1111, and then 111.1111 as an estimate
+```
+
+## How it works
+- **Rounds** go month by month, one at a time. The first may be in any month that has begun.
+- **A claim** on a list or a recheck lasts 48 hours, and claiming again renews it.
+- **A report** is `{"price_cents": 799, "size": 500, "on_sale": true}` or `{"missing": true}`. The size
+  is in the group's unit, and `on_sale` may be left out. A report is final: to put a slip right, ask
+  for a recheck.
+- **An outlier** is a change in unit price that differs from its group's median change by a factor of
+  more than 1.25, or 2 where a sale beginning or ending explains it. Until the group has three changes,
+  the median is taken to be no change. Anyone but the first collector can claim the recheck. Both
+  reports are kept, and the second price counts.
+- **A price is `unconfirmed`** if its recheck wasn't done or didn't find the product, or if it's still
+  an outlier and the two collectors disagree. It stays in its own series, but not in its group's mean.
+- **Three absences in a row** put `needs_replacement` on the shop's list. The list's holder names a
+  replacement, and the product's next report is about that.
+- **A series** starts at 100 and follows the unit price through the closed months. Each point has a
+  `basis`. If that's `missing`, `not_collected` or `replacement` (a replacement's first month), the
+  point is `estimated`: the index moves by the geometric mean of the group's changes, or stays flat if
+  `estimated_from` is 0. Only the index is ever estimated, and never a price.
+
+## Routes
+Send the login's `token` as a bearer token. Roles are `collector` (0), `analyst` (1) and `admin` (2),
+and each may do all that a lower one may. Lists take `limit` and `from`, and return `items` and `next`,
+which is the next page's `from`. Errors look like `{"error": "not_claimed", "message": "…"}`. A report
+or other write that may be retried can carry an `Idempotency-Key` header.
+
+| Route | Who | What |
+|-|-|-|
+| `POST /login`, `GET /healthz` | anyone | Log in with `name` and `password`; check readiness |
+| `POST /logout`, `POST /password` | collector | The latter takes `old_password` and `password` |
+| `POST /people`, `GET /people` | analyst | `name`, `password`, and a `role` up to their own |
+| `POST /people/:id/disable` | analyst | Shut out someone of a lower role |
+| `POST /shops` | analyst | `name`, `address` |
+| `POST /groups`, `GET /groups` | analyst | `name`, and a `unit` of `g`, `ml`, `m` or `piece` |
+| `POST /products`, `GET /products` | analyst | `shop`, `group`, `description` |
+| `POST /products/:id/retire` | analyst | Stop following it |
+| `GET /products/:id/series` | analyst | Its linked series |
+| `GET /products/:id/reports` | analyst | All that was reported, including this month |
+| `GET /replacements` | analyst | The products that need one |
+| `POST /rounds` | analyst | Open a `month`, such as `2026-01` |
+| `POST /rounds/:month/close` | analyst | Close it for good. With reports or rechecks due, add `?force=true` |
+| `GET /shops`, `GET /rounds` | collector | The shops; the rounds, latest first |
+| `GET /rounds/:month/lists` | collector | Each shop's progress, and who has claimed it |
+| `GET /rounds/:month/lists/:shop` | collector | The shop's products |
+| `POST`, `DELETE /rounds/:month/lists/:shop/claim` | collector | Claim or release. An analyst can release anyone's |
+| `POST /rounds/:month/reports/:product` | list's holder | A report |
+| `POST /rounds/:month/replacements/:product` | list's holder | The replacement's `description` |
+| `GET /rounds/:month/rechecks` | collector | The rechecks that are due |
+| `POST /rounds/:month/rechecks/:product` | its reporter, analyst | Ask for a recheck |
+| `POST`, `DELETE /rounds/:month/rechecks/:product/claim` | collector | Claim or release, as for a list |
+| `POST /rounds/:month/rechecks/:product/report` | recheck's holder | The second report |
+
+## What's proved, and what's tested
+**Proved of every route,** trusting the store's library, and also checked at each write:
+- A saved report is never changed or removed.
+- A report is saved under the name of whoever holds its list or recheck, and only an analyst can take
+  away a claim that hasn't lapsed.
+- A closed round is never reopened, and its reports and group means never change.
+- Only an analyst adds shops, groups and products, retires products, and opens or closes rounds.
+- A product is replaced only once its count of absences is three. The counting is only tested.
+
+**Proved of the step that adds a month to a series,** for all prices and sizes:
+- From one price of a product to its next, the index moves by exactly the change in unit price. So a
+  smaller package at the same price raises it, though a tiny rise may not show in four places.
+- A replacement joins at the level that a gap would have had, whatever it costs, and the index stays
+  there the next month if its price does.
+- A level is marked as an estimate exactly when there's no price, or it's a replacement's first. It
+  then moves by exactly the group change that it's given.
+
+**Checked at run time:** an entry's two reports are from different people.
+
+**Only tested:** reading a report from its request, finding outliers, the group means, feeding the
+right months to that step and rounding its levels, who may read what, races and crashes.
+test/model.py compares three made-up years with a plain model, and test/largest.py runs the largest
+shop and group.
