@@ -122,7 +122,6 @@ pub proof fn smaller_package_is_a_rise(
     chain.next(then, group).level,
   )
 
-  index_follows_unit_price(chain, then, now, group, later_group)
   a_larger_term_raises(
     chain.next(then, group).level,
     chain.next(then, group).next(now, later_group).level,

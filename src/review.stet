@@ -31,8 +31,6 @@ fn mark_outliers(edit entries: Entries, month: YearMonth, verdicts: [(Text, Bool
   claim keeps_reports(old entries, entries, month)
 
   for (product, is_outlier) in verdicts {
-    invariant keeps_reports(old entries, entries, month)
-
     _ = entries.update((month, product), entry => { entry.is_outlier = is_outlier })
   }
 }
