@@ -2,6 +2,7 @@
 // are worked out when a series is read.
 import ./holds { Hold }
 import ./prices { Price }
+import ./products { Product }
 import ./screening { Movement }
 
 // `price` is none if the product was missing.
@@ -52,4 +53,19 @@ pub fn Entry.is_unconfirmed(self) -> Bool {
 
 pub fn Entry.keeps_reports_of(self, earlier: Entry) -> Bool {
   @first == earlier.first and (earlier.second is none or @second == earlier.second)
+}
+
+// Whether it's about the product as a shop's list shows it now.
+pub fn Entry.is_about(self, product: Product) -> Bool {
+  @shop == product.shop
+    and @group == product.group
+    and @version == product.descriptions.size - 1
+    and product.retired_from is none
+}
+
+pub fn Entry.keeps_subject_of(self, earlier: Entry) -> Bool {
+  @shop == earlier.shop
+    and @group == earlier.group
+    and @version == earlier.version
+    and @baseline == earlier.baseline
 }

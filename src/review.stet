@@ -35,15 +35,11 @@ fn mark_outliers(edit entries: Entries, month: YearMonth, verdicts: [(Text, Bool
   }
 }
 
-// No entry comes or goes, other months are untouched, and so are this month's reports and holds.
+// No entry comes or goes, other months are untouched, and this month only `is_outlier` changes.
 spec fn keeps_reports(before: Entries, after: Entries, month: YearMonth) -> Bool {
   every key: (YearMonth, Text) {
     if key.0 == month and before.row(key) is some(was) {
-      after.row(key) is some(now)
-        and now.shop == was.shop
-        and now.first == was.first
-        and now.second == was.second
-        and now.recheck_hold == was.recheck_hold
+      after.row(key) is some(now) and now == Entry { ..was, is_outlier: now.is_outlier }
     } else {
       after.row(key) == before.row(key)
     }

@@ -75,6 +75,25 @@ test "a replacement joins without a change of its own, whatever it costs" with s
   })
 }
 
+test "a recheck is about the original, even once its replacement is named" with scenarios {
+  with_server(() => {
+    team = Team()
+    beans = team.track("Beans")
+    team.run_round("2026-01", [beans], [priced(400)])
+    for month in ["2026-02", "2026-03"] { team.run_round(month, [beans], [missing]) }
+    team.collect("2026-04", [beans], [missing])
+    expect team.replace("2026-04", beans, "Decaf").status() == 201
+    expect team.boss.post("/rounds/2026-04/rechecks/{beans}", "").text_at("description") == "Beans"
+    team.recheck("2026-04", beans, priced(400))
+    expect team.close("2026-04").status() == 200
+
+    team.run_round("2026-05", [beans], [priced(480)])
+    expect outline(team, beans).ends_with("100.0000 observed, 100.0000 replacement")
+    expect fetch(team, beans).text_at("points.3.description") == "Beans"
+    expect fetch(team, beans).text_at("points.4.description") == "Decaf"
+  })
+}
+
 test "the second collector's price counts, in the series and in the group" with scenarios {
   with_server(() => {
     team = Team()

@@ -150,6 +150,17 @@ pub State is saved_state.Stored {
     kept_reports_stay = tx.keeps_rule("a report is never changed or removed", reports_stay)
     proved require kept_reports_stay
 
+    // The series tells a switch from a price change by an entry's version alone.
+    tied_to_product = entries.all_changes(before.entries, ((_, id), old_entry, entry) => {
+      later = entry else return true
+      if old_entry is some(earlier) { return later.keeps_subject_of(earlier) }
+      before.products.get(id) is some(product) and later.is_about(product)
+    })
+
+    kept_tied_to_product =
+      tx.keeps_rule("an entry is about the version that was on the list", tied_to_product)
+    proved require kept_tied_to_product
+
     only_open = entries.all_changes(
       before.entries,
       ((month, _), _, _) => before.rounds.get(month) == :open,

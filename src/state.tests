@@ -1,6 +1,6 @@
 // These break each rule in `State.rules` on purpose. The routes never do, so nothing else would
 // notice if a rule were weakened.
-import ./entries { Report }
+import ./entries { Baseline, Report }
 import ./prices { Cents, Price }
 
 const january = YearMonth { year: 2026, month: 1 }
@@ -14,13 +14,21 @@ fn entry(collector: Str) -> Entry {
   Entry { shop: "shop", group: "group", version: 0, baseline: none, first: report(collector) }
 }
 
+fn listed(descriptions: List<Label>) -> Product {
+  Product { shop: "shop", group: "group", descriptions }
+}
+
 fn hold(collector: Str) -> Hold { Hold { collector, until: Moment.epoch() + 1h } }
 
 // January is closed. In February, Ann holds the list, Bob holds the recheck of her report on the
-// beans, and he has rechecked the tea.
+// beans, and he has rechecked the tea. The rice, the milk that replaced the cream, and the retired
+// salt have no report.
 fn sample() -> State {
   var state = State {}
-  state.products.put("beans", Product { shop: "shop", group: "group", descriptions: ["Beans"] })
+  state.products.put("beans", listed(["Beans"]))
+  state.products.put("rice", listed(["Rice"]))
+  state.products.put("milk", listed(["Cream", "Milk"]))
+  state.products.put("salt", Product { ..listed(["Salt"]), retired_from: february })
   state.rounds.put(january, :closed)
   state.rounds.put(february, :open)
   state.list_holds.put((february, "shop"), hold("ann"))
@@ -88,6 +96,28 @@ test "a report is never changed or removed" {
   expect not is_allowed(person, state => state.entries.remove((february, "beans")))
 }
 
+fn may_add_entry(id: Str, added: Entry) -> Bool {
+  is_allowed("ann", state => state.entries.put((february, id), added))
+}
+
+test "a new entry is about the version that's on the list" {
+  expect may_add_entry("milk", Entry { ..entry("ann"), version: 1 })
+  expect not may_add_entry("milk", Entry { ..entry("ann"), version: each(0, 2) })
+  expect not may_add_entry("rice", Entry { ..entry("ann"), group: "other" })
+  expect not may_add_entry(each("salt", "nothing"), entry("ann"))
+}
+
+test "what an entry is about never changes" {
+  person = each("bob", "ada")
+  key = (february, "beans")
+  expect not may_edit_entry(person, key, saved => { saved.version = 1 })
+  expect not may_edit_entry(person, key, saved => { saved.shop = "other" })
+  expect not may_edit_entry(person, key, saved => { saved.group = "other" })
+  expect not may_edit_entry(person, key, saved => {
+    saved.baseline = Baseline { price: Price { cents: 1, size: 1 }, is_monthly: true }
+  })
+}
+
 test "only an open round's figures change" {
   (month, may) = each((february, true), (january, false))
   expect may_edit_entry("ada", (month, "beans"), saved => { saved.is_outlier = true }) == may
@@ -96,9 +126,9 @@ test "only an open round's figures change" {
 }
 
 test "a report comes from the collector who holds the work, under their own name" {
-  expect is_allowed("ann", state => state.entries.put((february, "new"), entry("ann")))
-  expect not is_allowed("ann", state => state.entries.put((february, "new"), entry("bob")))
-  expect not is_allowed("bob", state => state.entries.put((february, "new"), entry("bob")))
+  expect is_allowed("ann", state => state.entries.put((february, "rice"), entry("ann")))
+  expect not is_allowed("ann", state => state.entries.put((february, "rice"), entry("bob")))
+  expect not is_allowed("bob", state => state.entries.put((february, "rice"), entry("bob")))
 
   expect may_edit_entry("bob", (february, "beans"), saved => { saved.second = report("bob") })
   expect not may_edit_entry("bob", (february, "beans"), saved => { saved.second = report("cat") })
