@@ -20,6 +20,12 @@ pub fn Product.description(self) -> Text { @descriptions[@version()] }
 
 pub fn Product.needs_replacement(self) -> Bool { @absences >= absences_before_replacement }
 
+pub fn Product.keeps_history_of(self, earlier: Product) -> Bool {
+  @shop == earlier.shop
+    and @group == earlier.group
+    and @descriptions.first_items(earlier.descriptions.size) == earlier.descriptions
+}
+
 pub fn Product.check_followed(self) {
   if @retired_from is not none {
     fail error.conflict("That product is retired.", code: "retired")

@@ -128,6 +128,27 @@ test "an unconfirmed price stays in its own series, and spoils no estimate" with
   })
 }
 
+test "closed months read the same after a replacement and a retirement" with scenarios {
+  with_server(() => {
+    team = Team()
+    products = team.track_since_january(2)
+    for month in ["2026-02", "2026-03", "2026-04"] {
+      team.run_round(month, products, [missing, priced(1_100)])
+    }
+
+    published = products.map(product => fetch(team, product).body)
+    team.begin("2026-05")
+    expect team.replace("2026-05", products[0], "Decaf").status() == 201
+    expect team.report("2026-05", products[0], priced(480)).status() == 201
+    expect team.boss.post("/products/{products[1]}/retire", "").status() == 200
+    expect products.map(product => fetch(team, product).body) == published
+
+    expect team.close("2026-05").status() == 200
+    expect fetch(team, products[0]).body.starts_with(published[0].trim_suffix("]}") + ",")
+    expect fetch(team, products[1]).body == published[1]
+  })
+}
+
 test "a series has the closed months from its first price on, and they outlast a power loss"
     with scenarios {
   with_server(() => {

@@ -98,6 +98,15 @@ pub fn State.check_open(self, month: YearMonth) {
   }
 }
 
+fn State.is_after_closed_rounds(self, month: YearMonth) -> Bool {
+  @rounds.all().to_list().all(((other, round)) => round is :open or other < month)
+}
+
+fn State.is_next_round(self, month: YearMonth) -> Bool {
+  (latest, round) = @rounds.all().to_list().last() else return true
+  round is :closed and latest < month
+}
+
 pub State is saved_state.Stored {
   keeps_members = true
 
@@ -125,12 +134,54 @@ pub State is saved_state.Stored {
       tx.keeps_rule("a product is replaced only after repeated absences", replaced_when_due)
     proved require kept_replaced_when_due
 
+    // A closed month's point also depends on its product's row, and on its group's unit.
+    history_stays = products.all_changes(before.products, (_, old_product, product) => {
+      earlier = old_product else return true
+      product is some(later) and later.keeps_history_of(earlier)
+    })
+
+    kept_history_stays = tx.keeps_rule(
+      "a product keeps its shop, its group and its earlier descriptions",
+      history_stays,
+    )
+    proved require kept_history_stays
+
+    units_stay = groups.all_changes(before.groups, (_, old_group, group) => {
+      old_group is none or group?.unit == old_group?.unit
+    })
+
+    kept_units_stay = tx.keeps_rule("a group keeps its unit", units_stay)
+    proved require kept_units_stay
+
+    retired_ahead = products.all_changes(before.products, (id, old_product, product) => {
+      if product?.retired_from == old_product?.retired_from { return true }
+      month = product?.retired_from else return false
+      old_product?.retired_from is none
+        and after.is_after_closed_rounds(month)
+        and not entries.has((month, id))
+    })
+
+    kept_retired_ahead = tx.keeps_rule(
+      "a product is retired once, from a month that isn't closed and has no report on it",
+      retired_ahead,
+    )
+    proved require kept_retired_ahead
+
     in_order = rounds.all_changes(before.rounds, (_, old_round, round) => {
       is_analyst and (old_round, round) is (none, some(:open)) | (some(:open), some(:closed))
     })
 
     kept_in_order = tx.keeps_rule("an analyst opens a round, and then closes it for good", in_order)
     proved require kept_in_order
+
+    // A series links each month to those before it, so an earlier round would move closed ones.
+    opened_last = rounds.all_changes(before.rounds, (month, old_round, _) => {
+      old_round is not none or before.is_next_round(month)
+    })
+
+    kept_opened_last =
+      tx.keeps_rule("a round opens after the latest, once that's closed", opened_last)
+    proved require kept_opened_last
 
     lists_stay_held = list_holds.all_changes(before.list_holds, (_, old_hold, _) => {
       is_analyst or holds.is_free_for(old_hold, tx.user_id, tx.now)

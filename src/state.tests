@@ -3,8 +3,10 @@
 import ./entries { Baseline, Report }
 import ./prices { Cents, Price }
 
+const december = YearMonth { year: 2025, month: 12 }
 const january = YearMonth { year: 2026, month: 1 }
 const february = YearMonth { year: 2026, month: 2 }
+const march = YearMonth { year: 2026, month: 3 }
 
 fn report(collector: Str, cents: Cents = 500) -> Report {
   Report { collector, at: Moment.epoch(), price: Price { cents, size: 1 } }
@@ -21,13 +23,14 @@ fn listed(descriptions: List<Label>) -> Product {
 fn hold(collector: Str) -> Hold { Hold { collector, until: Moment.epoch() + 1h } }
 
 // January is closed. In February, Ann holds the list, Bob holds the recheck of her report on the
-// beans, and he has rechecked the tea. The rice, the milk that replaced the cream, and the retired
-// salt have no report.
+// beans, and he has rechecked the tea. The rice and the retired salt have no report, and nor has
+// the milk, which replaced the cream and needs a replacement itself.
 fn sample() -> State {
   var state = State {}
+  state.groups.put("group", Group { name: "Food", unit: :g })
   state.products.put("beans", listed(["Beans"]))
   state.products.put("rice", listed(["Rice"]))
-  state.products.put("milk", listed(["Cream", "Milk"]))
+  state.products.put("milk", Product { ..listed(["Cream", "Milk"]), absences: 3 })
   state.products.put("salt", Product { ..listed(["Salt"]), retired_from: february })
   state.rounds.put(january, :closed)
   state.rounds.put(february, :open)
@@ -40,7 +43,10 @@ fn sample() -> State {
 
 // Ada is the only analyst.
 fn is_allowed(person: Str, make_edit: fn(edit State)) -> Bool {
-  before = sample()
+  is_allowed_in(sample(), person, make_edit)
+}
+
+fn is_allowed_in(before: State, person: Str, make_edit: fn(edit State)) -> Bool {
   var after = copy before
   var tx = saved_state.fake_tx(person, Moment.epoch(), if person == "ada" { 1 } else { 0 })
   make_edit(edit after)
@@ -52,8 +58,8 @@ fn may_edit_entry(person: Str, key: (YearMonth, Text), make_edit: fn(edit Entry)
   is_allowed(person, state => { expect state.entries.update(key, make_edit) })
 }
 
-fn may_edit_beans(person: Str, make_edit: fn(edit Product)) -> Bool {
-  is_allowed(person, state => { expect state.products.update("beans", make_edit) })
+fn may_edit_product(person: Str, id: Str, make_edit: fn(edit Product)) -> Bool {
+  is_allowed(person, state => { expect state.products.update(id, make_edit) })
 }
 
 test "only an analyst changes the catalog" {
@@ -62,11 +68,37 @@ test "only an analyst changes the catalog" {
     == may
   expect is_allowed(person, state => state.groups.put("new", Group { name: "a", unit: :g })) == may
   expect is_allowed(person, state => state.products.put("new", state.known_product("beans"))) == may
-  expect may_edit_beans(person, product => { product.retired_from = february }) == may
+  expect may_edit_product(person, "rice", product => { product.retired_from = february }) == may
 }
 
 test "a product is replaced only after repeated absences" {
-  expect not may_edit_beans(each("ann", "ada"), product => product.descriptions.push("Decaf"))
+  (id, may) = each(("milk", true), ("beans", false))
+  expect may_edit_product(each("ann", "ada"), id, product => product.descriptions.push("New"))
+    == may
+}
+
+test "a product keeps its shop, its group and its earlier descriptions" {
+  descriptions: List<Label> = each(["Oats", "Milk"], ["Cream", "Oats"], ["Cream"], ["A", "B", "C"])
+  expect not may_edit_product("ada", "milk", product => { product.descriptions = descriptions })
+  expect not may_edit_product("ada", "milk", product => { product.group = "other" })
+  expect not may_edit_product("ada", "milk", product => { product.shop = "other" })
+  expect not is_allowed("ada", state => state.products.remove("milk"))
+}
+
+test "a group keeps its unit" {
+  (unit, may) = each((Unit.g, true), (Unit.ml, false))
+  expect is_allowed("ada", state => state.groups.put("group", Group { name: "New", unit })) == may
+  expect not is_allowed("ada", state => state.groups.remove("group"))
+}
+
+test "a product is retired once, from a month that isn't closed and has no report on it" {
+  for month in [december, january] {
+    expect not may_edit_product("ada", "rice", product => { product.retired_from = month })
+  }
+
+  expect not may_edit_product("ada", "beans", product => { product.retired_from = february })
+  expect not may_edit_product("ada", "salt", product => { product.retired_from = march })
+  expect not may_edit_product("ada", "salt", product => { product.retired_from = none })
 }
 
 test "an analyst opens a round, and then closes it for good" {
@@ -74,6 +106,16 @@ test "an analyst opens a round, and then closes it for good" {
   expect not is_allowed("ann", state => state.rounds.put(february, :closed))
   expect not is_allowed("ada", state => state.rounds.put(january, :open))
   expect not is_allowed("ada", state => state.rounds.remove(january))
+}
+
+test "a round opens after the latest, once that's closed" {
+  expect not is_allowed("ada", state => state.rounds.put(march, :open))
+
+  var all_closed = sample()
+  all_closed.rounds.put(february, :closed)
+  expect is_allowed_in(all_closed, "ada", state => state.rounds.put(march, :open))
+  expect not is_allowed_in(all_closed, "ann", state => state.rounds.put(march, :open))
+  expect not is_allowed_in(all_closed, "ada", state => state.rounds.put(december, :open))
 }
 
 test "only an analyst can take work from the collector who holds it" {
