@@ -1,6 +1,9 @@
 // A service that sends price collectors to shops, and links their reports into a series for each
 // product. NOTES.md lists the rules that must always hold.
 
+// So the `where` of every type is proved, including that nobody rechecks their own report.
+must only panic explicitly
+
 import cores
 import settings
 import system

@@ -18,6 +18,11 @@ pub fn Product.version(self) -> Size { @descriptions.size - 1 }
 
 pub fn Product.description(self) -> Text { @descriptions[@version()] }
 
+// For a version that came from one of its entries.
+pub fn Product.description_of(self, version: Size) -> Text {
+  @descriptions.get(version) else panic("a description is never removed")
+}
+
 pub fn Product.needs_replacement(self) -> Bool { @absences >= absences_before_replacement }
 
 pub fn Product.keeps_history_of(self, earlier: Product) -> Bool {

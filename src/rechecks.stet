@@ -38,7 +38,7 @@ fn view(state: State, product: Str, entry: Entry, now: Moment) -> RecheckView {
   claimed_by = holds.holder(entry.recheck_hold, now)
   RecheckView {
     product,
-    description: tracked.descriptions[entry.version],
+    description: tracked.description_of(entry.version),
     unit: state.unit_of(tracked),
     shop: entry.shop,
     shop_name: shop.name,

@@ -95,6 +95,16 @@ test "a recheck is done once, by a second collector who has claimed it" with sce
   })
 }
 
+test "an analyst can't recheck their own report either" with scenarios {
+  with_server(() => {
+    team = Team()
+    path = set_up_outlier(Team { ..team, ann: team.boss })
+    expect is_refused(team.boss.post("{path}/claim", ""), 403, "own_report")
+    expect team.bob.post("{path}/claim", "").status() == 200
+    expect is_refused(team.boss.post("{path}/report", priced(10_000)), 403, "own_report")
+  })
+}
+
 test "of two people who claim a recheck at once, one gets it" with scenarios {
   with_server(() => {
     team = Team()

@@ -107,7 +107,7 @@ fn history(_: Staff<Text>, request: Request, id: Str, wanted: Wanted) -> Page<En
     page = rows.page(wanted.from, wanted.limit, ((month, _), entry) => {
       EntryView {
         month,
-        description: product.descriptions[entry.version],
+        description: product.description_of(entry.version),
         first: report_view(entry.first),
         second: entry.second.map(second => report_view(second)),
         outlier: entry.is_outlier,

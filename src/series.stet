@@ -50,7 +50,7 @@ fn series_of(state: State, id: Str) -> Series {
       Chain.start(seen else continue)
     }
 
-    description = entry.map(found => product.descriptions[found.version])
+    description = entry.map(found => product.description_of(found.version))
     points.push(point(month, chain, entry, description, group))
     so_far = chain
   }

@@ -246,6 +246,17 @@ pub State is saved_state.Stored {
     )
     proved require kept_rechecks_stay_held
 
+    // Entry's `where` rules out their second report. A hold would still keep the others from it.
+    held_by_another = entries.all_changes(before.entries, (_, old_entry, entry) => {
+      later = entry else return true
+      later.recheck_hold == old_entry?.recheck_hold
+        or later.recheck_hold?.collector != later.first.collector
+    })
+
+    kept_held_by_another =
+      tx.keeps_rule("nobody claims the recheck of their own report", held_by_another)
+    proved require kept_held_by_another
+
     by_recheck_holder = entries.all_changes(before.entries, (_, old_entry, entry) => {
       if old_entry?.second is not none { return true }
       added = entry?.second else return true

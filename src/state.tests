@@ -176,3 +176,10 @@ test "a report comes from the collector who holds the work, under their own name
   expect not may_edit_entry("bob", (february, "beans"), saved => { saved.second = report("cat") })
   expect not may_edit_entry("cat", (february, "beans"), saved => { saved.second = report("cat") })
 }
+
+test "nobody claims the recheck of their own report" {
+  (holder, may) = each(("cat", true), ("ann", false))
+  expect may_edit_entry("ada", (february, "beans"), saved => { saved.recheck_hold = hold(holder) })
+    == may
+  expect may_add_entry("rice", Entry { ..entry("ann"), recheck_hold: hold(holder) }) == may
+}
