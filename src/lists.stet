@@ -16,7 +16,7 @@ pub fn add_routes(edit router: http.Router<Text>) {
   router.write("DELETE /rounds/:month/lists/:shop/claim", release)
 }
 
-data Summary is Json {
+pub data Summary is Json {
   shop: Text,
   name: Text,
   address: Text,
@@ -27,7 +27,7 @@ data Summary is Json {
 }
 
 // A list has no prices, so that a collector has to read each from the shelf.
-data Item is Json {
+pub data Item is Json {
   product: Text,
   description: Text,
   unit: Unit,
@@ -35,9 +35,9 @@ data Item is Json {
   needs_replacement: Bool,
 }
 
-data ListView is Json { list: Summary, items: List<Item> }
+pub data ListView is Json { list: Summary, items: List<Item> }
 
-fn summary(state: State, month: YearMonth, shop: Str, now: Moment) -> Summary {
+pub fn summary(state: State, month: YearMonth, shop: Str, now: Moment) -> Summary {
   found = error.found(state.shops.get(shop))
   hold = state.list_holds.get((month, shop))
   claimed_by = holds.holder(hold, now)
@@ -69,22 +69,22 @@ fn list_all(
 
 fn show(_: SignedIn<Text>, request: Request, month: YearMonth, shop: Str) -> ListView {
   now = Clock.now()
-  database.read(request, state => {
-    state.check_open(month)
-    var items = List<Item>()
-    for row in state.products.all_with_key(it => it.shop, shop) {
-      product = row.value()
-      items.push(Item {
-        product: row.key(),
-        description: product.description(),
-        unit: state.unit_of(product),
-        reported: state.entries.has((month, row.key())),
-        needs_replacement: product.needs_replacement(),
-      })
-    }
+  database.read(request, state => view(state, month, shop, now))
+}
 
-    ListView { list: summary(state, month, shop, now), items }
+// privacy.stet proves that this doesn't depend on any price.
+pub fn view(state: State, month: YearMonth, shop: Str, now: Moment) -> ListView {
+  state.check_open(month)
+  products = state.products.all_with_key(it => it.shop, shop).to_list()
+  items = products.map(((id, product)) => Item {
+    product: id,
+    description: product.description(),
+    unit: state.unit_of(product),
+    reported: state.entries.has((month, id)),
+    needs_replacement: product.needs_replacement(),
   })
+
+  ListView { list: summary(state, month, shop, now), items }
 }
 
 fn claim_list(caller: SignedIn<Text>, request: Request, month: YearMonth, shop: Str) -> Response {

@@ -15,6 +15,7 @@ import server/saved_state
 import ./accounts
 import ./catalog
 import ./lists
+import ./privacy
 import ./rechecks
 import ./replacements
 import ./reports

@@ -21,7 +21,7 @@ pub fn add_routes(edit router: http.Router<Text>) {
 }
 
 // The second collector isn't told the first price, so they can't just agree with it.
-data RecheckView is Json {
+pub data RecheckView is Json {
   product: Text,
   description: Text,
   unit: Unit,
@@ -32,7 +32,7 @@ data RecheckView is Json {
   claimed_until: Moment?,
 }
 
-fn view(state: State, product: Str, entry: Entry, now: Moment) -> RecheckView {
+pub fn view(state: State, product: Str, entry: Entry, now: Moment) -> RecheckView {
   tracked = state.known_product(product)
   shop = state.shops.get(entry.shop) else panic("a shop is never removed")
   claimed_by = holds.holder(entry.recheck_hold, now)
