@@ -138,25 +138,50 @@ fn report(
   product: Str,
   new: NewReport,
 ) -> Response {
+  claim before save_second(_, in_month, of_product, second) {
+    in_month == month and of_product == product and new.says(second.price)
+  }
+
+  claim never uses review.save except [save_second]
+
   price = new.price()
   database.write(request, caller, (state, tx) => {
-    var entry = find_entry(state, month, product)
-    check_due(entry)
-    check_not_own(entry, tx.user_id)
-    holds.check_held(entry.recheck_hold, tx.user_id, tx.now)
-
     second = Report { collector: tx.user_id, at: tx.now, price }
-    entry.second = second
-    entry.recheck_hold = none
-    review.save(edit state, month, product, entry)
-
-    // Finding the product ends its run of absences. Missing it again doesn't count twice.
-    var tracked = state.known_product(product)
-    if price is not none and entry.version == tracked.version() {
-      tracked.note_visit(was_found: true)
-      state.products.put(product, tracked)
-    }
-
+    save_second(edit state, month, product, second)
     Created(reports.report_view(second)).respond()
   })
+}
+
+fn save_second(edit state: State, month: YearMonth, product: Str, second: Report) {
+  claim if succeeds { state.entries.row((month, product))?.second == second }
+
+  // It's accepted whenever it's due, and comes from the recheck's holder.
+  claim succeeds == is_second_due(old state, month, product, second)
+
+  var entry = find_entry(state, month, product)
+  check_due(entry)
+  check_not_own(entry, second.collector)
+  holds.check_held(entry.recheck_hold, second.collector, second.at)
+
+  entry.second = second
+  entry.recheck_hold = none
+  review.save(edit state, month, product, entry)
+
+  // Finding the product ends its run of absences. Missing it again doesn't count twice.
+  var tracked = state.known_product(product)
+  if second.price is not none and entry.version == tracked.version() {
+    tracked.note_visit(was_found: true)
+    state.products.put(product, tracked)
+  }
+}
+
+spec fn is_second_due(state: State, month: YearMonth, product: Str, second: Report) -> Bool {
+  state.rounds.row(month) == :open
+    and state.entries.row((month, product)) is some(entry)
+    and entry.second is none
+    and (entry.is_outlier or entry.is_recheck_fixed)
+    and entry.first.collector != second.collector
+    and entry.recheck_hold is some(hold)
+    and hold.collector == second.collector
+    and second.at < hold.until
 }

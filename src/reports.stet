@@ -9,7 +9,7 @@ import ./holds
 import ./paging { Page, Wanted }
 import ./prices { Cents, PackageSize, Price }
 import ./review
-import ./state { database }
+import ./state { database, State }
 
 pub fn add_routes(edit router: http.Router<Text>) {
   router.write("POST /rounds/:month/reports/:product", report)
@@ -24,8 +24,23 @@ pub data NewReport is Json {
   missing: Bool = false,
 }
 
+// Whether `price` is just what was sent, with nothing added or left out.
+pub spec fn NewReport.says(self, price: Price?) -> Bool {
+  @missing == (price is none)
+    and @price_cents == price?.cents
+    and @size == price?.size
+    and @on_sale == (price?.on_sale == true)
+}
+
 // Returns none if the product was missing.
 pub fn NewReport.price(self) -> Price? {
+  claim if succeeds { @says(result) }
+  claim if @missing {
+    succeeds == (@price_cents is none and @size is none and not @on_sale)
+  } else {
+    succeeds == (@price_cents is not none and @size is not none)
+  }
+
   if @missing {
     has_no_price = @price_cents is none and @size is none and not @on_sale
     error.check(has_no_price, "A missing product has no price, size or sale.")
@@ -53,6 +68,10 @@ pub data ReportView is Json {
 }
 
 pub fn report_view(seen: Report) -> ReportView {
+  claim result.collector == seen.collector and result.missing == (seen.price is none)
+  claim result.price_cents == seen.price?.cents and result.size == seen.price?.size
+  claim result.on_sale == seen.price?.on_sale
+
   ReportView {
     collector: seen.collector,
     at: seen.at,
@@ -70,25 +89,55 @@ fn report(
   product: Str,
   new: NewReport,
 ) -> Response {
+  claim before save_first(_, in_month, of_product, first) {
+    in_month == month and of_product == product and new.says(first.price)
+  }
+
+  claim never uses review.save except [save_first]
+
   price = new.price()
   database.write(request, caller, (state, tx) => {
-    state.check_open(month)
-    var tracked = error.found(state.products.get(product))
-    tracked.check_followed()
-    holds.check_held(state.list_holds.get((month, tracked.shop)), tx.user_id, tx.now)
-    if state.entries.has((month, product)) {
-      fail error.conflict("That product has been reported this month.", code: "already_reported")
-    }
-
     first = Report { collector: tx.user_id, at: tx.now, price }
-    version = tracked.version()
-    baseline = review.find_baseline(state, month, product, version)
-    entry = Entry { shop: tracked.shop, group: tracked.group, version, baseline, first }
-    review.save(edit state, month, product, entry)
-    tracked.note_visit(was_found: price is not none)
-    state.products.put(product, tracked)
+    save_first(edit state, month, product, first)
     Created(report_view(first)).respond()
   })
+}
+
+fn save_first(edit state: State, month: YearMonth, product: Str, first: Report) {
+  claim if succeeds { state.entries.row((month, product))?.first == first }
+
+  // It's accepted whenever it's due, and comes from the list's holder.
+  claim succeeds == is_first_due(old state, month, product, first)
+
+  // An absence counts once, and a price ends a run of them.
+  claim if succeeds and (old state).products.row(product) is some(was) {
+    state.products.row(product)?.absences == if first.price is none { was.absences + 1 } else { 0 }
+  }
+
+  state.check_open(month)
+  var tracked = error.found(state.products.get(product))
+  tracked.check_followed()
+  holds.check_held(state.list_holds.get((month, tracked.shop)), first.collector, first.at)
+  if state.entries.has((month, product)) {
+    fail error.conflict("That product has been reported this month.", code: "already_reported")
+  }
+
+  version = tracked.version()
+  baseline = review.find_baseline(state, month, product, version)
+  entry = Entry { shop: tracked.shop, group: tracked.group, version, baseline, first }
+  review.save(edit state, month, product, entry)
+  tracked.note_visit(was_found: first.price is not none)
+  state.products.put(product, tracked)
+}
+
+spec fn is_first_due(state: State, month: YearMonth, product: Str, first: Report) -> Bool {
+  state.rounds.row(month) == :open
+    and state.entries.row((month, product)) is none
+    and state.products.row(product) is some(tracked)
+    and tracked.retired_from is none
+    and state.list_holds.row((month, tracked.shop)) is some(hold)
+    and hold.collector == first.collector
+    and first.at < hold.until
 }
 
 data EntryView is Json {

@@ -63,6 +63,21 @@ test "only the list's holder reports, and only in an open round" with scenarios 
   })
 }
 
+test "of two reports sent at once, the one that's accepted is the one kept" with scenarios {
+  with_server(() => {
+    team = Team()
+    beans = team.track("Beans")
+    team.begin("2026-01")
+    replies = simulate(only: [], () => {
+      tasks.map([priced(499), priced(599)], body => team.report("2026-01", beans, body))
+    })
+
+    expect replies.map(reply => reply.status()).sorted() == [201, 409]
+    expect replies.filter(reply => reply.status() == 201).map(reply => reply.body)
+      == [team.boss.get("/products/{beans}/reports").json_at("items.0.first")]
+  })
+}
+
 test "whatever fails, an acknowledged report is kept and a retry gets its reply" with scenarios {
   with_server(() => {
     team = Team()
