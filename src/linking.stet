@@ -31,13 +31,13 @@ pub data Sighting { version: Size, price: Price }
 pub type Chain {
   pub readonly level: Level,
   pub readonly is_estimate: Bool,
-  last_seen: Sighting,
-  last_seen_level: Level,
+  pub readonly last_seen: Sighting,
+  pub readonly last_seen_level: Level,
 }
 
 pub fn Chain.start(first: Sighting) -> Chain {
-  claim not result.is_estimate
-  claim result.level.numerator.value() == 100 * result.level.denominator.value()
+  claim not result.is_estimate and is_100(result.level)
+  claim result.last_seen == first and result.last_seen_level == result.level
 
   level = Level { numerator: Integer.from_int(100), denominator: Integer.from_int(1) }
   Chain { level, is_estimate: false, last_seen: first, last_seen_level: level }
@@ -82,9 +82,13 @@ pub fn Chain.next(self, seen: Sighting?, group: Change) -> Chain {
 // A chain here may have any history, and the groups may move in any way.
 
 // Whether `to` is `from` times `after / before`.
-spec fn has_moved(from: Level, to: Level, after: Int, before: Int) -> Bool {
+pub spec fn has_moved(from: Level, to: Level, after: Int, before: Int) -> Bool {
   to.numerator.value() * from.denominator.value() * before
     == from.numerator.value() * to.denominator.value() * after
+}
+
+pub spec fn is_100(level: Level) -> Bool {
+  level.numerator.value() == 100 * level.denominator.value()
 }
 
 spec fn is_above(high: Level, low: Level) -> Bool {

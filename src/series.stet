@@ -7,6 +7,7 @@ import server/verbs { Verbs }
 import ./entries { Entry }
 import ./linking { Chain, Sighting }
 import ./prices { Cents, PackageSize }
+import ./products { Product }
 import ./state { database, GroupChange, State, Unit }
 
 pub fn add_routes(edit router: http.Router<Text>) { router.read("GET /products/:id/series", show) }
@@ -34,42 +35,140 @@ fn show(_: Staff<Text>, request: Request, id: Str) -> Series {
   database.read(request, state => series_of(state, id))
 }
 
+// All that's stored about a product's month.
+data Month { month: YearMonth, entry: Entry?, group: GroupChange }
+
+fn Month.sighting(self) -> Sighting? {
+  claim result?.price == @entry?.price()
+  claim if result is some(seen) { @entry?.version == seen.version }
+
+  entry = try @entry
+  Sighting { version: entry.version, price: try entry.price() }
+}
+
 fn series_of(state: State, id: Str) -> Series {
-  product = error.found(state.products.get(id))
-  var points = List<Point>(), so_far: Chain? = none
-  for (month, round) in state.rounds.all().to_list() {
-    if round is :open or product.retired_from == month { break }
-    entry = state.entries.get((month, id))
-    seen = sighting_in(entry)
+  claim succeeds == (state.products.row(id) is not none)
 
-    // There's no row for a group that had no reports that month.
-    group = state.group_changes.get((month, product.group)) else GroupChange {}
-    chain = if so_far is some(earlier) {
-      earlier.next(seen, group.mean)
-    } else {
-      Chain.start(seen else continue)
+  // The points are the closed months from the first price on, each with its own level.
+  claim if succeeds and state.products.row(id) is some(product) {
+    months = from_first_price(closed_months(state, id, product))
+    result.points.size == months.size and every at in 0..months.size {
+      identical(result.points[at], point(product, months[at], link(months)[at]))
     }
-
-    description = entry.map(found => product.description_of(found.version))
-    points.push(point(month, chain, entry, description, group))
-    so_far = chain
   }
 
+  product = error.found(state.products.get(id))
+  months = from_first_price(closed_months(state, id, product))
+  chains = link(months)
+  points = List.filled_by(months.size, at => point(product, months[at], chains[at]))
   Series { product: id, unit: state.unit_of(product), points }
 }
 
-fn sighting_in(entry: Entry?) -> Sighting? {
-  found = try entry
-  Sighting { version: found.version, price: try found.price() }
+// Returns the rounds in order, up to the one that's open or that the product was retired from.
+fn closed_months(state: State, id: Str, product: Product) -> List<Month> {
+  claim result.size <= state.rounds.entries().size
+  claim every at, found in result {
+    state.rounds.entries()[at] == (found.month, :closed)
+      and product.retired_from != found.month
+      and found.entry == state.entries.row((found.month, id))
+      and found.group == (state.group_changes.row((found.month, product.group)) else GroupChange {})
+  }
+
+  claim if state.rounds.entries().get(result.size) is some((month, round)) {
+    round is :open or product.retired_from == month
+  }
+
+  rounds = state.rounds.all().to_list()
+  end = rounds.find_where(((month, round)) => round is :open or product.retired_from == month)
+  rounds.first_items(end else rounds.size).map(((month, _)) => Month {
+    month,
+    entry: state.entries.get((month, id)),
+    // There's no row for a group that had no reports that month.
+    group: state.group_changes.get((month, product.group)) else GroupChange {},
+  })
 }
 
-fn point(
-  month: YearMonth,
-  chain: Chain,
-  entry: Entry?,
-  description: Text?,
-  group: GroupChange,
-) -> Point {
+fn from_first_price(months: [Month]) -> List<Month> {
+  claim result.size <= months.size and result == months[months.size - result.size..]
+  claim every at in 0..months.size - result.size { months[at].sighting() is none }
+  claim if result.first() is some(first) { first.sighting() is not none }
+
+  start = months.find_where(month => month.sighting() is not none) else months.size
+  copy months[start..]
+}
+
+// Returns the series as it stood in each month.
+fn link(months: [Month]) -> List<Chain> {
+  proved require if months.first() is some(first) { first.sighting() is not none }
+  claim result.size == months.size
+  claim if result.first() is some(first) { linking.is_100(first.level) and not first.is_estimate }
+
+  // A gap is marked, and moves with its group.
+  claim every at in 1..months.size {
+    if months[at].sighting() is none { is_estimated(months, result, at) }
+  }
+
+  claim every at in 1..months.size {
+    every last in 0..at {
+      if is_last_price(months, last, at) { follows_last_price(months, result, last, at) }
+    }
+  }
+
+  var chains = List<Chain>()
+  for at, month in months {
+    invariant chains.size == at
+    invariant if chains.first() is some(first) {
+      linking.is_100(first.level) and not first.is_estimate
+    }
+
+    invariant every last in 0..at {
+      if is_last_price(months, last, at) {
+        months[last].sighting() == chains[at - 1].last_seen
+          and chains[last].level == chains[at - 1].last_seen_level
+      }
+    }
+
+    invariant every done in 1..at {
+      if months[done].sighting() is none { is_estimated(months, chains, done) }
+    }
+
+    invariant every done in 1..at {
+      every last in 0..done {
+        if is_last_price(months, last, done) { follows_last_price(months, chains, last, done) }
+      }
+    }
+
+    chain = if chains.last() is some(earlier) {
+      earlier.next(month.sighting(), month.group.mean)
+    } else {
+      Chain.start(month.sighting() else panic("a series begins with a price"))
+    }
+
+    chains.push(chain)
+  }
+
+  chains
+}
+
+fn point(product: Product, stored: Month, chain: Chain) -> Point {
+  claim result.month == stored.month and RawJson.read_json(chain.level.rounded()) == result.index
+
+  // Its price is the one that was reported, even where its index is an estimate.
+  claim result.price_cents == stored.entry?.price()?.cents
+  claim result.size == stored.entry?.price()?.size
+  claim result.on_sale == stored.entry?.price()?.on_sale
+
+  // Its three marks agree.
+  claim result.estimated == chain.is_estimate
+  claim result.estimated == (result.basis is not :observed)
+  claim result.estimated == (result.estimated_from is not none)
+
+  // A later replacement doesn't relabel it.
+  claim if stored.entry is some(entry) {
+    result.description == product.descriptions.get(entry.version)
+  }
+
+  Month { month, entry, group } = stored
   price = entry?.price()
   Point {
     month,
@@ -77,7 +176,7 @@ fn point(
     estimated: chain.is_estimate,
     basis: basis(chain.is_estimate, was_visited: entry is not none, was_priced: price is not none),
     estimated_from: if chain.is_estimate { group.products } else { none },
-    description,
+    description: entry.map(found => product.description_of(found.version)),
     price_cents: price?.cents,
     size: price?.size,
     on_sale: price?.on_sale,
@@ -90,4 +189,41 @@ table basis(is_estimate: Bool, was_visited: Bool, was_priced: Bool) -> Basis {
   true  | _     | true  => :replacement
   true  | true  | false => :missing
   true  | false | false => :not_collected
+}
+
+// ## The terms of `link`'s claims
+
+// Whether `last` is the latest month before `at` that has a price.
+spec fn is_last_price(months: [Month], last: Int, at: Int) -> Bool {
+  0 <= last < at <= months.size
+    and months[last].sighting() is not none
+    and every gap in last + 1..at { months[gap].sighting() is none }
+}
+
+spec fn is_estimated(months: [Month], chains: [Chain], at: Int) -> Bool {
+  0 < at < min(months.size, chains.size)
+    and chains[at].is_estimate
+    and linking.has_moved(
+      chains[at - 1].level,
+      chains[at].level,
+      months[at].group.mean.after,
+      months[at].group.mean.before,
+    )
+}
+
+// A price moves the index by just the change in unit price, across any gap. But if it's the first
+// of a replacement, it's treated as a gap, whatever it is.
+spec fn follows_last_price(months: [Month], chains: [Chain], last: Int, at: Int) -> Bool {
+  if not 0 <= last < at < min(months.size, chains.size) { return false }
+  then = months[last].sighting() else return false
+  now = months[at].sighting() else return true
+  if now.version != then.version { return is_estimated(months, chains, at) }
+
+  not chains[at].is_estimate
+    and linking.has_moved(
+      chains[last].level,
+      chains[at].level,
+      now.price.cents * then.price.size.units,
+      then.price.cents * now.price.size.units,
+    )
 }
