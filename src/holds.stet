@@ -27,6 +27,9 @@ pub fn is_free_for(hold: Hold?, collector: Str, now: Moment) -> Bool {
 
 // Taking work that you already hold renews it.
 pub fn take_or_renew(hold: Hold?, collector: Str, now: Moment) -> Hold {
+  claim fails == (hold is some(held) and held.collector != collector and now < held.until)
+  claim if succeeds { result.collector == collector and result.until == now + 48h }
+
   if not is_free_for(hold, collector, now) {
     fail error.conflict("Another collector has claimed this.", code: "already_claimed")
   }

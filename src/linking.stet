@@ -16,11 +16,18 @@ fn Level.times(self, change: Change) -> Level {
   }
 }
 
+fn Level.ten_thousandths(self) -> Integer {
+  // It's off by at most a half.
+  claim 2 * (result.value() * @denominator.value() - 10_000 * @numerator.value()).abs()
+    <= @denominator.value()
+
+  @numerator.mul_int(10_000).div_rounded(@denominator, :half_even)
+    else panic("a denominator is positive")
+}
+
 // Rounds to four places, as in 104.1667.
 pub fn Level.rounded(self) -> Text {
-  units = @numerator.mul_int(10_000).div_rounded(@denominator, :half_even)
-    else panic("a denominator is positive")
-  digits = units.decimal().pad_start(5, '0')
+  digits = @ten_thousandths().decimal().pad_start(5, '0')
   "{digits.first_bytes(digits.size - 4)}.{digits.last_bytes(4)}"
 }
 

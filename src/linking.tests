@@ -37,6 +37,18 @@ test "a replacement joins where the estimates left off, and then moves by its ow
   expect series(110, months) == "110.0000* 121.0000* 121.0000 60.5000"
 }
 
+test "a level is written with four places, and a tie goes to the even one" {
+  (after, before, written) = each(
+    (1, 1_000, "0.1000"),
+    (1, 100, "1.0000"),
+    (1, 3, "33.3333"),
+    (1, 2_000_000, "0.0000"),
+    (3, 2_000_000, "0.0002"),
+    (1_999_999, 2_000_000, "100.0000"),
+  )
+  expect Chain.start(sighting(400)).next(none, Change { after, before }).level.rounded() == written
+}
+
 test "a level is never too large or too small to go on from" {
   (cheapest, dearest) = (sighting(1, 1_000_000), sighting(1_000_000_000, 0.001))
   expect series(100, [cheapest, dearest, sighting(400)]) == "0.0001 125000000000000.0000 100.0000"

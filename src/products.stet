@@ -23,7 +23,11 @@ pub fn Product.description_of(self, version: Size) -> Text {
   @descriptions.get(version) else panic("a description is never removed")
 }
 
-pub fn Product.needs_replacement(self) -> Bool { @absences >= absences_before_replacement }
+pub fn Product.needs_replacement(self) -> Bool {
+  claim result == (@absences >= 3)
+
+  @absences >= absences_before_replacement
+}
 
 pub fn Product.keeps_history_of(self, earlier: Product) -> Bool {
   @shop == earlier.shop

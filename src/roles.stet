@@ -9,4 +9,9 @@ pub table Role | rank: Int {
 
 pub Role is Json
 
-pub fn is_analyst(rank: Int) -> Bool { rank >= Role.analyst.rank }
+// The stored rules share this with the routes, so its claim has the rank that README.md gives.
+pub fn is_analyst(rank: Int) -> Bool {
+  claim result == (rank >= 1)
+
+  rank >= Role.analyst.rank
+}

@@ -30,6 +30,18 @@ pub fn norm(movements: [Movement]) -> Norm {
 // A change is an outlier if it's over 1.25 times the norm, or the norm is over 1.25 times it. The
 // factor is 2 where a sale explains the difference.
 pub fn is_outlier(movement: Movement, usual: Norm) -> Bool {
+  claim result == is_surprising(movement.then, movement.now, usual)
+
+  // The same price for the same package is never an outlier in a steady group, and a slip of a
+  // digit always is, on sale or not.
+  claim if usual.low == no_change and usual.high == no_change {
+    Movement { then, now, .. } = movement
+    if now.size == then.size {
+      (now.cents != then.cents or not result)
+        and (result or (now.cents < 10 * then.cents and then.cents < 10 * now.cents))
+    }
+  }
+
   Movement { then, now, .. } = movement
   change = movement.change()
   is_far_above(change, usual.low, is_explained: then.on_sale and not now.on_sale)
@@ -39,4 +51,14 @@ pub fn is_outlier(movement: Movement, usual: Norm) -> Bool {
 fn is_far_above(upper: Change, lower: Change, is_explained: Bool) -> Bool {
   quarters: i128 = if is_explained { 8 } else { 5 }
   i128(upper.after) * lower.before * 4 > i128(lower.after) * upper.before * quarters
+}
+
+// The rule as README.md gives it, in percent, with each fraction multiplied out.
+spec fn is_surprising(then: Price, now: Price, usual: Norm) -> Bool {
+  after = now.cents * then.size.units
+  before = then.cents * now.size.units
+  most = if then.on_sale and not now.on_sale { 200 } else { 125 }
+  least = if now.on_sale and not then.on_sale { 50 } else { 80 }
+  100 * after * usual.low.before > most * before * usual.low.after
+    or 100 * after * usual.high.before < least * before * usual.high.after
 }
