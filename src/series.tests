@@ -1,3 +1,4 @@
+import tasks
 import server/scenarios { power_loss, Reply, start }
 import ./helpers { Team, missing, priced, with_server }
 
@@ -146,6 +147,35 @@ test "closed months read the same after a replacement and a retirement" with sce
     expect team.close("2026-05").status() == 200
     expect fetch(team, products[0]).body.starts_with(published[0].trim_suffix("]}") + ",")
     expect fetch(team, products[1]).body == published[1]
+  })
+}
+
+test "a report that races a round's close is in the series exactly if it was accepted"
+    with scenarios {
+  with_server(() => {
+    team = Team()
+    products = team.track_since_january(2)
+    team.begin("2026-02")
+    requests = [
+      (team.ann, "/rounds/2026-02/reports/{products[0]}", priced(1_100)),
+      (team.boss, "/rounds/2026-02/close?force=true", ""),
+    ]
+
+    replies = simulate(only: [], () => {
+      tasks.map(requests, ((person, path, body)) => person.post(path, body))
+    })
+
+    expect replies[1].status() == 200
+    was_accepted = replies[0].status() == 201
+    expect was_accepted or helpers.is_refused(replies[0], 409, "round_closed")
+    (own, other) = if was_accepted {
+      ("110.0000 observed", "110.0000 not_collected")
+    } else {
+      ("100.0000 not_collected", "100.0000 not_collected")
+    }
+
+    expect outline(team, products[0]) == "100.0000 observed, {own}"
+    expect outline(team, products[1]) == "100.0000 observed, {other}"
   })
 }
 

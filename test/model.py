@@ -22,11 +22,13 @@ def unit_price(report):
 
 class Product:
     def __init__(self, service, shop, group):
-        self.id = service.add("products", shop=shop, group=group, description="Coffee")
+        self.description = "Coffee"
+        self.id = service.add("products", shop=shop, group=group, description=self.description)
         self.group = group
         self.absences = 0
         self.index = None
         self.points = []
+        self.published = []  # the points that the server has sent so far
         self.restock()
 
     def restock(self):
@@ -75,7 +77,8 @@ def collect(service, collector, products, month):
     for product in dice.sample(products, len(products)):
         if product.absences >= 3 and dice.random() < 0.7:
             path = f"/rounds/{month}/replacements/{product.id}"
-            service.call(collector, "POST", path, {"description": "Other coffee"})
+            product.description = f"Coffee from {month}"
+            service.call(collector, "POST", path, {"description": product.description})
             product.restock()
             product.absences = 0
         product.truth = product.on_shelf(inflation)
@@ -126,12 +129,26 @@ def publish(products, month, number):
             product.index *= statistics.geometric_mean(peers) if peers else 1
             basis = "replacement" if is_priced else "missing" if product.report else "not_collected"
             point.update(basis=basis, estimated=True, estimated_from=len(peers))
+        if product.report:
+            point.update(description=product.description)
         if is_priced:
             point.update(product.report, unconfirmed=product in doubted)
             product.last = (number, product.report, product.index, product in doubted)
         product.points.append((product.index, point))
         cases_met[point["basis"]] += 1
     cases_met["unconfirmed"] += len(doubted)
+
+
+def read_series(service, product):
+    return service.call(service.boss, "GET", f"/products/{product.id}/series")["points"]
+
+
+def check_closed_months_stay(service, products, new_months):
+    for product in products:
+        points = read_series(service, product)
+        assert points[: len(product.published)] == product.published, product.id
+        assert len(points) <= len(product.published) + new_months, product.id
+        product.published = points
 
 
 with Service() as service:
@@ -148,7 +165,9 @@ with Service() as service:
             service.call(ann, "POST", f"/rounds/{month}/lists/{shop}/claim")
         collect(service, ann, products, month)
         recheck(service, bob, products, month, number)
+        check_closed_months_stay(service, products, new_months=0)
         service.call(service.boss, "POST", f"/rounds/{month}/close?force=true")
+        check_closed_months_stay(service, products, new_months=1)
         publish(products, month, number)
         requested = {item["id"] for item in service.items(service.boss, "/replacements")}
         assert requested == {each.id for each in products if each.absences >= 3}, month
@@ -156,10 +175,8 @@ with Service() as service:
     service.kill()
     service.start()
     for product in products:
-        points = service.call(service.boss, "GET", f"/products/{product.id}/series")["points"]
-        for point, (index, expected) in zip(points, product.points, strict=True):
+        for point, (index, expected) in zip(read_series(service, product), product.points, strict=True):
             assert abs(point.pop("index") - index) < 0.0000501, (point, float(index))
-            point.pop("description", None)
             assert point == expected, (point, expected)
 
 assert len(cases_met) == 6 and min(cases_met.values()) >= 5, cases_met
