@@ -28,8 +28,8 @@
 - A shop or a group has at most 2,000 products, not counting those that are retired.
 - A month has begun once it has at UTC+14. No month can be skipped, but one can be closed by force with
   nothing collected.
-- Collectors aren't shown earlier prices or sizes, on a list or on a recheck. Analysts are, and they
-  may collect and recheck too.
+- Collectors aren't shown earlier prices or sizes, on a list or on a recheck, though they can tell
+  whether a recheck is due. Analysts are shown them, and may collect and recheck too.
 - A group's median and mean use only the products that were priced the month before too, and weren't
   unconfirmed then. The median also leaves out sales that began or ended.
 - If a group has two middle changes, a change has to be near both to escape a recheck.

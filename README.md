@@ -89,25 +89,55 @@ or other write that may be retried can carry an `Idempotency-Key` header.
 | `POST /rounds/:month/rechecks/:product/report` | recheck's holder | The second report |
 
 ## What's proved, and what's tested
-**Proved of every route,** trusting the store's library, and also checked at each write:
+The proofs trust the libraries, such as the store's. They say nothing of a request that panics, which
+gets a 500. The code's own panics are at lookups that are expected to succeed, such as a product's
+shop, and that they do is only tested.
+
+**Proved of every route,** and also checked at each write:
 - A saved report is never changed or removed.
 - A report is saved under the name of whoever holds its list or recheck, and only an analyst can take
   away a claim that hasn't lapsed.
-- A closed round is never reopened, and its reports and group means never change.
+- Nobody claims or reports on the recheck of their own report.
+- A month's reports are about the version of the product that was on the list when the first was made.
+- A round opens only after the latest has closed. A closed round is never reopened, and its reports and
+  group means never change.
+- A product keeps its shop, its group and its earlier descriptions, and a group keeps its unit. A
+  product is retired only once, and never from a month that's closed.
 - Only an analyst adds shops, groups and products, retires products, and opens or closes rounds.
-- A product is replaced only once its count of absences is three. The counting is only tested.
+- A product is replaced only once its count of absences is at least three.
 
-**Proved of the step that adds a month to a series,** for all prices and sizes:
-- From one price of a product to its next, the index moves by exactly the change in unit price. So a
-  smaller package at the same price raises it, though a tiny rise may not show in four places.
-- A replacement joins at the level that a gap would have had, whatever it costs, and the index stays
-  there the next month if its price does.
-- A level is marked as an estimate exactly when there's no price, or it's a replacement's first. It
-  then moves by exactly the group change that it's given.
+**Proved of the two routes that take a report,** from the request as the library has read it:
+- What's saved is the cents, size and sale that were sent, or the absence, under the month and product
+  in the path.
+- The step that saves it accepts every report that's due, from whoever holds the work.
+- A first report adds one to the count of absences, or clears it if it has a price. What a recheck does
+  to the count is only tested.
 
-**Checked at run time:** an entry's two reports are from different people.
+**Proved of a series,** for any stored rows, up to the point where it's written as JSON:
+- It has a point for each closed month from the first price on, until the product is retired.
+- A point has that month's reported cents, size and sale, which are the second collector's if they found
+  a price, and the description that was looked for. If no price was reported, it has none.
+- The index starts at 100. From one price of a version to its next, across any gap, it moves by exactly
+  the change in unit price. So a smaller package at the same price raises it, though a tiny rise may
+  not show in four places.
+- A point is marked as an estimate exactly when it has no price, or has a replacement's first. The index
+  then moves by exactly its group's stored mean, whatever the replacement costs. Working out that mean
+  is only tested.
+- An index is rounded to the nearest ten-thousandth. Writing its digits is only tested.
 
-**Only tested:** reading a report from its request, finding outliers, the group means, feeding the
-right months to that step and rounding its levels, who may read what, races and crashes.
+So a closed month's point rests on rows that can't change. That it then reads the same, month after
+month, is tested and isn't a proof of its own.
+
+**Proved of what collectors are shown:** changing the prices and sizes in any month's reports makes no
+difference to a shop's list, its summary, their refusals, or the details of a recheck. The proof is of
+the functions that build those, and doesn't cover which rechecks are offered, or timing. The routes are
+tested by playing two scenes with different prices, and comparing every reply that another collector
+gets.
+
+**Also proved:** a claim that's taken or renewed lasts 48 hours, and a change is an outlier by just the
+factors above, given the group's median. Finding that median and a product's last price is only tested.
+
+**Only tested,** besides the above: reading and writing JSON, when a recheck is due, which prices are
+`unconfirmed`, who may read what, that the other routes accept valid requests, races and crashes.
 test/model.py compares three made-up years with a plain model, and test/largest.py runs the largest
 shop and group.
