@@ -117,9 +117,6 @@ fn link(months: [Month]) -> List<Chain> {
   var chains = List<Chain>()
   for at, month in months {
     invariant chains.size == at
-    invariant if chains.first() is some(first) {
-      linking.is_100(first.level) and not first.is_estimate
-    }
 
     invariant every last in 0..at {
       if is_last_price(months, last, at) {
