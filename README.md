@@ -90,8 +90,8 @@ or other write that may be retried can carry an `Idempotency-Key` header.
 
 ## What's proved, and what's tested
 The proofs trust the libraries, such as the store's. They say nothing of a request that panics, which
-gets a 500. The code's own panics are at lookups that are expected to succeed, such as a product's
-shop, and that they do is only tested.
+gets a 500. No index, conversion or `where` in src/ can fail, but the code has a few explicit panics, as
+for a stored id that has no row. That those aren't reached is only tested.
 
 **Proved of every route,** and also checked at each write:
 - A saved report is never changed or removed.
