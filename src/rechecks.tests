@@ -72,6 +72,17 @@ test "a product that comes back is compared with its last price" with scenarios 
   })
 }
 
+test "a product that comes back is judged by what its group did while it was away" with scenarios {
+  with_server(() => {
+    team = Team()
+    products = team.track_since_january(5)
+    risen = priced(1_500)
+    team.run_round("2026-02", products, [missing, missing, risen, risen, risen])
+    team.collect("2026-03", products, [priced(1_000), risen, risen, risen, risen])
+    expect offered(team.bob, "2026-03") == [products[0]]
+  })
+}
+
 // Returns the path of a recheck that's due in February.
 fn set_up_outlier(team: Team) -> Text {
   products = team.track_since_january(1)
