@@ -1,6 +1,7 @@
 #!/usr/bin/env python3
 """Runs three years of a made-up market through the built server, and compares its rechecks,
 replacement requests and series with a plain model of what README.md says."""
+import math
 import random
 import statistics
 import sys
@@ -14,6 +15,7 @@ MONTHS = [f"{year}-{month:02}" for year in (2023, 2024, 2025) for month in range
 MISSING = {"missing": True}
 dice = random.Random(1)
 cases_met = Counter()
+closed_middles = {}  # each group's two middle changes, by the group and the month's number
 
 
 def unit_price(report):
@@ -58,15 +60,21 @@ class Product:
         return self.report["on_sale"] - self.last[1]["on_sale"]
 
 
-def is_outlier(product, products, number):
-    if not product.change():
-        return False
+def middle_changes(group, products, number):
     peers = [
         peer.change()
         for peer in products
-        if peer.group == product.group and peer.is_monthly(number) and peer.sale_step() == 0
+        if peer.group == group and peer.is_monthly(number) and peer.sale_step() == 0
     ]
-    medians = [statistics.median_low(peers), statistics.median_high(peers)] if len(peers) >= 3 else [1]
+    return [statistics.median_low(peers), statistics.median_high(peers)] if len(peers) >= 3 else [1, 1]
+
+
+def is_outlier(product, products, number):
+    if not product.change():
+        return False
+    months = [closed_middles[product.group, away] for away in range(product.last[0] + 1, number)]
+    months.append(middle_changes(product.group, products, number))
+    medians = [math.prod(side) for side in zip(*months)]
     least = Fraction(1, 2) if product.sale_step() > 0 else Fraction(4, 5)
     most = 2 if product.sale_step() < 0 else Fraction(5, 4)
     return not all(least <= product.change() / median <= most for median in medians)
@@ -109,6 +117,8 @@ def recheck(service, collector, products, month, number):
 
 
 def publish(products, month, number):
+    for group in {each.group for each in products}:
+        closed_middles[group, number] = middle_changes(group, products, number)
     doubted = {
         each
         for each in products
