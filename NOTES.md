@@ -34,7 +34,8 @@
   unconfirmed then. The median also leaves out sales that began or ended.
 - If a group has two middle changes, a change has to be near both to escape a recheck.
 - A product that comes back after a gap is compared with its last price, and its index is worked out
-  from that price. The estimates in between aren't revised.
+  from that price. The estimates in between aren't revised. A month of the gap counts as no change in
+  its screening if the group had fewer than three changes then, or the month has no saved median.
 - A recheck is withdrawn if later reports show that the change was ordinary, unless someone has claimed
   it or asked for it. There's at most one for a product in a month.
 - If the second collector doesn't find the product, the first price stands, and it isn't an absence. If

@@ -45,8 +45,9 @@ call $boss /products/$beans/series  # 100.0000, 111.1111, and then 111.1111 as a
   for a recheck.
 - **An outlier** is a change in unit price that differs from its group's median change by a factor of
   more than 1.25, or 2 where a sale beginning or ending explains it. Until the group has three changes,
-  the median is taken to be no change. Anyone but the first collector can claim the recheck. Both
-  reports are kept, and the second price counts.
+  the median is taken to be no change. A change across a gap is compared with the medians of all the
+  months that it covers, multiplied together. Anyone but the first collector can claim the recheck.
+  Both reports are kept, and the second price counts.
 - **A price is `unconfirmed`** if its recheck wasn't done or didn't find the product, or if it's still
   an outlier and the two collectors disagree. It stays in its own series, but not in its group's mean.
 - **Three absences in a row** put `needs_replacement` on the shop's list. The list's holder names a
@@ -135,7 +136,8 @@ tested by playing two scenes with different prices, and comparing every reply th
 gets.
 
 **Also proved:** a claim that's taken or renewed lasts 48 hours, and a change is an outlier by just the
-factors above, given the group's median. Finding that median and a product's last price is only tested.
+factors above, given the group's median. Finding that median, carrying it across a gap, and finding a
+product's last price are only tested.
 
 **Only tested,** besides the above: reading and writing JSON, when a recheck is due, which prices are
 `unconfirmed`, who may read what, that the other routes accept valid requests, races and crashes.

@@ -3,14 +3,18 @@
 import ./holds { Hold }
 import ./prices { Price }
 import ./products { Product }
-import ./screening { Movement }
+import ./screening { Movement, Norm }
 
 // `price` is none if the product was missing.
 pub data Report { collector: Text, at: Moment, price: Price? }
 
 // The product's last price before this month, unless that was for a version that it replaced. It's
 // from a closed round, so it can't go stale.
-pub data Baseline { price: Price, is_monthly: Bool }
+pub data Baseline {
+  price: Price,
+  is_monthly: Bool,
+  during_gap: Norm = screening.steady,  // how its group moved in the months in between
+}
 
 pub data Entry {
   shop: Text,
@@ -35,8 +39,8 @@ pub fn Entry.price(self) -> Price? {
 }
 
 pub fn Entry.movement(self) -> Movement? {
-  Baseline { price: then, is_monthly } = try @baseline
-  Movement { then, now: try @price(), is_monthly }
+  Baseline { price: then, is_monthly, during_gap } = try @baseline
+  Movement { then, now: try @price(), is_monthly, during_gap }
 }
 
 pub fn Entry.needs_recheck(self) -> Bool { @second is none and (@is_outlier or @is_recheck_fixed) }

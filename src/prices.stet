@@ -1,4 +1,4 @@
-// Prices, and exact changes in unit price. Nothing here is rounded.
+// Prices, and changes in unit price. The change from one price to another is exact.
 
 pub type Cents = Int where 1 <= it <= 1_000_000_000
 
@@ -31,6 +31,32 @@ pub fn unit_price_change(then: Price, now: Price) -> Change {
 
 pub fn Change.is_below(self, other: Change) -> Bool {
   i128(@after) * other.before < i128(other.after) * @before
+}
+
+// Returns the change over both periods. It's only rounded if even its lowest terms don't fit.
+pub fn Change.followed_by(self, later: Change) -> Change {
+  claim if self == no_change { result == later }
+
+  after = i128(@after) * later.after
+  before = i128(@before) * later.before
+  larger = max(after, before)
+  if larger <= max_term { return Change { after: Term(after), before: Term(before) } }
+
+  common = gcd(after, before)
+  divisor = if larger / common <= max_term { common } else { larger / max_term + 1 }
+  Change { after: nearest_term(after / divisor), before: nearest_term(before / divisor) }
+}
+
+// No two prices are further apart than `max_term`, so a wider change needn't be told from that.
+fn nearest_term(number: i128) -> Term { Term(number.clamp(1, max_term)) }
+
+fn gcd(first: i128, second: i128) -> i128 {
+  require first > 0 and second > 0
+  claim result > 0
+
+  var divisor = first, rest = second
+  while rest > 0 { (divisor, rest) = (rest, divisor % rest) }
+  divisor
 }
 
 // Returns the geometric mean, which is how a price index averages similar products: a doubling and

@@ -17,6 +17,25 @@ test "changes are compared exactly, even where floats would tie" {
   expect not no_change.is_below(percent(100)) and not percent(100).is_below(no_change)
 }
 
+test "one change followed by another is their product" (first: Change, later: Change) {
+  product = F64(first.after) / F64(first.before) * F64(later.after) / F64(later.before)
+  both = first.followed_by(later)
+  if 1e-5 < product < 1e5 { expect is_near(both, product) }
+  if product > 1e5 { expect both.after / both.before >= 99_999 }
+  if product < 1e-5 { expect both.before / both.after >= 99_999 }
+}
+
+test "a change that's undone leaves exactly none" (change: Change) {
+  both = change.followed_by(Change { after: change.before, before: change.after })
+  expect both.after == both.before
+}
+
+test "changes beyond the widest stay the widest" {
+  for widest in [Change { after: max_term, before: 1 }, Change { after: 1, before: max_term }] {
+    expect is_near(widest.followed_by(widest), F64(widest.after) / F64(widest.before))
+  }
+}
+
 test "the mean is geometric" {
   expect is_near(mean_change([percent(200), percent(50)]), 1.0)
   expect is_near(mean_change([percent(100), percent(121)]), 1.1)

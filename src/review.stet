@@ -4,7 +4,7 @@
 import time { YearMonth }
 import ./entries { Baseline, Entry }
 import ./prices { Change }
-import ./screening
+import ./screening { Norm }
 import ./state { Entries, GroupChange, State }
 
 pub fn find_baseline(state: State, month: YearMonth, product: Str, version: Size) -> Baseline? {
@@ -13,18 +13,30 @@ pub fn find_baseline(state: State, month: YearMonth, product: Str, version: Size
     if entry.version != version { return none }
     price = entry.price() else continue
     is_monthly = then.months_until(month) == 1 and not entry.is_unconfirmed()
-    return Baseline { price, is_monthly }
+    return Baseline { price, is_monthly, during_gap: norm_between(state, entry.group, then, month) }
   }
 
   none
 }
 
+// Returns how a group moved in the months after `then` and before `now`.
+fn norm_between(state: State, group: Str, then: YearMonth, now: YearMonth) -> Norm {
+  var norm = screening.steady
+  for month in state.rounds.all().after(then).before(now).keys() {
+    // There's no row for a group that had no reports that month.
+    moved = state.group_changes.get((month, group)) else continue
+    norm = norm.followed_by(moved.median)
+  }
+
+  norm
+}
+
 // Every route saves an entry through this, so that its group's review is never out of date.
 pub fn save(edit state: State, month: YearMonth, product: Str, entry: Entry) {
   state.entries.put((month, product), entry)
-  verdicts = new_verdicts(state, month, entry.group)
+  (median, verdicts) = screen_group(state, month, entry.group)
   mark_outliers(edit state.entries, month, verdicts)
-  state.group_changes.put((month, entry.group), group_change(state, month, entry.group))
+  state.group_changes.put((month, entry.group), group_change(state, month, entry.group, median))
 }
 
 fn mark_outliers(edit entries: Entries, month: YearMonth, verdicts: [(Text, Bool)]) {
@@ -46,17 +58,21 @@ spec fn keeps_reports(before: Entries, after: Entries, month: YearMonth) -> Bool
   }
 }
 
-// Returns each product that has become an outlier or stopped being one, and whether it's one now.
-fn new_verdicts(state: State, month: YearMonth, group: Str) -> List<(Text, Bool)> {
+// Returns the month's median, and each product that has become an outlier or stopped being one,
+// with whether it's one now.
+fn screen_group(state: State, month: YearMonth, group: Str) -> (Norm, List<(Text, Bool)>) {
   rows = state.entries.all_with_key(it => it.group, (month, group)).to_list()
-  norm = screening.norm(rows.filter_map(((_, entry)) => entry.movement()))
-  rows.filter_map((((_, product), entry)) => {
-    is_outlier = screening.is_outlier(try entry.movement(), norm)
+  median = screening.norm(rows.filter_map(((_, entry)) => entry.movement()))
+  verdicts = rows.filter_map((((_, product), entry)) => {
+    movement = try entry.movement()
+    is_outlier = screening.is_outlier(movement, movement.during_gap.followed_by(median))
     if is_outlier == entry.is_outlier { none } else { (product, is_outlier) }
   })
+
+  (median, verdicts)
 }
 
-fn group_change(state: State, month: YearMonth, group: Str) -> GroupChange {
+fn group_change(state: State, month: YearMonth, group: Str, median: Norm) -> GroupChange {
   var trusted = List<Change>()
   for row in state.entries.all_with_key(it => it.group, (month, group)) {
     entry = row.value()
@@ -64,5 +80,5 @@ fn group_change(state: State, month: YearMonth, group: Str) -> GroupChange {
     if movement.is_monthly and not entry.is_unconfirmed() { trusted.push(movement.change()) }
   }
 
-  GroupChange { mean: prices.mean_change(trusted), products: trusted.size }
+  GroupChange { mean: prices.mean_change(trusted), products: trusted.size, median }
 }

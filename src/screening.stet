@@ -6,12 +6,18 @@ const min_peers = 3
 
 // A product's price beside its last one. It's monthly if that one is from the month before and
 // isn't in doubt, and only then does it say anything about how its group moved this month.
-pub data Movement { then: Price, now: Price, is_monthly: Bool }
+pub data Movement { then: Price, now: Price, is_monthly: Bool, during_gap: Norm = steady }
 
 pub fn Movement.change(self) -> Change { prices.unit_price_change(@then, @now) }
 
 // A group's median change. An even number of changes has two in the middle, and both are kept.
 pub data Norm { low: Change, high: Change }
+
+pub const steady = Norm { low: no_change, high: no_change }
+
+pub fn Norm.followed_by(self, later: Norm) -> Norm {
+  Norm { low: @low.followed_by(later.low), high: @high.followed_by(later.high) }
+}
 
 // A sale that begins or ends says little about what other products should do, so it's left out.
 pub fn norm(movements: [Movement]) -> Norm {
@@ -22,13 +28,13 @@ pub fn norm(movements: [Movement]) -> Norm {
     }
   }
 
-  if changes.size < min_peers { return Norm { low: no_change, high: no_change } }
+  if changes.size < min_peers { return steady }
   changes.sort_with((a, b) => a.is_below(b))
   Norm { low: changes[(changes.size - 1) / 2], high: changes[changes.size / 2] }
 }
 
 // A change is an outlier if it's over 1.25 times the norm, or the norm is over 1.25 times it. The
-// factor is 2 where a sale explains the difference.
+// factor is 2 where a sale explains the difference. `usual` covers the same months as `movement`.
 pub fn is_outlier(movement: Movement, usual: Norm) -> Bool {
   claim result == is_surprising(movement.then, movement.now, usual)
 

@@ -10,6 +10,7 @@ import ./labels { Label }
 import ./prices { Change }
 import ./products { Product }
 import ./roles
+import ./screening { Norm }
 
 pub data Shop { name: Label, address: Label }
 
@@ -61,7 +62,11 @@ pub type Entries = store.Table<(YearMonth, Text), Entry, store.InMemory, EntryIn
 
 // How a group moved in a month, going by those of its products that had a trusted price in both
 // that month and the one before.
-pub data GroupChange { mean: Change = prices.no_change, products: Size = 0 }
+pub data GroupChange {
+  mean: Change = prices.no_change,
+  products: Size = 0,  // in the mean
+  median: Norm = screening.steady,
+}
 
 pub type State {
   pub shops: store.Table<Text, Shop> = store.Table(),
