@@ -98,6 +98,7 @@ for a stored id that has no row. That those aren't reached is only tested.
 - A saved report is never changed or removed.
 - A report is saved under the name of whoever holds its list or recheck, and only an analyst can take
   away a claim that hasn't lapsed.
+- A claim that's taken or renewed is in its maker's name, and is set to last 48 hours.
 - Nobody claims or reports on the recheck of their own report.
 - A month's reports are about the version of the product that was on the list when the first was made.
 - A round opens only after the latest has closed. A closed round is never reopened, and its reports and
@@ -135,9 +136,8 @@ the functions that build those, and doesn't cover which rechecks are offered, or
 tested by playing two scenes with different prices, and comparing every reply that another collector
 gets.
 
-**Also proved:** a claim that's taken or renewed lasts 48 hours, and a change is an outlier by just the
-factors above, given the group's median. Finding that median, carrying it across a gap, and finding a
-product's last price are only tested.
+**Also proved:** a change is an outlier by just the factors above, given the group's median. Finding
+that median, carrying it across a gap, and finding a product's last price are only tested.
 
 **Only tested,** besides the above: reading and writing JSON, when a recheck is due, which prices are
 `unconfirmed`, who may read what, that the other routes accept valid requests, races and crashes.

@@ -37,6 +37,16 @@ pub fn take_or_renew(hold: Hold?, collector: Str, now: Moment) -> Hold {
   Hold { collector, until: now + hold_time }
 }
 
+// Whether a change left a hold alone, ended it, or gave it to `collector` for the full time.
+pub fn is_fair_change(was: Hold?, hold: Hold?, collector: Str, now: Moment) -> Bool {
+  claim if hold is some(held) and hold != was {
+    result == (held.collector == collector and held.until == now + 48h)
+  }
+
+  held = hold else return true
+  hold == was or (held.collector == collector and held.until == now + hold_time)
+}
+
 pub fn check_held(hold: Hold?, collector: Str, now: Moment) {
   if holder(hold, now) != collector {
     fail error.conflict("You don't have a current claim on this.", code: "not_claimed")

@@ -251,6 +251,17 @@ pub State is saved_state.Stored {
     )
     proved require kept_rechecks_stay_held
 
+    claimed_fairly = list_holds.all_changes(before.list_holds, (_, old_hold, hold) => {
+      holds.is_fair_change(old_hold, hold, tx.user_id, tx.now)
+    })
+      and entries.all_changes(before.entries, (_, old_entry, entry) => {
+        holds.is_fair_change(old_entry?.recheck_hold, entry?.recheck_hold, tx.user_id, tx.now)
+      })
+
+    kept_claimed_fairly =
+      tx.keeps_rule("a claim is for whoever makes it, and lasts 48 hours", claimed_fairly)
+    proved require kept_claimed_fairly
+
     // Entry's `where` rules out their second report. A hold would still keep the others from it.
     held_by_another = entries.all_changes(before.entries, (_, old_entry, entry) => {
       later = entry else return true

@@ -20,7 +20,7 @@ fn listed(descriptions: List<Label>) -> Product {
   Product { shop: "shop", group: "group", descriptions }
 }
 
-fn hold(collector: Str) -> Hold { Hold { collector, until: Moment.epoch() + 1h } }
+fn hold(collector: Str) -> Hold { Hold { collector, until: Moment.epoch() + 48h } }
 
 // January is closed. In February, Ann holds the list, Bob holds the recheck of her report on the
 // beans, and he has rechecked the tea. The rice and the retired salt have no report, and nor has
@@ -124,6 +124,18 @@ test "only an analyst can take work from the collector who holds it" {
   expect may_edit_entry(person, (february, "beans"), saved => { saved.recheck_hold = none }) == may
 }
 
+test "a claim is for whoever makes it, and lasts 48 hours" {
+  (collector, time, may) = each(
+    ("ada", 48h, true),
+    ("ada", 48h - 1s, false),
+    ("ada", 48h + 1s, false),
+    ("cat", 48h, false),
+  )
+  taken = Hold { collector, until: Moment.epoch() + time }
+  expect is_allowed("ada", state => state.list_holds.put((february, "shop"), taken)) == may
+  expect may_edit_entry("ada", (february, "beans"), saved => { saved.recheck_hold = taken }) == may
+}
+
 test "a report is never changed or removed" {
   person = each("ann", "bob", "ada")
   expect not may_edit_entry(person, (february, "beans"), saved => {
@@ -178,8 +190,11 @@ test "a report comes from the collector who holds the work, under their own name
 }
 
 test "nobody claims the recheck of their own report" {
+  var unclaimed = sample()
+  unclaimed.entries.put((february, "beans"), entry("ann"))
   (holder, may) = each(("cat", true), ("ann", false))
-  expect may_edit_entry("ada", (february, "beans"), saved => { saved.recheck_hold = hold(holder) })
+  claimed = Entry { ..entry("ann"), recheck_hold: hold(holder) }
+  expect is_allowed_in(unclaimed, holder, state => state.entries.put((february, "beans"), claimed))
     == may
-  expect may_add_entry("rice", Entry { ..entry("ann"), recheck_hold: hold(holder) }) == may
+  expect not may_add_entry("rice", claimed)
 }
