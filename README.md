@@ -106,7 +106,8 @@ for a stored id that has no row. That those aren't reached is only tested.
 - A product keeps its shop, its group and its earlier descriptions, and a group keeps its unit. A
   product is retired only once, and never from a month that's closed.
 - Only an analyst adds shops, groups and products, retires products, and opens or closes rounds.
-- A product is replaced only once its count of absences is at least three.
+- A product is replaced only once its count of absences is at least three, by whoever holds its list in
+  the open round.
 
 **Proved of the two routes that take a report,** from the request as the library has read it:
 - What's saved is the cents, size and sale that were sent, or the absence, under the month and product

@@ -36,6 +36,21 @@ test "the third absence asks the list's holder for a replacement" with scenarios
   })
 }
 
+test "a claim from a closed round names no replacement, and a retired product gets none"
+    with scenarios {
+  with_server(() => {
+    team = Team()
+    product = set_up_three_absences(team)
+    expect team.close("2026-04").status() == 200
+    expect is_refused(team.replace("2026-04", product, "Decaf"), 409, "round_closed")
+
+    team.begin("2026-05")
+    expect team.boss.post("/products/{product}/retire", "").status() == 200
+    expect is_refused(team.replace("2026-05", product, "Decaf"), 409, "retired")
+    expect requests(team) == 0
+  })
+}
+
 test "a product that comes back no longer needs a replacement" with scenarios {
   with_server(() => {
     team = Team()

@@ -112,6 +112,12 @@ fn State.is_next_round(self, month: YearMonth) -> Bool {
   round is :closed and latest < month
 }
 
+fn State.holds_open_list(self, collector: Str, shop: Str, now: Moment) -> Bool {
+  @rounds.all().to_list().any(((month, round)) => {
+    round is :open and holds.holder(@list_holds.get((month, shop)), now) == collector
+  })
+}
+
 pub State is saved_state.Stored {
   keeps_members = true
 
@@ -138,6 +144,20 @@ pub State is saved_state.Stored {
     kept_replaced_when_due =
       tx.keeps_rule("a product is replaced only after repeated absences", replaced_when_due)
     proved require kept_replaced_when_due
+
+    // If anyone else named one, the holder's next report could be about the original, and the
+    // difference between the two would later count as a change in price.
+    replaced_by_holder = products.all_changes(before.products, (_, old_product, product) => {
+      earlier = old_product else return true
+      if product?.descriptions == earlier.descriptions { return true }
+      earlier.retired_from is none and before.holds_open_list(tx.user_id, earlier.shop, tx.now)
+    })
+
+    kept_replaced_by_holder = tx.keeps_rule(
+      "a replacement is named by whoever holds the product's list in the open round",
+      replaced_by_holder,
+    )
+    proved require kept_replaced_by_holder
 
     // A closed month's point also depends on its product's row, and on its group's unit.
     history_stays = products.all_changes(before.products, (_, old_product, product) => {

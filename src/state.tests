@@ -73,13 +73,33 @@ test "only an analyst changes the catalog" {
 
 test "a product is replaced only after repeated absences" {
   (id, may) = each(("milk", true), ("beans", false))
-  expect may_edit_product(each("ann", "ada"), id, product => product.descriptions.push("New"))
-    == may
+  expect may_edit_product("ann", id, product => product.descriptions.push("New")) == may
+  expect not may_edit_product("ada", id, product => product.descriptions.push("New"))
+}
+
+fn may_replace_milk(before: State, person: Str) -> Bool {
+  is_allowed_in(before, person, state => {
+    expect state.products.update("milk", product => product.descriptions.push("New"))
+  })
+}
+
+test "a replacement is named by whoever holds the product's list in the open round" {
+  var before = sample()
+  before.list_holds.put((january, "shop"), hold("bob"))
+  before.list_holds.put((february, "market"), hold("cat"))
+  expect may_replace_milk(before, "ann")
+  expect not may_replace_milk(before, each("bob", "cat", "ada"))
+
+  expect before.products.update("milk", product => { product.retired_from = february })
+  expect not may_replace_milk(before, "ann")
 }
 
 test "a product keeps its shop, its group and its earlier descriptions" {
   descriptions: List<Label> = each(["Oats", "Milk"], ["Cream", "Oats"], ["Cream"], ["A", "B", "C"])
-  expect not may_edit_product("ada", "milk", product => { product.descriptions = descriptions })
+  for person in ["ann", "ada"] {
+    expect not may_edit_product(person, "milk", product => { product.descriptions = descriptions })
+  }
+
   expect not may_edit_product("ada", "milk", product => { product.group = "other" })
   expect not may_edit_product("ada", "milk", product => { product.shop = "other" })
   expect not is_allowed("ada", state => state.products.remove("milk"))
