@@ -35,6 +35,12 @@ pub fn Product.keeps_history_of(self, earlier: Product) -> Bool {
     and @descriptions.first_items(earlier.descriptions.size) == earlier.descriptions
 }
 
+pub fn Product.is_retired_in(self, month: YearMonth) -> Bool {
+  claim result == (@retired_from is some(first) and first <= month)
+
+  (@retired_from else return false) <= month
+}
+
 pub fn Product.check_followed(self) {
   if @retired_from is not none {
     fail error.conflict("That product is retired.", code: "retired")

@@ -69,17 +69,17 @@ fn closed_months(state: State, id: Str, product: Product) -> List<Month> {
   claim result.size <= state.rounds.entries().size
   claim every at, found in result {
     state.rounds.entries()[at] == (found.month, :closed)
-      and product.retired_from != found.month
+      and not product.is_retired_in(found.month)
       and found.entry == state.entries.row((found.month, id))
       and found.group == (state.group_changes.row((found.month, product.group)) else GroupChange {})
   }
 
   claim if state.rounds.entries().get(result.size) is some((month, round)) {
-    round is :open or product.retired_from == month
+    round is :open or product.is_retired_in(month)
   }
 
   rounds = state.rounds.all().to_list()
-  end = rounds.find_where(((month, round)) => round is :open or product.retired_from == month)
+  end = rounds.find_where(((month, round)) => round is :open or product.is_retired_in(month))
   rounds.first_items(end else rounds.size).map(((month, _)) => Month {
     month,
     entry: state.entries.get((month, id)),

@@ -150,6 +150,16 @@ test "closed months read the same after a replacement and a retirement" with sce
   })
 }
 
+// The routes skip no month, but the stored rules would allow it.
+test "a series ends at its product's retirement, even if that month had no round" {
+  (january, march) = (YearMonth { year: 2026, month: 1 }, YearMonth { year: 2026, month: 3 })
+  var state = State {}
+  for month in [january, march] { state.rounds.put(month, :closed) }
+  retired_from = YearMonth { year: 2026, month: 2 }
+  beans = Product { shop: "shop", group: "group", descriptions: ["Beans"], retired_from }
+  expect closed_months(state, "beans", beans).map(found => found.month) == [january]
+}
+
 test "a report that races a round's close is in the series exactly if it was accepted"
     with scenarios {
   with_server(() => {
