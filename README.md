@@ -49,11 +49,12 @@ call $boss /products/$beans/series  # 100.0000, 111.1111, and then 111.1111 as a
   months that it covers, multiplied together. Anyone but the first collector can claim the recheck.
   Both reports are kept, and the second price counts.
 - **A price is `unconfirmed`** if its recheck wasn't done or didn't find the product, or if it's still
-  an outlier and the two collectors disagree. It stays in its own series, but not in its group's mean.
+  an outlier and the two collectors disagree on its cents or size. It stays in its own series, but not
+  in its group's mean.
 - **Three absences in a row** put `needs_replacement` on the shop's list. The list's holder names a
   replacement, and the product's next report is about that.
 - **A series** starts at 100 and follows the unit price through the closed months. Each point has a
-  `basis`. If that's `missing`, `not_collected` or `replacement` (a replacement's first month), the
+  `basis`. If that's `missing`, `not_collected` or `replacement` (a replacement's first price), the
   point is `estimated`: the index moves by the geometric mean of the group's changes, or stays flat if
   `estimated_from` is 0. Only the index is ever estimated, and never a price.
 
@@ -102,7 +103,7 @@ for a stored id that has no row. That those aren't reached is only tested.
 - Nobody claims or reports on the recheck of their own report.
 - A month's reports are about the version of the product that was on the list when the first was made.
 - A round opens only after the latest has closed. A closed round is never reopened, and its reports and
-  group means never change.
+  its groups' means and medians never change.
 - A product keeps its shop, its group and its earlier descriptions, and a group keeps its unit. A
   product is retired only once, and never from a month that's closed.
 - Only an analyst adds shops, groups and products, retires products, and opens or closes rounds.
@@ -117,15 +118,15 @@ for a stored id that has no row. That those aren't reached is only tested.
   to the count is only tested.
 
 **Proved of a series,** for any stored rows, up to the point where it's written as JSON:
-- It has a point for each closed month from the first price on, until the product is retired.
+- It has a point for each round from the first price on, until one is open or the product is retired.
 - A point has that month's reported cents, size and sale, which are the second collector's if they found
   a price, and the description that was looked for. If no price was reported, it has none.
 - The index starts at 100. From one price of a version to its next, across any gap, it moves by exactly
   the change in unit price. So a smaller package at the same price raises it, though a tiny rise may
   not show in four places.
-- A point is marked as an estimate exactly when it has no price, or has a replacement's first. The index
-  then moves by exactly its group's stored mean, whatever the replacement costs. Working out that mean
-  is only tested.
+- After the first, a point is marked as an estimate exactly when it has no price, or has a replacement's
+  first. The index then moves by exactly its group's stored mean, whatever the replacement costs.
+  Working out that mean is only tested, including that the switch itself stays out of it.
 - An index is rounded to the nearest ten-thousandth. Writing its digits is only tested.
 
 So a closed month's point rests on rows that can't change. That it then reads the same, month after

@@ -45,7 +45,7 @@ pub fn Entry.movement(self) -> Movement? {
 
 pub fn Entry.needs_recheck(self) -> Bool { @second is none and (@is_outlier or @is_recheck_fixed) }
 
-// A price in doubt stays in its own series, but no other product is measured against it.
+// A price in doubt stays in its own series, but no other product is estimated from it.
 pub fn Entry.is_unconfirmed(self) -> Bool {
   price = @price() else return false
   second = @second else return @needs_recheck()

@@ -1,4 +1,4 @@
-// Compares a group's reports with each other, to find its outliers and its mean change. This runs
+// Compares a group's reports with each other, to find its outliers and how it moved. This runs
 // again as each report comes in, so it doesn't matter which shop was visited first, and closing a
 // round has nothing left to work out.
 import time { YearMonth }
