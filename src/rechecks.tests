@@ -1,13 +1,6 @@
 import tasks
-import server/scenarios { TestClient, move_clock }
-import ./helpers { Team, is_refused, missing, priced, with_server }
-
-fn offered(to: TestClient, month: Str = "2026-02") -> List<Text> {
-  page = to.get("/rounds/{month}/rechecks")
-  var products = List<Text>()
-  for at in 0..page.int_at("items.size") { products.push(page.text_at("items.{at}.product")) }
-  products
-}
+import server/scenarios { move_clock }
+import ./helpers { Market, Team, is_refused, missing, offered, priced, with_server }
 
 test "an outlier is offered to another collector, without its price" with scenarios {
   with_server(() => {
@@ -80,6 +73,54 @@ test "a product that comes back is judged by what its group did while it was awa
     team.run_round("2026-02", products, [missing, missing, risen, risen, risen])
     team.collect("2026-03", products, [priced(1_000), risen, risen, risen, risen])
     expect offered(team.bob, "2026-03") == [products[0]]
+  })
+}
+
+test "a product's first price is rechecked if it's over a factor of three from its group's"
+    with scenarios {
+  with_server(() => {
+    var market = Market()
+    (cents, is_due) = each((1_200, false), (134, false), (1_201, true), (133, true))
+    market.collect(priced(cents))
+    expect offered(market.team.bob, "2026-01") == if is_due { [market.beans] } else { [] }
+  })
+}
+
+test "a first price is judged once three prices are in, and again as more arrive" with scenarios {
+  with_server(() => {
+    team = Team()
+    products = List.filled_by(6, number => team.track("Coffee {number}"))
+    team.collect("2026-01", products[..3], [priced(4_000), priced(400), missing])
+    expect offered(team.bob, "2026-01").is_empty()
+    expect team.report("2026-01", products[3], priced(400)).status() == 201
+    expect offered(team.bob, "2026-01") == [products[0]]
+
+    // The two middle prices are 400 and 2,000, and none is near both.
+    expect team.report("2026-01", products[4], priced(2_000, on_sale: true)).status() == 201
+    expect offered(team.bob, "2026-01").size == 4
+
+    expect team.bob.post("/rounds/2026-01/rechecks/{products[4]}/claim", "").status() == 200
+    expect team.report("2026-01", products[5], priced(2_000)).status() == 201
+    expect offered(team.bob, "2026-01") == [products[1], products[3], products[4]]
+  })
+}
+
+test "a replacement's first price is unconfirmed unless a second collector finds the same"
+    with scenarios {
+  with_server(() => {
+    var market = Market()
+    market.run(priced(400))
+    market.lose_and_replace()
+    (second, unconfirmed) = each(
+      (priced(400), "false"),
+      (priced(401), "true"),
+      (priced(400, size: 499), "true"),
+      (missing, "true"),
+    )
+    market.run_rechecked(priced(400), second)
+    history = market.team.boss.get("/products/{market.beans}/reports")
+    expect history.json_at("items.4.outlier") == "true"
+    expect history.json_at("items.4.unconfirmed") == unconfirmed
   })
 }
 

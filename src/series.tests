@@ -1,6 +1,6 @@
 import tasks
 import server/scenarios { power_loss, Reply, start }
-import ./helpers { Team, missing, priced, with_server }
+import ./helpers { Market, Team, missing, priced, with_server }
 
 fn fetch(team: Team, product: Str) -> Reply { team.boss.get("/products/{product}/series") }
 
@@ -105,6 +105,15 @@ test "the second collector's price counts, in the series and in the group" with 
     expect team.close("2026-02").status() == 200
     expect outline(team, products[0]).ends_with(" {index} observed")
     expect outline(team, products[1]).ends_with(" {index} missing")
+  })
+}
+
+test "a tenfold slip in a first price is put right before it starts the series" with scenarios {
+  with_server(() => {
+    var market = Market()
+    market.run_rechecked(priced(4_000), priced(400))
+    market.run(priced(400))
+    expect outline(market.team, market.beans) == "100.0000 observed, 100.0000 observed"
   })
 }
 
