@@ -1,13 +1,21 @@
 import ./entries { Report }
 import ./prices { Cents, Price }
 
-fn report(edit state: State, number: Int, group: Str, product: Str, cents: Int?) -> Bool {
+// Returns whether a recheck is due.
+fn report(
+  edit state: State,
+  number: Int,
+  group: Str,
+  product: Str,
+  cents: Int?,
+  version: Size = 0,
+) -> Bool {
   month = YearMonth { year: 2026, month: 1 }.plus_months(number) else panic("it's a near month")
   state.rounds.put(month, :open)
   price = cents.map(found => Price { cents: Cents(found), size: 500 })
   first = Report { collector: "ann", at: Moment.epoch(), price }
-  baseline = find_baseline(state, month, product, 0)
-  save(edit state, month, product, Entry { shop: "shop", group, version: 0, baseline, first })
+  baseline = find_baseline(state, month, product, version)
+  save(edit state, month, product, Entry { shop: "shop", group, version, baseline, first })
   state.entries.get((month, product))?.needs_recheck() == true
 }
 
@@ -48,4 +56,28 @@ test "gaps make no difference to whether a price is rechecked" (
   beans = cents * percent / 100
   is_rechecked = report(edit state, all_steps.size, "coffee", "beans", beans)
   expect is_rechecked == (4 * beans > 5 * cents or 5 * beans < 4 * cents)
+}
+
+data Stage { step: Step, is_replaced: Bool }  // It's replaced after that month's report.
+type Life = List<Stage> where it.size <= 8
+
+// The beans cost what every coffee does until the last month, which may be their first.
+test "a tenfold slip is rechecked wherever it falls in a product's life" (life: Life) {
+  var state = State {}, cents = 100_000, version: Size = 0
+  for number, stage in life {
+    cents = cents * stage.step.percent / 100
+    for other in ["a", "b", "c"] { _ = report(edit state, number, "coffee", other, cents) }
+    if stage.step.beans is not :not_collected {
+      found = if stage.step.beans is :priced { some(cents) } else { none }
+      _ = report(edit state, number, "coffee", "beans", found, version)
+    }
+
+    if stage.is_replaced { version += 1 }
+  }
+
+  for other in ["a", "b", "c"] { _ = report(edit state, life.size, "coffee", other, cents) }
+  for slip in [cents * 10, cents / 10] {
+    var tried = copy state
+    expect report(edit tried, life.size, "coffee", "beans", slip, version)
+  }
 }

@@ -28,6 +28,7 @@ class Product:
         self.id = service.add("products", shop=shop, group=group, description=self.description)
         self.group = group
         self.absences = 0
+        self.is_replacement = False
         self.index = None
         self.points = []
         self.published = []  # the points that the server has sent so far
@@ -49,8 +50,11 @@ class Product:
         cents = round(self.cents * dice.uniform(0.4, 0.9)) if on_sale else self.cents
         return {"price_cents": cents, "size": self.size, "on_sale": on_sale}
 
+    def is_priced(self):
+        return self.report not in (None, MISSING)
+
     def change(self):
-        if self.last and self.report not in (None, MISSING):
+        if self.last and self.is_priced():
             return unit_price(self.report) / unit_price(self.last[1])
 
     def is_monthly(self, number):
@@ -69,9 +73,19 @@ def middle_changes(group, products, number):
     return [statistics.median_low(peers), statistics.median_high(peers)] if len(peers) >= 3 else [1, 1]
 
 
+def is_first_outlier(product, products):
+    if product.is_replacement:
+        return True
+    prices = [unit_price(peer.report) for peer in products if peer.group == product.group and peer.is_priced()]
+    medians = [statistics.median_low(prices), statistics.median_high(prices)] if len(prices) >= 3 else []
+    return not all(Fraction(1, 3) <= unit_price(product.report) / median <= 3 for median in medians)
+
+
 def is_outlier(product, products, number):
-    if not product.change():
+    if not product.is_priced():
         return False
+    if not product.last:
+        return is_first_outlier(product, products)
     months = [closed_middles[product.group, away] for away in range(product.last[0] + 1, number)]
     months.append(middle_changes(product.group, products, number))
     medians = [math.prod(side) for side in zip(*months)]
@@ -88,6 +102,7 @@ def collect(service, collector, products, month):
             product.description = f"Coffee from {month}"
             service.call(collector, "POST", path, {"description": product.description})
             product.restock()
+            product.is_replacement = True
             product.absences = 0
         product.truth = product.on_shelf(inflation)
         product.report = product.second = None
@@ -126,7 +141,7 @@ def publish(products, month, number):
     }
     trusted = [(each.group, each.change()) for each in products if each.is_monthly(number) and each not in doubted]
     for product in products:
-        is_priced = product.report not in (None, MISSING)
+        is_priced = product.is_priced()
         if product.index is None and not is_priced:
             continue
         point = {"month": month, "basis": "observed", "estimated": False}
