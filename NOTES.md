@@ -14,10 +14,6 @@ began from a given month. It's best to settle the first two before figures are p
   month is estimated from the group like any gap. The series is flat then only if the group is. It goes
   on from the original's last price even if that was unconfirmed, so a tenfold slip that nobody
   rechecked leaves it at 1000 for good. The alternative is to go on from the last confirmed price.
-- **Should a first price be rechecked?** It has no change to compare, so it's rechecked only on
-  request, and so is a replacement's. If one is ten times too high, the next month is a fall of 90% that
-  the second collector confirms. That stays in its series, and enters its group's mean, and so other
-  products' estimates. The alternative is a second visit for every first price.
 - **Should a change across a gap count toward the group's?** It doesn't, since it isn't one month's. So
   if a month is closed with nothing collected, and the group has risen 20% by the next, a product that's
   still missing is estimated as flat, and its replacement never makes that up. That next month's
@@ -59,12 +55,13 @@ began from a given month. It's best to settle the first two before figures are p
 - A group's median and mean use only the products that were priced the month before too, and weren't
   unconfirmed then. The median also leaves out sales that began or ended, but only the mean leaves out
   prices that are unconfirmed now.
-- If a group has two middle changes, a change has to be near both to escape a recheck.
+- If a group has two middle changes, a change has to be near both to escape a recheck. The same goes
+  for a first price and two middle prices.
 - A product that comes back after a gap is compared with its last price, and its index is worked out
   from that price. The estimates in between aren't revised. A month of the gap counts as no change in
   its screening if the group had fewer than three changes then, or it closed before medians were saved.
-- A recheck is withdrawn if later reports show that the change was ordinary, unless someone has claimed
-  it or asked for it. There's at most one for a product in a month.
+- A recheck is withdrawn if later reports show that the change or the first price was ordinary, unless
+  someone has claimed it or asked for it. There's at most one for a product in a month.
 - If the second collector doesn't find the product, the first price stands, and it isn't an absence. If
   they find one that was reported missing, that ends its run of absences.
 - A gap that follows a product's own unconfirmed price is estimated from that price.

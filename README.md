@@ -46,8 +46,12 @@ call $boss /products/$beans/series  # 100.0000, 111.1111, and then 111.1111 as a
 - **An outlier** is a change in unit price that differs from its group's median change by a factor of
   more than 1.25, or 2 where a sale beginning or ending explains it. Until the group has three changes,
   the median is taken to be no change. A change across a gap is compared with the medians of all the
-  months that it covers, multiplied together. Anyone but the first collector can claim the recheck.
-  Both reports are kept, and the second price counts.
+  months that it covers, multiplied together.
+- **A first price** has no change to screen. A replacement's is always an outlier. A product's is one if
+  its unit price is over three times, or under a third of, the median of all its group's unit prices
+  that month, including its own. That takes three prices.
+- **An outlier is rechecked,** by anyone but the first collector. Both reports are kept, and the second
+  price counts.
 - **A price is `unconfirmed`** if its recheck wasn't done or didn't find the product, or if it's still
   an outlier and the two collectors disagree on its cents or size. It stays in its own series, but not
   in its group's mean.

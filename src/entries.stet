@@ -43,6 +43,9 @@ pub fn Entry.movement(self) -> Movement? {
   Movement { then, now: try @price(), is_monthly, during_gap }
 }
 
+// Whether it has the first price of its version.
+pub fn Entry.is_first_price(self) -> Bool { @baseline is none and @price() is not none }
+
 pub fn Entry.needs_recheck(self) -> Bool { @second is none and (@is_outlier or @is_recheck_fixed) }
 
 // A price in doubt stays in its own series, but no other product is estimated from it.

@@ -28,8 +28,9 @@ test "the third absence asks the list's holder for a replacement" with scenarios
     expect is_refused(team.replace("2026-04", product, "Mocha"), 409, "no_replacement_due")
     expect team.close("2026-04").status() == 200
 
-    // The replacement's price isn't compared with the original's, so there's nothing to recheck.
-    team.run_round("2026-05", [product], [priced(9_000)])
+    team.collect("2026-05", [product], [priced(9_000)])
+    team.recheck("2026-05", product, priced(9_000))
+    expect team.close("2026-05").status() == 200
     history = team.boss.get("/products/{product}/reports")
     expect history.text_at("items.3.description") == "Coffee 0"
     expect history.text_at("items.4.description") == "Decaf"

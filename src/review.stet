@@ -63,9 +63,20 @@ spec fn keeps_reports(before: Entries, after: Entries, month: YearMonth) -> Bool
 fn screen_group(state: State, month: YearMonth, group: Str) -> (Norm, List<(Text, Bool)>) {
   rows = state.entries.all_with_key(it => it.group, (month, group)).to_list()
   median = screening.norm(rows.filter_map(((_, entry)) => entry.movement()))
+
+  // Only a first price needs this second sort, and most months have none.
+  middle = if rows.any(((_, entry)) => entry.is_first_price()) {
+    screening.middle_prices(rows.filter_map(((_, entry)) => entry.price()))
+  } else {
+    none
+  }
+
   verdicts = rows.filter_map((((_, product), entry)) => {
-    movement = try entry.movement()
-    is_outlier = screening.is_outlier(movement, movement.during_gap.followed_by(median))
+    is_outlier = match entry.movement() {
+      some(movement) => screening.is_outlier(movement, movement.during_gap.followed_by(median))
+      none => screening.is_first_outlier(try entry.price(), entry.version, middle)
+    }
+
     if is_outlier == entry.is_outlier { none } else { (product, is_outlier) }
   })
 

@@ -1,4 +1,4 @@
-// Which changes in unit price are surprising, given those of similar products.
+// Which changes in unit price are surprising, and which first prices, given similar products.
 import ./prices { Change, no_change, Price }
 
 // A median of fewer than this couldn't outvote one wrong price.
@@ -67,4 +67,36 @@ spec fn is_surprising(then: Price, now: Price, usual: Norm) -> Bool {
   least = if now.on_sale and not then.on_sale { 50 } else { 80 }
   100 * after * usual.low.before > most * before * usual.low.after
     or 100 * after * usual.high.before < least * before * usual.high.after
+}
+
+// A group's median unit price, as the two prices in the middle.
+pub data MiddlePrices { low: Price, high: Price }
+
+pub fn middle_prices(take found: List<Price>) -> MiddlePrices? {
+  claim (result is none) == ((old found).size < 3)
+
+  if found.size < min_peers { return none }
+  found.sort_with((a, b) => a.cents * b.size.units < b.cents * a.size.units)
+  MiddlePrices { low: found[(found.size - 1) / 2], high: found[found.size / 2] }
+}
+
+// A first price has no change to screen. A replacement's is always an outlier, and an original's is
+// if its unit price is over three times its group's median, or under a third of it.
+pub fn is_first_outlier(first: Price, version: Size, usual: MiddlePrices?) -> Bool {
+  claim if version > 0 { result }
+  claim if version == 0 {
+    result == (usual is some(middle) and is_far_from(first, middle))
+  }
+
+  if version > 0 { return true }
+  MiddlePrices { low, high } = usual else return false
+  triple = Change { after: 3, before: 1 }
+  triple.is_below(prices.unit_price_change(low, first))
+    or triple.is_below(prices.unit_price_change(first, high))
+}
+
+// The rule as README.md gives it, with each fraction multiplied out.
+spec fn is_far_from(first: Price, middle: MiddlePrices) -> Bool {
+  first.cents * middle.low.size.units > 3 * middle.low.cents * first.size.units
+    or 3 * first.cents * middle.high.size.units < middle.high.cents * first.size.units
 }

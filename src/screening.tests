@@ -58,3 +58,14 @@ test "sales and changes over several months don't set the norm" {
 test "the order of the reports makes no difference" (group: List<Movement>) {
   expect outliers(group) == outliers(group.reversed()).reversed()
 }
+
+test "it's a first price's unit price that counts, and the group's" {
+  middle = middle_prices([
+    Price { cents: 4_000, size: 5_000 },
+    Price { cents: 100, size: 500 },
+    Price { cents: 900, size: 100 },
+  ])
+
+  expect not is_first_outlier(Price { cents: 24_000, size: 10_000 }, 0, middle)
+  expect is_first_outlier(Price { cents: 4_000, size: 1_666 }, 0, middle)
+}

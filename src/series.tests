@@ -66,6 +66,7 @@ test "a replacement joins without a change of its own, whatever it costs" with s
     expect team.replace("2026-05", products[1], "Decaf").status() == 201
     expect team.report("2026-05", products[0], priced(1_020)).status() == 201
     expect team.report("2026-05", products[1], priced(cents, size: 250)).status() == 201
+    team.recheck("2026-05", products[1], priced(cents, size: 250))
     expect team.close("2026-05").status() == 200
     team.run_round("2026-06", products, [priced(1_020), priced(cents + cents / 10, size: 250)])
 
@@ -88,7 +89,9 @@ test "a recheck is about the original, even once its replacement is named" with 
     team.recheck("2026-04", beans, priced(400))
     expect team.close("2026-04").status() == 200
 
-    team.run_round("2026-05", [beans], [priced(480)])
+    team.collect("2026-05", [beans], [priced(480)])
+    team.recheck("2026-05", beans, priced(480))
+    expect team.close("2026-05").status() == 200
     expect outline(team, beans).ends_with("100.0000 observed, 100.0000 replacement")
     expect fetch(team, beans).text_at("points.3.description") == "Beans"
     expect fetch(team, beans).text_at("points.4.description") == "Decaf"
@@ -150,6 +153,7 @@ test "closed months read the same after a replacement and a retirement" with sce
     team.begin("2026-05")
     expect team.replace("2026-05", products[0], "Decaf").status() == 201
     expect team.report("2026-05", products[0], priced(480)).status() == 201
+    team.recheck("2026-05", products[0], priced(480))
     expect team.boss.post("/products/{products[1]}/retire", "").status() == 200
     expect products.map(product => fetch(team, product).body) == published
 
