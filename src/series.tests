@@ -16,6 +16,18 @@ fn outline(team: Team, product: Str) -> Text {
   points.join(", ")
 }
 
+// Each point's index, with an "e" if it's an estimate. They're the beans', unless a product is
+// given.
+fn indexes(market: Market, product: Text? = none) -> Text {
+  written(json.decode<Series>(fetch(market.team, product else market.beans).body))
+}
+
+fn written(series: Series) -> Text {
+  series.points
+    .map(found => "{found.index.decode<F64>()}{if found.estimated { "e" } else { "" }}")
+    .join(" ")
+}
+
 test "a smaller package at the same price is a rise" with scenarios {
   with_server(() => {
     team = Team()
@@ -74,6 +86,47 @@ test "a replacement joins without a change of its own, whatever it costs" with s
       .ends_with("100.0000 missing, 102.0000 replacement, 112.2000 observed")
     expect fetch(team, products[1]).int_at("points.4.price_cents") == cents
     expect fetch(team, products[1]).json_at("points.4.estimated") == "true"
+  })
+}
+
+test "another product's sale in the month of a switch stays out of the series" with scenarios {
+  with_server(() => {
+    var market = Market()
+    market.run(priced(400))
+    market.lose_and_replace()
+    market.run_rechecked(priced(600), priced(600), others: [priced(200, on_sale: true)])
+    market.run(priced(600))
+    expect indexes(market) == "100 100e 100e 100e 100e 100"
+    expect fetch(market.team, market.beans).int_at("points.4.estimated_from") == 2
+    expect indexes(market, market.others[0]) == "100 100 100 100 50 100"
+  })
+}
+
+test "a product counts for its group from one regular price to the next" with scenarios {
+  with_server(() => {
+    var market = Market()
+    market.run(priced(400))
+    market.run(missing, others: [priced(200, on_sale: true)])
+    market.collect(missing, others: [priced(440)])
+    market.team.recheck("2026-03", market.others[0], priced(440))
+    market.close()
+    expect indexes(market) == "100 100e 103.228e"
+    expect fetch(market.team, market.beans).int_at("points.1.estimated_from") == 2
+    expect fetch(market.team, market.beans).int_at("points.2.estimated_from") == 3
+  })
+}
+
+test "a rise across a month with nothing collected reaches the estimates" with scenarios {
+  with_server(() => {
+    var market = Market()
+    market.run(priced(400))
+    market.rounds += 1
+    market.team.begin("2026-02")
+    market.team.force_close("2026-02")
+    market.run(missing, others: [priced(480), priced(480), priced(480)])
+    expect indexes(market) == "100 100e 120e"
+    expect fetch(market.team, market.beans).int_at("points.1.estimated_from") == 0
+    expect fetch(market.team, market.beans).int_at("points.2.estimated_from") == 3
   })
 }
 
