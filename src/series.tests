@@ -1,6 +1,10 @@
 import tasks
 import server/scenarios { power_loss, Reply, start }
+import ./entries { Report }
 import ./helpers { Market, Team, missing, priced, with_server }
+import ./prices { Price }
+import ./review
+import ./state { Group }
 
 fn fetch(team: Team, product: Str) -> Reply { team.boss.get("/products/{product}/series") }
 
@@ -273,4 +277,71 @@ test "a series has the closed months from its first price on, and they outlast a
     start([])
     expect fetch(team, products[0]).body == published.body
   })
+}
+
+// ## Drawn markets
+// Every regular price follows one path here, so it's plain what a series should read.
+
+type Percent = Int where 50 <= it <= 200
+type Shelf = regular | on_sale | slip | missing | not_collected
+
+// How far regular prices move in a month, and what's found of three coffees.
+data Step { percent: Percent, coffees: [Shelf; 3] }
+type Steps = List<Step> where it.size <= 8
+
+fn nth_month(number: Int) -> YearMonth {
+  YearMonth { year: 2026, month: 1 }.plus_months(number) else panic("it's a near month")
+}
+
+// Saves what's found of a product whose regular price is `cents`. A second collector confirms any
+// price but a slip.
+fn visit(edit state: State, month: YearMonth, product: Str, shelf: Shelf, cents: Int) {
+  price: Price? = match shelf {
+    :regular => Price { cents: Cents(cents), size: 500 }
+    :on_sale => Price { cents: Cents(cents / 2), size: 500, on_sale: true }
+    :slip => Price { cents: Cents(cents * 10), size: 500 }
+    :missing => none
+    :not_collected => return
+  }
+
+  first = Report { collector: "ann", at: Moment.epoch(), price }
+  second = Report { ..first, collector: "bob", price: if shelf is :slip { none } else { price } }
+  version = state.known_product(product).version()
+  baseline = review.find_baseline(state, month, product, version)
+  entry = Entry { shop: "shop", group: "coffee", version, baseline, first, second }
+  review.save(edit state, month, product, entry)
+}
+
+// Returns a market whose first month is closed, in which each product cost 100,000.
+fn first_month() -> State {
+  var state = State {}
+  state.groups.put("coffee", Group { name: "Coffee", unit: :g })
+  state.rounds.put(nth_month(0), :open)
+  for id in ["0", "1", "2", "beans"] {
+    state.products.put(id, Product { shop: "shop", group: "coffee", descriptions: ["Coffee"] })
+    visit(edit state, nth_month(0), id, :regular, 100_000)
+  }
+
+  state.rounds.put(nth_month(0), :closed)
+  state
+}
+
+fn latest_point(state: State) -> Point {
+  series_of(state, "beans").points.last() else panic("the beans have a price")
+}
+
+test "an estimate follows its group's regular prices, whatever else is found" (steps: Steps) {
+  var state = first_month(), cents = 100_000, last_seen = cents
+  for at, step in steps {
+    month = nth_month(at + 1)
+    cents = cents * step.percent / 100
+    state.rounds.put(month, :open)
+    for id, shelf in step.coffees { visit(edit state, month, "{id}", shelf, cents) }
+    state.rounds.put(month, :closed)
+
+    regular = step.coffees.count(shelf => shelf is :regular)
+    if regular > 0 { last_seen = cents }
+    expect latest_point(state).index.decode<F64>() == F64(last_seen) / 1_000.0
+    expect latest_point(state).estimated_from == regular
+  }
 }

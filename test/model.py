@@ -16,6 +16,7 @@ MISSING = {"missing": True}
 dice = random.Random(1)
 cases_met = Counter()
 closed_middles = {}  # each group's two middle changes, by the group and the month's number
+closed_means = {}  # and its mean, by the same
 
 
 def unit_price(report):
@@ -38,6 +39,7 @@ class Product:
         self.cents, self.size = dice.randint(200, 2000), dice.randint(200, 900)
         self.is_gone = False
         self.last = None  # the month's number, report, index and doubt, when it was last priced
+        self.last_regular = None  # the month's number and report, when it last had a regular price
 
     def on_shelf(self, inflation):
         self.cents = round(self.cents * inflation * dice.uniform(0.95, 1.05))
@@ -56,6 +58,11 @@ class Product:
     def change(self):
         if self.last and self.is_priced():
             return unit_price(self.report) / unit_price(self.last[1])
+
+    def regular_change(self, number):
+        then, report = self.last_regular
+        between = math.prod(closed_means[self.group, away] for away in range(then + 1, number))
+        return unit_price(self.report) / unit_price(report) / between
 
     def is_monthly(self, number):
         return self.change() and self.last[0] == number - 1 and not self.last[3]
@@ -132,14 +139,17 @@ def recheck(service, collector, products, month, number):
 
 
 def publish(products, month, number):
-    for group in {each.group for each in products}:
-        closed_middles[group, number] = middle_changes(group, products, number)
     doubted = {
         each
         for each in products
         if each.second == MISSING or (is_outlier(each, products, number) and each.second != each.first)
     }
-    trusted = [(each.group, each.change()) for each in products if each.is_monthly(number) and each not in doubted]
+    regular = [each for each in products if each.is_priced() and not each.report["on_sale"] and each not in doubted]
+    peers = {}
+    for group in {each.group for each in products}:
+        closed_middles[group, number] = middle_changes(group, products, number)
+        peers[group] = [each.regular_change(number) for each in regular if each.group == group and each.last_regular]
+        closed_means[group, number] = statistics.geometric_mean(peers[group]) if peers[group] else 1
     for product in products:
         is_priced = product.is_priced()
         if product.index is None and not is_priced:
@@ -150,15 +160,16 @@ def publish(products, month, number):
         elif product.change():
             product.index = product.last[2] * product.change()
         else:
-            peers = [change for group, change in trusted if group == product.group]
-            product.index *= statistics.geometric_mean(peers) if peers else 1
+            product.index *= closed_means[product.group, number]
             basis = "replacement" if is_priced else "missing" if product.report else "not_collected"
-            point.update(basis=basis, estimated=True, estimated_from=len(peers))
+            point.update(basis=basis, estimated=True, estimated_from=len(peers[product.group]))
         if product.report:
             point.update(description=product.description)
         if is_priced:
             point.update(product.report, unconfirmed=product in doubted)
             product.last = (number, product.report, product.index, product in doubted)
+        if product in regular:
+            product.last_regular = (number, product.report)
         product.points.append((product.index, point))
         cases_met[point["basis"]] += 1
     cases_met["unconfirmed"] += len(doubted)
