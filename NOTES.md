@@ -14,11 +14,6 @@ began from a given month. It's best to settle the first two before figures are p
   month is estimated from the group like any gap. The series is flat then only if the group is. It goes
   on from the original's last price even if that was unconfirmed, so a tenfold slip that nobody
   rechecked leaves it at 1000 for good. The alternative is to go on from the last confirmed price.
-- **Should a change across a gap count toward the group's?** It doesn't, since it isn't one month's. So
-  if a month is closed with nothing collected, and the group has risen 20% by the next, a product that's
-  still missing is estimated as flat, and its replacement never makes that up. That next month's
-  outliers are also judged against no change. The alternative is to count a returning product's change
-  from its own estimate.
 - **How surprising is an outlier, and how many absences are "repeated"?** We chose a factor of 1.25
   from the group's median change, and three absences.
 - **Should a report say which version it's about?** It's taken to be about the one on the list. If a
@@ -52,9 +47,11 @@ began from a given month. It's best to settle the first two before figures are p
   nothing collected.
 - Collectors aren't shown earlier prices or sizes, on a list or on a recheck, though they can tell
   whether a recheck is due. Analysts are shown them, and may collect and recheck too.
-- A group's median and mean use only the products that were priced the month before too, and weren't
-  unconfirmed then. The median also leaves out sales that began or ended, but only the mean leaves out
-  prices that are unconfirmed now.
+- A group's median change uses only the products that were priced the month before too, and weren't
+  unconfirmed then. It leaves out sales that began or ended, but not prices that are unconfirmed now. So
+  after a month with nothing collected, changes are screened against no change.
+- In a group's mean, a change counts for at most a factor of 10^18, which is as far apart as two unit
+  prices can be. So do the means that it's divided by, taken together.
 - If a group has two middle changes, a change has to be near both to escape a recheck. The same goes
   for a first price and two middle prices.
 - A product that comes back after a gap is compared with its last price, and its index is worked out

@@ -53,8 +53,11 @@ call $boss /products/$beans/series  # 100.0000, 111.1111, and then 111.1111 as a
 - **An outlier is rechecked,** by anyone but the first collector. Both reports are kept, and the second
   price counts.
 - **A price is `unconfirmed`** if its recheck wasn't done or didn't find the product, or if it's still
-  an outlier and the two collectors disagree on its cents or size. It stays in its own series, but not
-  in its group's mean.
+  an outlier and the two collectors disagree on its cents or size. A price is **regular** if it's
+  neither unconfirmed nor on sale.
+- **A group's mean** for a month is geometric. It uses each product that has a regular price then, and
+  an earlier one of the same version. It counts the change in unit price since the latest of those,
+  divided by the group's means for the months in between. With no such product, it's no change.
 - **Three absences in a row** put `needs_replacement` on the shop's list. The list's holder names a
   replacement, and the product's next report is about that.
 - **A series** starts at 100 and follows the unit price through the closed months. Each point has a

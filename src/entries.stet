@@ -1,12 +1,15 @@
 // What collectors saw of one product in one month. There's no place for an estimate in here: those
 // are worked out when a series is read.
 import ./holds { Hold }
-import ./prices { Price }
+import ./prices { Change, Price }
 import ./products { Product }
 import ./screening { Movement, Norm }
 
 // `price` is none if the product was missing.
 pub data Report { collector: Text, at: Moment, price: Price? }
+
+// A version's latest regular price, and the product of its group's means in the months in between.
+pub data LastRegular { price: Price, during_gap: Change }
 
 // The product's last price before this month, unless that was for a version that it replaced. It's
 // from a closed round, so it can't go stale.
@@ -14,6 +17,14 @@ pub data Baseline {
   price: Price,
   is_monthly: Bool,
   during_gap: Norm = screening.steady,  // how its group moved in the months in between
+  regular: LastRegular? = none,
+}
+
+// A round may have been open since before `regular` was saved. Last month's price then stands in.
+fn Baseline.last_regular(self) -> LastRegular? {
+  if @regular is some(saved) { return saved }
+  if not @is_monthly or @price.on_sale { return none }
+  LastRegular { price: @price, during_gap: prices.no_change }
 }
 
 pub data Entry {
@@ -39,7 +50,7 @@ pub fn Entry.price(self) -> Price? {
 }
 
 pub fn Entry.movement(self) -> Movement? {
-  Baseline { price: then, is_monthly, during_gap } = try @baseline
+  Baseline { price: then, is_monthly, during_gap, regular: _ } = try @baseline
   Movement { then, now: try @price(), is_monthly, during_gap }
 }
 
@@ -48,7 +59,7 @@ pub fn Entry.is_first_price(self) -> Bool { @baseline is none and @price() is no
 
 pub fn Entry.needs_recheck(self) -> Bool { @second is none and (@is_outlier or @is_recheck_fixed) }
 
-// A price in doubt stays in its own series, but no other product is estimated from it.
+// A price in doubt stays in its own series, but nothing is estimated from it.
 pub fn Entry.is_unconfirmed(self) -> Bool {
   price = @price() else return false
   second = @second else return @needs_recheck()
@@ -56,6 +67,19 @@ pub fn Entry.is_unconfirmed(self) -> Bool {
   both_saw_it =
     @first.price is some(first) and first.cents == price.cents and first.size == price.size
   @is_outlier and not both_saw_it
+}
+
+// Returns its price, unless that's on sale or unconfirmed.
+pub fn Entry.regular_price(self) -> Price? {
+  price = try @price()
+  if price.on_sale or @is_unconfirmed() { none } else { price }
+}
+
+// What it adds to its group's mean: the change since its last regular price, less what the group's
+// means have already counted.
+pub fn Entry.regular_change(self) -> Change? {
+  last = try @baseline?.last_regular()
+  prices.unit_price_change(last.price, try @regular_price()).followed_by(last.during_gap.inverse())
 }
 
 pub fn Entry.keeps_reports_of(self, earlier: Entry) -> Bool {

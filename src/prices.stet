@@ -33,6 +33,9 @@ pub fn Change.is_below(self, other: Change) -> Bool {
   i128(@after) * other.before < i128(other.after) * @before
 }
 
+// Returns the change that would undo this one.
+pub fn Change.inverse(self) -> Change { Change { after: @before, before: @after } }
+
 // Returns the change over both periods. It's only rounded if even its lowest terms don't fit.
 pub fn Change.followed_by(self, later: Change) -> Change {
   claim if self == no_change { result == later }

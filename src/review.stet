@@ -2,7 +2,7 @@
 // again as each report comes in, so it doesn't matter which shop was visited first, and closing a
 // round has nothing left to work out.
 import time { YearMonth }
-import ./entries { Baseline, Entry }
+import ./entries { Baseline, Entry, LastRegular }
 import ./prices { Change }
 import ./screening { Norm }
 import ./state { Entries, GroupChange, State }
@@ -13,22 +13,38 @@ pub fn find_baseline(state: State, month: YearMonth, product: Str, version: Size
     if entry.version != version { return none }
     price = entry.price() else continue
     is_monthly = then.months_until(month) == 1 and not entry.is_unconfirmed()
-    return Baseline { price, is_monthly, during_gap: norm_between(state, entry.group, then, month) }
+    (_, during_gap) = moved_between(state, entry.group, then, month)
+    regular = find_last_regular(state, month, product, version)
+    return Baseline { price, is_monthly, during_gap, regular }
   }
 
   none
 }
 
-// Returns how a group moved in the months after `then` and before `now`.
-fn norm_between(state: State, group: Str, then: YearMonth, now: YearMonth) -> Norm {
-  var norm = screening.steady
+fn find_last_regular(state: State, month: YearMonth, product: Str, version: Size) -> LastRegular? {
+  for row in state.entries.all_with_key(it => it.product, product).reversed() {
+    ((then, _), entry) = (row.key(), row.value())
+    if entry.version != version { return none }
+    price = entry.regular_price() else continue
+    (during_gap, _) = moved_between(state, entry.group, then, month)
+    return LastRegular { price, during_gap }
+  }
+
+  none
+}
+
+// Returns how a group moved in the months after `then` and before `now`, going by its means and by
+// its medians.
+fn moved_between(state: State, group: Str, then: YearMonth, now: YearMonth) -> (Change, Norm) {
+  var mean = prices.no_change, norm = screening.steady
   for month in state.rounds.all().after(then).before(now).keys() {
     // There's no row for a group that had no reports that month.
     moved = state.group_changes.get((month, group)) else continue
+    mean = mean.followed_by(moved.mean)
     norm = norm.followed_by(moved.median)
   }
 
-  norm
+  (mean, norm)
 }
 
 // Every route saves an entry through this, so that its group's review is never out of date.
@@ -84,12 +100,10 @@ fn screen_group(state: State, month: YearMonth, group: Str) -> (Norm, List<(Text
 }
 
 fn group_change(state: State, month: YearMonth, group: Str, median: Norm) -> GroupChange {
-  var trusted = List<Change>()
+  var changes = List<Change>()
   for row in state.entries.all_with_key(it => it.group, (month, group)) {
-    entry = row.value()
-    movement = entry.movement() else continue
-    if movement.is_monthly and not entry.is_unconfirmed() { trusted.push(movement.change()) }
+    changes.push(row.value().regular_change() else continue)
   }
 
-  GroupChange { mean: prices.mean_change(trusted), products: trusted.size, median }
+  GroupChange { mean: prices.mean_change(changes), products: changes.size, median }
 }

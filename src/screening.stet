@@ -5,7 +5,7 @@ import ./prices { Change, no_change, Price }
 const min_peers = 3
 
 // A product's price beside its last one. It's monthly if that one is from the month before and
-// isn't in doubt, and only then does it say anything about how its group moved this month.
+// isn't in doubt, and only then does it count toward its group's median.
 pub data Movement { then: Price, now: Price, is_monthly: Bool, during_gap: Norm = steady }
 
 pub fn Movement.change(self) -> Change { prices.unit_price_change(@then, @now) }

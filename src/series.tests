@@ -64,8 +64,9 @@ test "a gap is estimated from the group, is marked, and has no price" with scena
     expect outline(team, products[2])
       == "100.0000 observed, 110.0000 missing, 110.0000 not_collected, 105.0000 observed"
 
-    // The one that came back says nothing about April alone.
-    expect fetch(team, products[0]).int_at("points.3.estimated_from") == 0
+    // The one that came back is up 5% since January, and February's mean had already counted 10%.
+    expect outline(team, products[0]).ends_with("100.0000 not_collected, 95.4545 missing")
+    expect fetch(team, products[0]).int_at("points.3.estimated_from") == 1
   })
 }
 
@@ -181,7 +182,7 @@ test "an unconfirmed price stays in its own series, and spoils no estimate" with
   with_server(() => {
     team = Team()
     products = team.track_since_january(2)
-    doubted = each(10_000, 1_100)
+    (doubted, march) = each((10_000, "1010.0000"), (1_100, "120.0000"))
     team.collect("2026-02", products, [priced(doubted), missing])
     if doubted == 1_100 {
       expect team.ann.post("/rounds/2026-02/rechecks/{products[0]}", "").status() == 201
@@ -194,7 +195,9 @@ test "an unconfirmed price stays in its own series, and spoils no estimate" with
     series = fetch(team, products[0])
     expect series.int_at("points.1.price_cents") == doubted
     expect series.json_at("points.1.unconfirmed") == "true"
-    expect outline(team, products[1]) == "100.0000 observed, 100.0000 missing, 100.0000 missing"
+
+    // March's price is regular, and is compared with January's.
+    expect outline(team, products[1]) == "100.0000 observed, 100.0000 missing, {march} missing"
   })
 }
 

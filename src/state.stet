@@ -60,8 +60,8 @@ pub EntryIndexes is store.Indexes<(YearMonth, Text), Entry> {
 // by month and product
 pub type Entries = store.Table<(YearMonth, Text), Entry, store.InMemory, EntryIndexes>
 
-// How a group moved in a month, going by those of its products that had a trusted price in both
-// that month and the one before.
+// How a group moved in a month. Gaps are estimated by the mean, which is of its regular prices, and
+// changes are screened by the median.
 pub data GroupChange {
   mean: Change = prices.no_change,
   products: Size = 0,  // in the mean
