@@ -69,6 +69,7 @@ fn close(caller: Staff<Text>, request: Request, month: YearMonth, closing: Closi
     state.check_open(month)
     if not closing.force { check_finished(state, month) }
     state.rounds.put(month, :closed)
+    if state.regular_linking_from is none { state.regular_linking_from = month }
     http.json_of(200, RoundView { month, status: :closed })
   })
 }

@@ -78,6 +78,10 @@ pub type State {
 
   // by month and group
   pub group_changes: store.Table<(YearMonth, Text), GroupChange> = store.Table(),
+
+  // The first month that this release closed. A series is linked as it's read, and the months
+  // before this one have to read as they were published.
+  pub regular_linking_from: YearMonth? = none,
 }
 
 pub State is store.Tables
@@ -122,7 +126,16 @@ pub State is saved_state.Stored {
   keeps_members = true
 
   fn rules(before: State, after: State, edit tx: Tx) {
-    State { shops, groups, products, rounds, list_holds, entries, group_changes } = after
+    State {
+      shops,
+      groups,
+      products,
+      rounds,
+      list_holds,
+      entries,
+      group_changes,
+      regular_linking_from,
+    } = after
 
     is_analyst = roles.is_analyst(tx.role)
     same_catalog = shops.all_changes(before.shops, (_, _, _) => false)
@@ -207,6 +220,15 @@ pub State is saved_state.Stored {
     kept_opened_last =
       tx.keeps_rule("a round opens after the latest, once that's closed", opened_last)
     proved require kept_opened_last
+
+    linking_stays = regular_linking_from == before.regular_linking_from
+      or (before.regular_linking_from is none
+        and regular_linking_from is some(first_month)
+        and before.rounds.get(first_month) == :open)
+
+    kept_linking_stays =
+      tx.keeps_rule("the new way of linking begins once, with an open round", linking_stays)
+    proved require kept_linking_stays
 
     lists_stay_held = list_holds.all_changes(before.list_holds, (_, old_hold, _) => {
       is_analyst or holds.is_free_for(old_hold, tx.user_id, tx.now)

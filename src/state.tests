@@ -138,6 +138,16 @@ test "a round opens after the latest, once that's closed" {
   expect not is_allowed_in(all_closed, "ada", state => state.rounds.put(december, :open))
 }
 
+test "the new way of linking begins once, with an open round" {
+  (month, may) = each((february, true), (january, false), (december, false))
+  expect is_allowed("ada", state => { state.regular_linking_from = month }) == may
+
+  var begun = sample()
+  begun.regular_linking_from = january
+  expect not is_allowed_in(begun, "ada", state => { state.regular_linking_from = february })
+  expect not is_allowed_in(begun, "ada", state => { state.regular_linking_from = none })
+}
+
 test "only an analyst can take work from the collector who holds it" {
   (person, may) = each(("ada", true), ("cat", false))
   expect is_allowed(person, state => state.list_holds.put((february, "shop"), hold(person))) == may
