@@ -94,6 +94,76 @@ test "a replacement joins without a change of its own, whatever it costs" with s
   })
 }
 
+test "a product's last sale doesn't outlast it" with scenarios {
+  with_server(() => {
+    var market = Market()
+    market.run(priced(400))
+    market.run(priced(200, on_sale: true))
+    market.lose_and_replace()
+    market.run_rechecked(priced(600), priced(600))
+    market.run(priced(600))
+    expect indexes(market) == "100 50 100e 100e 100e 100e 100"
+  })
+}
+
+test "nor does a slip in its last price" with scenarios {
+  with_server(() => {
+    var market = Market()
+    market.run(priced(400))
+    market.run_rechecked(priced(4_000), missing)
+    market.lose_and_replace()
+    market.run_rechecked(priced(600), priced(600))
+    market.run(priced(600))
+    expect indexes(market) == "100 1000 100e 100e 100e 100e 100"
+    expect fetch(market.team, market.beans).json_at("points.1.unconfirmed") == "true"
+  })
+}
+
+// The beans were 400 in January, and their replacement is first seen in May, on sale for 300.
+fn set_up_opening_sale() -> Market {
+  var market = Market()
+  market.run(priced(400))
+  market.lose_and_replace()
+  market.run_rechecked(priced(300, on_sale: true), priced(300, on_sale: true))
+  market
+}
+
+test "the end of a replacement's opening sale is no rise" with scenarios {
+  with_server(() => {
+    var market = set_up_opening_sale()
+    for cents in [600, 660] { market.run(priced(cents)) }
+    expect indexes(market) == "100 100e 100e 100e 100e 100e 110"
+
+    series = fetch(market.team, market.beans)
+    for (at, cents) in [(4, 300), (5, 600)] {
+      expect series.int_at("points.{at}.price_cents") == cents
+      expect series.text_at("points.{at}.basis") == "replacement"
+    }
+  })
+}
+
+test "a smaller package at a replacement's opening price is still a rise" with scenarios {
+  with_server(() => {
+    var market = set_up_opening_sale()
+    market.run(priced(300, size: 450))
+    expect outline(market.team, market.beans).ends_with("100.0000 replacement, 111.1111 observed")
+  })
+}
+
+test "an unchecked slip in a replacement's first price is no fall" with scenarios {
+  with_server(() => {
+    var market = Market()
+    market.run(priced(400))
+    market.lose_and_replace()
+    market.collect(priced(6_000))
+    market.team.force_close("2026-05")
+    market.run_rechecked(priced(600), priced(600))
+    expect indexes(market) == "100 100e 100e 100e 100e 100e"
+    expect outline(market.team, market.beans).ends_with("replacement, 100.0000 replacement")
+    expect fetch(market.team, market.beans).json_at("points.4.unconfirmed") == "true"
+  })
+}
+
 test "another product's sale in the month of a switch stays out of the series" with scenarios {
   with_server(() => {
     var market = Market()
