@@ -387,7 +387,7 @@ fn visit(edit state: State, month: YearMonth, product: Str, shelf: Shelf, cents:
 
 // Returns a market whose first month is closed, in which each product cost 100,000.
 fn first_month() -> State {
-  var state = State {}
+  var state = State { regular_linking_from: nth_month(0) }
   state.groups.put("coffee", Group { name: "Coffee", unit: :g })
   state.rounds.put(nth_month(0), :open)
   for id in ["0", "1", "2", "beans"] {
@@ -416,5 +416,30 @@ test "an estimate follows its group's regular prices, whatever else is found" (s
     if regular > 0 { last_seen = cents }
     expect latest_point(state).index.decode<F64>() == F64(last_seen) / 1_000.0
     expect latest_point(state).estimated_from == regular
+  }
+}
+
+// What's found in a month, after which the beans may be replaced by some that cost `replaced_at`.
+data SteadyStep { coffees: [Shelf; 3], beans: Shelf, replaced_at: Percent? }
+type SteadySteps = List<SteadyStep> where it.size <= 10
+
+test "while no regular price moves, each reads 100, and so does every estimate" (
+  steps: SteadySteps,
+) {
+  var state = first_month(), cents = 100_000
+  for at, step in steps {
+    month = nth_month(at + 1)
+    state.rounds.put(month, :open)
+    for id, shelf in step.coffees { visit(edit state, month, "{id}", shelf, 100_000) }
+    visit(edit state, month, "beans", step.beans, cents)
+    state.rounds.put(month, :closed)
+
+    latest = latest_point(state)
+    if step.beans is :regular or latest.estimated { expect latest.index.decode<F64>() == 100.0 }
+
+    if step.replaced_at is some(percent) {
+      cents = 1_000 * percent
+      expect state.products.update("beans", beans => beans.descriptions.push("Decaf"))
+    }
   }
 }

@@ -31,6 +31,7 @@ class Product:
         self.absences = 0
         self.is_replacement = False
         self.index = None
+        self.anchor = None  # the month's number and index, at its latest regular price or else its first
         self.points = []
         self.published = []  # the points that the server has sent so far
         self.restock()
@@ -43,12 +44,14 @@ class Product:
 
     def on_shelf(self, inflation):
         self.cents = round(self.cents * inflation * dice.uniform(0.95, 1.05))
+        if self.last and self.last[1]["on_sale"] and dice.random() < 0.4:
+            self.cents = self.last[1]["price_cents"]
         if dice.random() < 0.05:
             self.size = round(self.size * dice.uniform(0.7, 0.95))
         self.is_gone |= dice.random() < 0.04
         if self.is_gone or dice.random() < 0.1:
             return MISSING
-        on_sale = dice.random() < 0.1
+        on_sale = dice.random() < (0.1 if self.last else 0.5)
         cents = round(self.cents * dice.uniform(0.4, 0.9)) if on_sale else self.cents
         return {"price_cents": cents, "size": self.size, "on_sale": on_sale}
 
@@ -155,12 +158,18 @@ def publish(products, month, number):
         if product.index is None and not is_priced:
             continue
         point = {"month": month, "basis": "observed", "estimated": False}
+        is_first_regular = product in regular and product.is_replacement and product.last and not product.last_regular
+        is_joining = is_first_regular and product.report["price_cents"] != product.last[1]["price_cents"]
+        if is_first_regular:
+            cases_met["first regular price" if is_joining else "opening price kept"] += 1
         if product.index is None:
             product.index = 100
-        elif product.change():
+            product.anchor = (number, 100)
+        elif product.change() and not is_joining:
             product.index = product.last[2] * product.change()
         else:
-            product.index *= closed_means[product.group, number]
+            then, index = product.anchor
+            product.index = index * math.prod(closed_means[product.group, away + 1] for away in range(then, number))
             basis = "replacement" if is_priced else "missing" if product.report else "not_collected"
             point.update(basis=basis, estimated=True, estimated_from=len(peers[product.group]))
         if product.report:
@@ -170,6 +179,7 @@ def publish(products, month, number):
             product.last = (number, product.report, product.index, product in doubted)
         if product in regular:
             product.last_regular = (number, product.report)
+            product.anchor = (number, product.index)
         product.points.append((product.index, point))
         cases_met[point["basis"]] += 1
     cases_met["unconfirmed"] += len(doubted)
@@ -215,4 +225,4 @@ with Service() as service:
             assert abs(point.pop("index") - index) < 0.0000501, (point, float(index))
             assert point == expected, (point, expected)
 
-assert len(cases_met) == 6 and min(cases_met.values()) >= 5, cases_met
+assert len(cases_met) == 8 and min(cases_met.values()) >= 5, cases_met
