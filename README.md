@@ -60,10 +60,30 @@ call $boss /products/$beans/series  # 100.0000, 111.1111, and then 111.1111 as a
   divided by the group's means for the months in between. With no such product, it's no change.
 - **Three absences in a row** put `needs_replacement` on the shop's list. The list's holder names a
   replacement, and the product's next report is about that.
-- **A series** starts at 100 and follows the unit price through the closed months. Each point has a
-  `basis`. If that's `missing`, `not_collected` or `replacement` (a replacement's first price), the
-  point is `estimated`: the index moves by the geometric mean of the group's changes, or stays flat if
-  `estimated_from` is 0. Only the index is ever estimated, and never a price.
+- **A series** starts at 100 and follows the unit price through the closed months, including sale and
+  unconfirmed prices. Each point has a `basis`. If that's `missing`, `not_collected` or `replacement`,
+  the point is `estimated`. Only the index is ever estimated, and never a price.
+- **An estimate** is the index at the series' latest regular price, or at its first point if it has
+  none, times the group's mean for each month since. `estimated_from` counts the products in this
+  month's mean.
+- **A replacement's first price** has the basis `replacement`, and so does its first regular price. But
+  if that has the same cents as its previous price, it's an observed change, so a smaller package is
+  still a rise.
+
+### Limits
+- A smaller slip in a product's first price, within the factor of three, is rechecked only on request.
+- A change in regular price during a product's final sale, or during a replacement's opening sale, is
+  only estimated.
+
+### Upgrading from the release that linked through sales
+Months that it closed read exactly as before. In those, an estimate goes on from the month before, and
+only a replacement's very first price is estimated. Later months go on from them, and use their saved
+means as they are. That release won't start on data that this one has written, so take a backup first.
+
+A round that's open at the upgrade is linked by the new rules. Each group keeps the outliers and the
+mean that it had until its next report, or until one of its rechecks is asked for, claimed, released or
+done. Both are then worked out by the new rules, except that a report from before the upgrade counts in
+the mean only if its product had a regular price the month before.
 
 ## Routes
 Send the login's `token` as a bearer token. Roles are `collector` (0), `analyst` (1) and `admin` (2),

@@ -71,6 +71,8 @@ pub fn Entry.is_unconfirmed(self) -> Bool {
 
 // Returns its price, unless that's on sale or unconfirmed.
 pub fn Entry.regular_price(self) -> Price? {
+  claim result == if @price()?.on_sale == false and not @is_unconfirmed() { @price() } else { none }
+
   price = try @price()
   if price.on_sale or @is_unconfirmed() { none } else { price }
 }

@@ -31,8 +31,13 @@ pub fn Level.rounded(self) -> Text {
   "{digits.first_bytes(digits.size - 4)}.{digits.last_bytes(4)}"
 }
 
-// A price, and which version of the product had it.
-pub data Sighting { version: Size, price: Price }
+// A price, and which version of the product had it. It's regular unless it's on sale or
+// unconfirmed.
+pub data Sighting { version: Size, price: Price, is_regular: Bool }
+
+// Which prices an estimate can go on from, and a replacement can join at. An earlier release used
+// them all, and the months that it closed still do.
+pub type Method = regular_prices | all_prices
 
 // A series, as far as some month.
 pub type Chain {
@@ -40,26 +45,66 @@ pub type Chain {
   pub readonly is_estimate: Bool,
   pub readonly last_seen: Sighting,
   pub readonly last_seen_level: Level,
+  pub readonly last_regular: Sighting?,
+
+  // The level at the last regular price, or else at the first price, times the group's means since.
+  pub readonly trend: Level,
 }
 
 pub fn Chain.start(first: Sighting) -> Chain {
-  claim not result.is_estimate and is_100(result.level)
+  claim not result.is_estimate and is_100(result.level) and result.trend == result.level
   claim result.last_seen == first and result.last_seen_level == result.level
+  claim result.last_regular == if first.is_regular { some(first) } else { none }
 
   level = Level { numerator: Integer.from_int(100), denominator: Integer.from_int(1) }
-  Chain { level, is_estimate: false, last_seen: first, last_seen_level: level }
+  Chain {
+    level,
+    is_estimate: false,
+    last_seen: first,
+    last_seen_level: level,
+    last_regular: if first.is_regular { some(first) } else { none },
+    trend: level,
+  }
+}
+
+// Whether this is a replacement's first regular price, and is at other cents than its price before.
+// At the same cents it's an ordinary change, so that a smaller package is still a rise.
+fn Chain.is_settled_by(self, now: Sighting) -> Bool {
+  now.version > 0
+    and now.is_regular
+    and @last_regular?.version != now.version
+    and now.price.cents != @last_seen.price.cents
 }
 
 // Adds a month, in which similar products moved by `group`.
-pub fn Chain.next(self, seen: Sighting?, group: Change) -> Chain {
-  claim result.is_estimate == not (seen is some(now) and now.version == @last_seen.version)
-  claim if result.is_estimate { has_moved(@level, result.level, group.after, group.before) }
+pub fn Chain.next(self, seen: Sighting?, group: Change, method: Method) -> Chain {
+  claim result.is_estimate
+    == not (seen is some(now)
+      and now.version == @last_seen.version
+      and not (method is :regular_prices and @is_settled_by(now)))
+
+  claim if result.is_estimate {
+    has_moved(
+      if method is :regular_prices { @trend } else { @level },
+      result.level,
+      group.after,
+      group.before,
+    )
+  }
+
   claim if seen is some(now) {
     result.last_seen == now and result.last_seen_level == result.level
   }
 
   claim if seen is none {
     result.last_seen == @last_seen and result.last_seen_level == @last_seen_level
+  }
+
+  claim if seen?.is_regular == true {
+    result.last_regular == seen and result.trend == result.level
+  } else {
+    result.last_regular == @last_regular
+      and has_moved(@trend, result.trend, group.after, group.before)
   }
 
   claim if seen is some(now) and not result.is_estimate {
@@ -71,18 +116,29 @@ pub fn Chain.next(self, seen: Sighting?, group: Change) -> Chain {
     )
   }
 
-  now = seen else return Chain { ..self, level: @level.times(group), is_estimate: true }
+  trend = @trend.times(group)
+  estimate = if method is :regular_prices { trend } else { @level.times(group) }
+  now = seen else return Chain { ..self, level: estimate, is_estimate: true, trend }
 
-  // A replacement has no earlier price, so it joins at the level that a gap would have had. Any
-  // other price is compared with the last real one, so no estimate in between has a lasting effect.
-  is_replacement = now.version != @last_seen.version
-  level = if is_replacement {
-    @level.times(group)
+  // A replacement has no earlier price, so it joins at the level that a gap would have had, and
+  // joins again if it opened with a sale or a slip. Any other price is compared with the last real
+  // one, so no estimate in between has a lasting effect.
+  is_joining =
+    now.version != @last_seen.version or (method is :regular_prices and @is_settled_by(now))
+  level = if is_joining {
+    estimate
   } else {
     @last_seen_level.times(prices.unit_price_change(@last_seen.price, now.price))
   }
 
-  Chain { level, is_estimate: is_replacement, last_seen: now, last_seen_level: level }
+  Chain {
+    level,
+    is_estimate: is_joining,
+    last_seen: now,
+    last_seen_level: level,
+    last_regular: if now.is_regular { some(now) } else { @last_regular },
+    trend: if now.is_regular { level } else { trend },
+  }
 }
 
 // ## What's proved of any series
@@ -109,11 +165,22 @@ pub proof fn index_follows_unit_price(
   now: Sighting,
   group: Change,
   later_group: Change,
+  method: Method,
+  later_method: Method,
 ) {
   require now.version == then.version
+
+  // Only a replacement's first regular price is let off.
+  require now.version == 0
+    or not now.is_regular
+    or then.is_regular
+    or chain.last_regular?.version == now.version
+    or now.price.cents == then.price.cents
+    or later_method is :all_prices
+
   claim has_moved(
-    chain.next(then, group).level,
-    chain.next(then, group).next(now, later_group).level,
+    chain.next(then, group, method).level,
+    chain.next(then, group, method).next(now, later_group, later_method).level,
     now.price.cents * then.price.size.units,
     then.price.cents * now.price.size.units,
   )
@@ -125,17 +192,19 @@ pub proof fn smaller_package_is_a_rise(
   now: Sighting,
   group: Change,
   later_group: Change,
+  method: Method,
+  later_method: Method,
 ) {
   require now.version == then.version
   require now.price.cents == then.price.cents and now.price.size < then.price.size
   claim is_above(
-    chain.next(then, group).next(now, later_group).level,
-    chain.next(then, group).level,
+    chain.next(then, group, method).next(now, later_group, later_method).level,
+    chain.next(then, group, method).level,
   )
 
   a_larger_term_raises(
-    chain.next(then, group).level,
-    chain.next(then, group).next(now, later_group).level,
+    chain.next(then, group, method).level,
+    chain.next(then, group, method).next(now, later_group, later_method).level,
     now.price.cents * then.price.size.units,
     then.price.cents * now.price.size.units,
   )
@@ -151,20 +220,19 @@ pub proof fn a_switch_is_no_change(
   replacement: Sighting,
   group: Change,
   later_group: Change,
+  method: Method,
+  later_method: Method,
 ) {
   require replacement.version != chain.last_seen.version
 
+  spec joined = chain.next(replacement, group, method)
+
   // Whatever it costs, the index is where it would have been with no replacement at all.
-  claim has_moved(chain.next(none, group).level, chain.next(replacement, group).level, 1, 1)
+  claim has_moved(chain.next(none, group, method).level, joined.level, 1, 1)
   claim if group.after == group.before {
-    has_moved(chain.level, chain.next(replacement, group).level, 1, 1)
+    has_moved(if method is :regular_prices { chain.trend } else { chain.level }, joined.level, 1, 1)
   }
 
   // Nor does its price catch up with the index a month later.
-  claim has_moved(
-    chain.next(replacement, group).level,
-    chain.next(replacement, group).next(replacement, later_group).level,
-    1,
-    1,
-  )
+  claim has_moved(joined.level, joined.next(replacement, later_group, later_method).level, 1, 1)
 }

@@ -5,7 +5,7 @@ import time { YearMonth }
 import server/http { Request, Staff }
 import server/verbs { Verbs }
 import ./entries { Entry }
-import ./linking { Chain, Sighting }
+import ./linking { Chain, Method, Sighting }
 import ./prices { Cents, PackageSize }
 import ./products { Product }
 import ./state { database, GroupChange, State, Unit }
@@ -36,14 +36,18 @@ fn show(_: Staff<Text>, request: Request, id: Str) -> Series {
 }
 
 // All that's stored about a product's month.
-data Month { month: YearMonth, entry: Entry?, group: GroupChange }
+data Month { month: YearMonth, entry: Entry?, group: GroupChange, method: Method }
 
 fn Month.sighting(self) -> Sighting? {
   claim result?.price == @entry?.price()
   claim if result is some(seen) { @entry?.version == seen.version }
+  claim if result is some(seen) and @entry is some(entry) {
+    seen.is_regular == not (seen.price.on_sale or entry.is_unconfirmed())
+  }
 
   entry = try @entry
-  Sighting { version: entry.version, price: try entry.price() }
+  is_regular = entry.regular_price() is not none
+  Sighting { version: entry.version, price: try entry.price(), is_regular }
 }
 
 fn series_of(state: State, id: Str) -> Series {
@@ -72,6 +76,7 @@ fn closed_months(state: State, id: Str, product: Product) -> List<Month> {
       and not product.is_retired_in(found.month)
       and found.entry == state.entries.row((found.month, id))
       and found.group == (state.group_changes.row((found.month, product.group)) else GroupChange {})
+      and found.method == state.linking_in(found.month)
   }
 
   claim if state.rounds.entries().get(result.size) is some((month, round)) {
@@ -85,6 +90,7 @@ fn closed_months(state: State, id: Str, product: Product) -> List<Month> {
     entry: state.entries.get((month, id)),
     // There's no row for a group that had no reports that month.
     group: state.group_changes.get((month, product.group)) else GroupChange {},
+    method: state.linking_in(month),
   })
 }
 
@@ -101,7 +107,11 @@ fn from_first_price(months: [Month]) -> List<Month> {
 fn link(months: [Month]) -> List<Chain> {
   proved require if months.first() is some(first) { first.sighting() is not none }
   claim result.size == months.size
-  claim if result.first() is some(first) { linking.is_100(first.level) and not first.is_estimate }
+  claim if result.first() is some(first) {
+    linking.is_100(first.level) and not first.is_estimate and first.trend == first.level
+  }
+
+  claim every at in 1..months.size { keeps_trend(months, result, at) }
 
   // A gap is marked, and moves with its group.
   claim every at in 1..months.size {
@@ -117,6 +127,8 @@ fn link(months: [Month]) -> List<Chain> {
   var chains = List<Chain>()
   for at, month in months {
     invariant chains.size == at
+    invariant if at > 0 { chains[at - 1].last_regular == last_regular(months, at) }
+    invariant every done in 1..at { keeps_trend(months, chains, done) }
 
     invariant every last in 0..at {
       if is_last_price(months, last, at) {
@@ -136,7 +148,7 @@ fn link(months: [Month]) -> List<Chain> {
     }
 
     chain = if chains.last() is some(earlier) {
-      earlier.next(month.sighting(), month.group.mean)
+      earlier.next(month.sighting(), month.group.mean, month.method)
     } else {
       Chain.start(month.sighting() else panic("a series begins with a price"))
     }
@@ -165,7 +177,7 @@ fn point(product: Product, stored: Month, chain: Chain) -> Point {
     result.description == product.descriptions.get(entry.version)
   }
 
-  Month { month, entry, group } = stored
+  Month { month, entry, group, method: _ } = stored
   price = entry?.price()
   Point {
     month,
@@ -197,11 +209,39 @@ spec fn is_last_price(months: [Month], last: Int, at: Int) -> Bool {
     and every gap in last + 1..at { months[gap].sighting() is none }
 }
 
+// The latest regular price before `at`.
+spec fn last_regular(months: [Month], at: Int) -> Sighting? {
+  if not 0 < at <= months.size { return none }
+  seen = months[at - 1].sighting()
+  if seen?.is_regular == true { seen } else { last_regular(months, at - 1) }
+}
+
+// Whether a month has a replacement's first regular price.
+spec fn is_first_regular(months: [Month], at: Int) -> Bool {
+  0 <= at < months.size
+    and months[at].sighting() is some(now)
+    and now.is_regular
+    and now.version > 0
+    and last_regular(months, at)?.version != now.version
+}
+
+// The trend is the level at a regular price, and in any other month it moves with the group.
+spec fn keeps_trend(months: [Month], chains: [Chain], at: Int) -> Bool {
+  if not 0 < at < min(months.size, chains.size) { return false }
+  if months[at].sighting()?.is_regular == true { return chains[at].trend == chains[at].level }
+  mean = months[at].group.mean
+  linking.has_moved(chains[at - 1].trend, chains[at].trend, mean.after, mean.before)
+}
+
 spec fn is_estimated(months: [Month], chains: [Chain], at: Int) -> Bool {
   0 < at < min(months.size, chains.size)
     and chains[at].is_estimate
     and linking.has_moved(
-      chains[at - 1].level,
+      if months[at].method is :regular_prices {
+        chains[at - 1].trend
+      } else {
+        chains[at - 1].level
+      },
       chains[at].level,
       months[at].group.mean.after,
       months[at].group.mean.before,
@@ -209,12 +249,18 @@ spec fn is_estimated(months: [Month], chains: [Chain], at: Int) -> Bool {
 }
 
 // A price moves the index by just the change in unit price, across any gap. But if it's the first
-// of a replacement, it's treated as a gap, whatever it is.
+// of a replacement, it's treated as a gap, whatever it is. So is its first regular price, unless
+// that's at the same cents as the last.
 spec fn follows_last_price(months: [Month], chains: [Chain], last: Int, at: Int) -> Bool {
   if not 0 <= last < at < min(months.size, chains.size) { return false }
   then = months[last].sighting() else return false
   now = months[at].sighting() else return true
   if now.version != then.version { return is_estimated(months, chains, at) }
+  if months[at].method is :regular_prices
+      and is_first_regular(months, at)
+      and now.price.cents != then.price.cents {
+    return is_estimated(months, chains, at)
+  }
 
   not chains[at].is_estimate
     and linking.has_moved(

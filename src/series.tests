@@ -385,18 +385,22 @@ fn visit(edit state: State, month: YearMonth, product: Str, shelf: Shelf, cents:
   review.save(edit state, month, product, entry)
 }
 
-// Returns a market whose first month is closed, in which each product cost 100,000.
-fn first_month() -> State {
+// Returns a market whose first month is closed, in which each product cost `cents`.
+fn first_month(cents: Int = 100_000) -> State {
   var state = State { regular_linking_from: nth_month(0) }
   state.groups.put("coffee", Group { name: "Coffee", unit: :g })
   state.rounds.put(nth_month(0), :open)
   for id in ["0", "1", "2", "beans"] {
     state.products.put(id, Product { shop: "shop", group: "coffee", descriptions: ["Coffee"] })
-    visit(edit state, nth_month(0), id, :regular, 100_000)
+    visit(edit state, nth_month(0), id, :regular, cents)
   }
 
   state.rounds.put(nth_month(0), :closed)
   state
+}
+
+fn replace_beans(edit state: State) {
+  expect state.products.update("beans", beans => beans.descriptions.push("Decaf"))
 }
 
 fn latest_point(state: State) -> Point {
@@ -439,7 +443,55 @@ test "while no regular price moves, each reads 100, and so does every estimate" 
 
     if step.replaced_at is some(percent) {
       cents = 1_000 * percent
-      expect state.products.update("beans", beans => beans.descriptions.push("Decaf"))
+      replace_beans(edit state)
     }
   }
+}
+
+// ## Months that an earlier release closed
+
+// Closes another month, in which the other coffees cost 400.
+fn add_month(edit state: State, beans: Shelf, cents: Int = 400) {
+  month = nth_month(state.rounds.all().count())
+  state.rounds.put(month, :open)
+  for id in ["0", "1", "2"] { visit(edit state, month, id, :regular, 400) }
+  visit(edit state, month, "beans", beans, cents)
+  state.rounds.put(month, :closed)
+}
+
+// The beans were 400, then 200 on sale, and then missing.
+fn before_upgrade() -> State {
+  var state = first_month(400)
+  state.regular_linking_from = none
+  add_month(edit state, :on_sale)
+  for _ in 0..3 { add_month(edit state, :missing) }
+  state
+}
+
+test "months from before the upgrade read as they did, and later ones go on from them" {
+  (opening, published, august) = each(
+    (Shelf.regular, "100 50 50e 50e 50e 50e 50", "55"),
+    (Shelf.on_sale, "100 50 50e 50e 50e 50e 100", "110"),
+  )
+  var state = before_upgrade()
+  replace_beans(edit state)
+  add_month(edit state, opening, 600)
+  add_month(edit state, :regular, 600)
+  expect written(series_of(state, "beans")) == published
+
+  state.regular_linking_from = nth_month(7)
+  add_month(edit state, :regular, 660)
+  expect written(series_of(state, "beans")) == "{published} {august}"
+}
+
+test "the first estimate after the upgrade goes back to a regular price, by the saved means" {
+  var state = before_upgrade()
+  saved = GroupChange { mean: prices.Change { after: 4, before: 5 }, products: 3 }
+  state.group_changes.put((nth_month(3), "coffee"), saved)
+  replace_beans(edit state)
+  add_month(edit state, :on_sale, 600)
+
+  state.regular_linking_from = nth_month(6)
+  add_month(edit state, :regular, 600)
+  expect written(series_of(state, "beans")) == "100 50 50e 40e 40e 40e 80e"
 }

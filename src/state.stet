@@ -7,6 +7,7 @@ import server/store
 import ./entries { Entry }
 import ./holds { Hold }
 import ./labels { Label }
+import ./linking { Method }
 import ./prices { Change }
 import ./products { Product }
 import ./roles
@@ -99,6 +100,13 @@ pub fn State.unit_of(self, product: Product) -> Unit {
 
 pub fn State.latest_round(self) -> (YearMonth, Round)? {
   @rounds.all().reversed().limit(1).to_list().first()
+}
+
+pub fn State.linking_in(self, month: YearMonth) -> Method {
+  claim (result is :regular_prices) == (@regular_linking_from is some(first) and first <= month)
+
+  first = @regular_linking_from else return :all_prices
+  if first <= month { :regular_prices } else { :all_prices }
 }
 
 pub fn State.check_open(self, month: YearMonth) {
