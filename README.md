@@ -131,6 +131,7 @@ for a stored id that has no row. That those aren't reached is only tested.
 - A month's reports are about the version of the product that was on the list when the first was made.
 - A round opens only after the latest has closed. A closed round is never reopened, and its reports and
   its groups' means and medians never change.
+- The month from which series are linked by this release's rules is set only once, to the open round's.
 - A product keeps its shop, its group and its earlier descriptions, and a group keeps its unit. A
   product is retired only once, and never from a month that's closed.
 - Only an analyst adds shops, groups and products, retires products, and opens or closes rounds.
@@ -148,12 +149,20 @@ for a stored id that has no row. That those aren't reached is only tested.
 - It has a point for each round from the first price on, until one is open or the product is retired.
 - A point has that month's reported cents, size and sale, which are the second collector's if they found
   a price, and the description that was looked for. If no price was reported, it has none.
-- The index starts at 100. From one price of a version to its next, across any gap, it moves by exactly
-  the change in unit price. So a smaller package at the same price raises it, though a tiny rise may
-  not show in four places.
-- After the first, a point is marked as an estimate exactly when it has no price, or has a replacement's
-  first. The index then moves by exactly its group's stored mean, whatever the replacement costs.
-  Working out that mean is only tested, including that the switch itself stays out of it.
+- The index starts at 100. After that, a point is marked as an estimate exactly when it has no price, or
+  has a replacement's first, or has a replacement's first regular price at other cents than its last.
+- Any other price moves the index by exactly the change in unit price since the last, across any gap. So
+  a smaller package at the same price raises it, though a tiny rise may not show in four places.
+- An estimate is exactly the index at the latest regular price, or else at the first point, times the
+  group's stored means since, whatever a replacement costs. Working out a mean is only tested, including
+  that sales, unconfirmed prices and the switch itself stay out of it.
+- Months before the first that this release closed follow the earlier release's rules instead, as given
+  under Upgrading. That closing a round records that month is only tested.
+- Say that a series begins with a regular price and has no such earlier months, that each version's
+  regular unit price is steady, and that its group's stored means are all no change. Then each regular
+  price and each estimate in it reads exactly 100, whatever its sales, slips, gaps and switches. This
+  leaves out a series in which a replacement's first regular price has the same cents as its last. That
+  a group's steady regular prices give such means is only tested.
 - An index is rounded to the nearest ten-thousandth. Writing its digits is only tested.
 
 So a closed month's point rests on rows that can't change. That it then reads the same, month after
@@ -166,7 +175,9 @@ tested by playing two scenes with different prices, and comparing every reply th
 gets.
 
 **Also proved:** a change is an outlier by just the factors above, given the group's median. Finding
-that median, carrying it across a gap, and finding a product's last price are only tested.
+that median, carrying it across a gap, and finding a product's last price are only tested. The same goes
+for a first price: the rule is proved, and telling that it's a first price and finding its median are
+only tested.
 
 **Only tested,** besides the above: reading and writing JSON, when a recheck is due, which prices are
 `unconfirmed`, who may read what, that the other routes accept valid requests, races and crashes.

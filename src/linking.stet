@@ -236,3 +236,61 @@ pub proof fn a_switch_is_no_change(
   // Nor does its price catch up with the index a month later.
   claim has_moved(joined.level, joined.next(replacement, later_group, later_method).level, 1, 1)
 }
+
+// ## While no regular price moves
+
+spec fn has_same_unit_price(one: Price, other: Price) -> Bool {
+  one.cents * other.size.units == other.cents * one.size.units
+}
+
+// Whether `level` is where a series stands at `price`, if it stands at 100 at `base`.
+spec fn is_level_of(level: Level, price: Price, base: Price) -> Bool {
+  level.numerator.value() * base.cents * price.size.units
+    == 100 * level.denominator.value() * price.cents * base.size.units
+}
+
+// Its trend is 100, and any sale or slip since the last regular price would be exactly undone.
+pub spec fn is_steady(chain: Chain) -> Bool {
+  regular = chain.last_regular else return false
+  if not is_100(chain.trend) { return false }
+  if regular.version != chain.last_seen.version { return regular.version < chain.last_seen.version }
+  is_level_of(chain.last_seen_level, chain.last_seen.price, regular.price)
+}
+
+// Whether a month's price goes on from those before it with no change in regular price. That leaves
+// out a replacement whose first regular price is at the same cents as its last.
+pub spec fn is_quiet(last_seen: Sighting?, last_regular: Sighting?, seen: Sighting?) -> Bool {
+  now = seen else return true
+  (some(then), some(regular)) = (last_seen, last_regular) else return false
+  if now.version != then.version { return now.version > then.version }
+  if not now.is_regular { return true }
+  if now.version == regular.version { return has_same_unit_price(now.price, regular.price) }
+  now.price.cents != then.price.cents
+}
+
+pub proof fn stays_steady(chain: Chain, seen: Sighting?, group: Change) {
+  require is_steady(chain) and group.after == group.before
+  require is_quiet(chain.last_seen, chain.last_regular, seen)
+
+  spec next = chain.next(seen, group, :regular_prices)
+  claim is_steady(next)
+  claim if next.is_estimate or seen?.is_regular == true { is_100(next.level) }
+
+  if seen is some(now) and chain.last_regular is some(regular) and now.version == regular.version {
+    changes_add_up(
+      chain.last_seen_level, next.level, regular.price, chain.last_seen.price, now.price,
+    )
+  }
+}
+
+proof fn changes_add_up(from: Level, to: Level, base: Price, then: Price, now: Price) {
+  require is_level_of(from, then, base)
+  require has_moved(from, to, now.cents * then.size.units, then.cents * now.size.units)
+  claim is_level_of(to, now, base)
+  claim if has_same_unit_price(now, base) { is_100(to) }
+
+  // The first claim, with both sides multiplied by what the two changes have in common.
+  spec common = from.denominator.value() * then.cents
+  prove common * (to.numerator.value() * base.cents * now.size.units)
+    == common * (100 * to.denominator.value() * now.cents * base.size.units)
+}

@@ -124,6 +124,11 @@ fn link(months: [Month]) -> List<Chain> {
     }
   }
 
+  // No sale, slip, gap or switch has a lasting effect.
+  claim if is_steady(months) {
+    every at in 0..months.size { reads_100_if_due(months[at], result[at]) }
+  }
+
   var chains = List<Chain>()
   for at, month in months {
     invariant chains.size == at
@@ -145,6 +150,16 @@ fn link(months: [Month]) -> List<Chain> {
       every last in 0..done {
         if is_last_price(months, last, done) { follows_last_price(months, chains, last, done) }
       }
+    }
+
+    invariant if at > 0 { last_seen(months, at) == chains[at - 1].last_seen }
+    invariant if is_steady(months) and at > 0 { linking.is_steady(chains[at - 1]) }
+    invariant if is_steady(months) {
+      every done in 0..at { reads_100_if_due(months[done], chains[done]) }
+    }
+
+    proof if is_steady(months) and at > 0 {
+      linking.stays_steady(chains[at - 1], month.sighting(), month.group.mean)
     }
 
     chain = if chains.last() is some(earlier) {
@@ -209,6 +224,12 @@ spec fn is_last_price(months: [Month], last: Int, at: Int) -> Bool {
     and every gap in last + 1..at { months[gap].sighting() is none }
 }
 
+// The latest price before `at`.
+spec fn last_seen(months: [Month], at: Int) -> Sighting? {
+  if not 0 < at <= months.size { return none }
+  months[at - 1].sighting() else last_seen(months, at - 1)
+}
+
 // The latest regular price before `at`.
 spec fn last_regular(months: [Month], at: Int) -> Sighting? {
   if not 0 < at <= months.size { return none }
@@ -269,4 +290,17 @@ spec fn follows_last_price(months: [Month], chains: [Chain], last: Int, at: Int)
       now.price.cents * then.price.size.units,
       then.price.cents * now.price.size.units,
     )
+}
+
+// It begins with a regular price, and then neither its regular prices nor its group's means move.
+spec fn is_steady(months: [Month]) -> Bool {
+  months.first()?.sighting()?.is_regular == true and every at in 1..months.size {
+    months[at].method is :regular_prices
+      and months[at].group.mean.after == months[at].group.mean.before
+      and linking.is_quiet(last_seen(months, at), last_regular(months, at), months[at].sighting())
+  }
+}
+
+spec fn reads_100_if_due(month: Month, chain: Chain) -> Bool {
+  linking.is_100(chain.level) or not (chain.is_estimate or month.sighting()?.is_regular == true)
 }
