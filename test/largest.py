@@ -1,6 +1,6 @@
 #!/usr/bin/env python3
-"""Takes the largest shop and group through two rounds, with the longest descriptions and the most
-extreme prices, sent on eight connections at once."""
+"""Takes the largest shop and group through four rounds, with the longest descriptions and the most
+extreme prices, sent on eight connections at once. In the third, the whole group is on sale."""
 import sys
 import time
 from concurrent.futures import ThreadPoolExecutor
@@ -11,6 +11,13 @@ from service import Service
 MOST_PRODUCTS = 2000
 CHEAPEST = {"price_cents": 1, "size": 1_000_000}
 DEAREST = {"price_cents": 1_000_000_000, "size": 0.001}
+MISSING = {"missing": True}
+ROUNDS = [  # the month, the report on all but one product, and the report on that one
+    ("2026-01", CHEAPEST, CHEAPEST),
+    ("2026-02", DEAREST, MISSING),
+    ("2026-03", {**DEAREST, "on_sale": True}, MISSING),
+    ("2026-04", DEAREST, MISSING),
+]
 
 with Service() as service, ThreadPoolExecutor(8) as pool:
     boss, ann = service.boss, service.hire("ann")
@@ -25,7 +32,7 @@ with Service() as service, ThreadPoolExecutor(8) as pool:
         refusal = service.call(boss, "POST", "/products", extra, expect=[409])
         assert refusal["error"] == "too_many_products"
 
-    for month, price, last_report in [("2026-01", CHEAPEST, CHEAPEST), ("2026-02", DEAREST, {"missing": True})]:
+    for month, price, last_report in ROUNDS:
         began = time.monotonic()
         path = f"/rounds/{month}"
         service.call(boss, "POST", "/rounds", {"month": month})
@@ -37,6 +44,7 @@ with Service() as service, ThreadPoolExecutor(8) as pool:
         print(f"{month} took {time.monotonic() - began:.1f} s")
 
     assert len(service.items(boss, "/products")) == MOST_PRODUCTS
-    for id, estimated_from in [(products[0], None), (products[-1], MOST_PRODUCTS - 1)]:
-        point = service.call(boss, "GET", f"/products/{id}/series")["points"][1]
-        assert point["index"] == 1e20 and point.get("estimated_from") == estimated_from, point
+    for id, estimated_from in [(products[0], [None] * 3), (products[-1], [MOST_PRODUCTS - 1, 0, MOST_PRODUCTS - 1])]:
+        points = service.call(boss, "GET", f"/products/{id}/series")["points"][1:]
+        assert [point["index"] for point in points] == [1e20] * 3, points
+        assert [point.get("estimated_from") for point in points] == estimated_from, points
