@@ -22,7 +22,7 @@
    read, so a new way of linking has to begin from a recorded month.
 8. If a series begins with a regular price and its group's regular prices never move, each regular
    price in it reads 100. The exception is from a replacement's first regular price on, if that has the
-   same cents as its price before.
+   same cents as its price before. And what an earlier release published stands, as do its means.
 
 ## Other rules
 - A price is 1 to 1,000,000,000 cents, so nothing is free. A size is 0.001 to 1,000,000, in at most

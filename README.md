@@ -180,6 +180,7 @@ for a first price: the rule is proved, and telling that it's a first price and f
 only tested.
 
 **Only tested,** besides the above: reading and writing JSON, when a recheck is due, which prices are
-`unconfirmed`, who may read what, that the other routes accept valid requests, races and crashes.
+`unconfirmed` and so aren't regular, who may read what, that the other routes accept valid requests,
+races and crashes. The tests of the upgrade build its rows by hand, and don't run the earlier release.
 test/model.py compares three made-up years with a plain model, and test/largest.py runs the largest
 shop and group.

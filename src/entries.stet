@@ -59,7 +59,7 @@ pub fn Entry.is_first_price(self) -> Bool { @baseline is none and @price() is no
 
 pub fn Entry.needs_recheck(self) -> Bool { @second is none and (@is_outlier or @is_recheck_fixed) }
 
-// A price in doubt stays in its own series, but nothing is estimated from it.
+// A price in doubt moves its own series, but isn't regular.
 pub fn Entry.is_unconfirmed(self) -> Bool {
   price = @price() else return false
   second = @second else return @needs_recheck()

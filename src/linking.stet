@@ -69,7 +69,7 @@ pub fn Chain.start(first: Sighting) -> Chain {
 
 // Whether this is a replacement's first regular price, and is at other cents than its price before.
 // At the same cents it's an ordinary change, so that a smaller package is still a rise.
-fn Chain.is_settled_by(self, now: Sighting) -> Bool {
+fn Chain.joins_again_at(self, now: Sighting) -> Bool {
   now.version > 0
     and now.is_regular
     and @last_regular?.version != now.version
@@ -81,7 +81,7 @@ pub fn Chain.next(self, seen: Sighting?, group: Change, method: Method) -> Chain
   claim result.is_estimate
     == not (seen is some(now)
       and now.version == @last_seen.version
-      and not (method is :regular_prices and @is_settled_by(now)))
+      and not (method is :regular_prices and @joins_again_at(now)))
 
   claim if result.is_estimate {
     has_moved(
@@ -124,7 +124,7 @@ pub fn Chain.next(self, seen: Sighting?, group: Change, method: Method) -> Chain
   // joins again if it opened with a sale or a slip. Any other price is compared with the last real
   // one, so no estimate in between has a lasting effect.
   is_joining =
-    now.version != @last_seen.version or (method is :regular_prices and @is_settled_by(now))
+    now.version != @last_seen.version or (method is :regular_prices and @joins_again_at(now))
   level = if is_joining {
     estimate
   } else {
