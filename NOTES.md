@@ -1,14 +1,9 @@
 # Notes
 
 ## Open questions about the spec
-- **Should a replacement's first regular price always be an ordinary change if its cents are those of
-  the price before?** It is, as the owner asked, even if that price wasn't the replacement's first. So
-  300 on sale, then 600 whose recheck finds nothing, then 600 again, ends at 200 for good. The
-  alternative is to estimate it, and count only the change from that previous price.
-- **Should a series that begins with a sale or an unconfirmed price start again?** It doesn't, since
-  only a replacement joins again at its first regular price. So an original that opens at half off
-  reads 200 from then on. A tenfold slip in its first price reads 10, if the recheck is skipped or its
-  group has under three prices. The alternative is to treat an original as a replacement is treated.
+- **Should the past be covered by more than one basket?** It can't be. The first basket from a closed
+  month gives the overall index its points at once, and then no closed month takes another, even to put
+  a wrong weight right. The alternative is a step that publishes the index, once its baskets are in.
 
 ## Rules that must always hold
 1. A price that a collector reported is kept to the cent, and nothing changes or removes it.
@@ -23,6 +18,11 @@
 8. If a series begins with a regular price and its group's regular prices never move, each regular
    price in it reads 100. The exception is from a replacement's first regular price on, if that has the
    same cents as its price before. And what an earlier release published stands, as do its means.
+9. While no regular price moves, a group's index and the overall one read 100 in each month with no
+   sale, whatever the weights, and whatever is added, retired or replaced. Means that were saved before
+   regular prices were used are the one exception.
+10. Once an index has a point, that point never changes. An index is also worked out as it's read, so a
+    new way of doing that has to begin from a recorded month too.
 
 ## Other rules
 - A price is 1 to 1,000,000,000 cents, so nothing is free. A size is 0.001 to 1,000,000, in at most
@@ -61,3 +61,9 @@
   someone who forgets their password needs a new account.
 - Nobody can disable an admin, and disabling an analyst leaves the accounts that they added.
 - A disabled collector's claims stay until they lapse or an analyst releases them.
+- A group's index starts at its first price, even if that's on sale or unconfirmed. It goes on after its
+  last product is retired, as an estimate.
+- With sales, the overall index's first point isn't 100 if a product was on sale that month and had a
+  regular price before.
+- A basket may begin before the first round, or in a month that hasn't begun. It can be replaced until
+  its month closes, but can't be withdrawn. An unknown group is refused before a closed month is.

@@ -74,6 +74,12 @@ call $boss /products/$beans/series  # 100.0000, 111.1111, and then 111.1111 as a
 - A smaller slip in a product's first price, within the factor of three, is rechecked only on request.
 - A change in regular price during a product's final sale, or during a replacement's opening sale, is
   only estimated.
+- A replacement's first regular price is an observed change if it has the cents of the price before,
+  even where that wasn't its first. So 300 on sale, then 600 whose recheck finds nothing, then 600 again,
+  leaves its series at 200 for good.
+- Only a replacement joins again at its first regular price. So an original that opens at half off reads
+  200 from then on. A tenfold slip in its first price reads 10, if the recheck is skipped or its group
+  has under three prices.
 
 ### Upgrading from the release that linked through sales
 Months that it closed read exactly as before. In those, an estimate goes on from the month before, and
