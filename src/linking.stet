@@ -26,9 +26,12 @@ fn Level.ten_thousandths(self) -> Integer {
 }
 
 // Rounds to four places, as in 104.1667.
-pub fn Level.rounded(self) -> Text {
-  digits = @ten_thousandths().decimal().pad_start(5, '0')
-  "{digits.first_bytes(digits.size - 4)}.{digits.last_bytes(4)}"
+pub fn Level.rounded(self) -> Text { four_places(@ten_thousandths()) }
+
+pub fn four_places(ten_thousandths: Integer) -> Text {
+  sign = if ten_thousandths.negative { "-" } else { "" }
+  digits = ten_thousandths.magnitude.decimal().pad_start(5, '0')
+  "{sign}{digits.first_bytes(digits.size - 4)}.{digits.last_bytes(4)}"
 }
 
 // A price, and which version of the product had it. It's regular unless it's on sale or

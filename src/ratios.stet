@@ -1,0 +1,45 @@
+// The arithmetic of an index. A ratio of 1 is an index of 100.
+import big { Integer }
+import ./linking
+import ./prices { Change }
+
+// A positive fraction of any size. The exact sum of a thousand groups would run to millions of
+// digits, so the terms are cut short. A float would do that too, but could overflow.
+pub type Ratio { after: Integer, before: Integer }
+  claim @after.value() > 0 and @before.value() > 0
+
+// That's 38 digits, where a group's mean is good to 16.
+const kept_bits = 128
+
+fn shortened(after: Integer, before: Integer) -> Ratio {
+  proved require after.value() > 0 and before.value() > 0
+
+  bits = min(after.magnitude.bit_length(), before.magnitude.bit_length())
+  spare = max(bits - kept_bits, 0)
+  Ratio { after: after.shr(spare), before: before.shr(spare) }
+}
+
+pub fn Ratio.of(change: Change) -> Ratio {
+  Ratio { after: Integer.from_int(change.after), before: Integer.from_int(change.before) }
+}
+
+pub fn Ratio.one() -> Ratio { Ratio.of(prices.no_change) }
+
+pub fn Ratio.times(self, other: Ratio) -> Ratio {
+  shortened(@after.mul(other.after), @before.mul(other.before))
+}
+
+// Writes it to four places, as in 104.1667.
+pub fn Ratio.as_index(self) -> Text { percent(@after, @before) }
+
+// Writes the change since `earlier` in percent, as in -3.0000.
+pub fn Ratio.change_since(self, earlier: Ratio) -> Text {
+  (now, then) = (@after.mul(earlier.before), earlier.after.mul(@before))
+  percent(now.sub(then), then)
+}
+
+fn percent(part: Integer, whole: Integer) -> Text {
+  ten_thousandths =
+    part.mul_int(1_000_000).div_rounded(whole, :half_even) else panic("a term is positive")
+  linking.four_places(ten_thousandths)
+}
