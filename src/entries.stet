@@ -11,6 +11,11 @@ pub data Report { collector: Text, at: Moment, price: Price? }
 // A version's latest regular price, and the product of its group's means in the months in between.
 pub data LastRegular { price: Price, during_gap: Change }
 
+// Returns the change to `now`, less what the group's means have already counted.
+pub fn LastRegular.change_to(self, now: Price) -> Change {
+  prices.unit_price_change(@price, now).followed_by(@during_gap.inverse())
+}
+
 // The product's last price before this month, unless that was for a version that it replaced. It's
 // from a closed round, so it can't go stale.
 pub data Baseline {
@@ -21,7 +26,7 @@ pub data Baseline {
 }
 
 // A round may have been open since before `regular` was saved. Last month's price then stands in.
-fn Baseline.last_regular(self) -> LastRegular? {
+pub fn Baseline.last_regular(self) -> LastRegular? {
   if @regular is some(saved) { return saved }
   if not @is_monthly or @price.on_sale { return none }
   LastRegular { price: @price, during_gap: prices.no_change }
@@ -77,11 +82,10 @@ pub fn Entry.regular_price(self) -> Price? {
   if price.on_sale or @is_unconfirmed() { none } else { price }
 }
 
-// What it adds to its group's mean: the change since its last regular price, less what the group's
-// means have already counted.
+// What it adds to its group's mean.
 pub fn Entry.regular_change(self) -> Change? {
   last = try @baseline?.last_regular()
-  prices.unit_price_change(last.price, try @regular_price()).followed_by(last.during_gap.inverse())
+  last.change_to(try @regular_price())
 }
 
 pub fn Entry.keeps_reports_of(self, earlier: Entry) -> Bool {

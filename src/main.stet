@@ -14,6 +14,7 @@ import server/members
 import server/saved_state
 import ./accounts
 import ./catalog
+import ./indexes
 import ./lists
 import ./privacy
 import ./rechecks
@@ -33,6 +34,7 @@ fn add_routes(edit router: http.Router<Text>) {
   rechecks.add_routes(edit router)
   replacements.add_routes(edit router)
   series.add_routes(edit router)
+  indexes.add_routes(edit router)
   router.health("/healthz", () => true)
 }
 

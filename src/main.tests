@@ -23,7 +23,7 @@ fn set_up_team(name: Str) -> Customer {
 const analysts_routes: List<Text> = [
   "GET POST /people/*",
   "POST /shops",
-  "GET POST /groups",
+  "GET POST /groups/*",
   "GET POST /products/*",
   "GET /replacements",
   "POST /rounds",

@@ -107,3 +107,18 @@ fn group_change(state: State, month: YearMonth, group: Str, median: Norm) -> Gro
 
   GroupChange { mean: prices.mean_change(changes), products: changes.size, median }
 }
+
+// Returns the group's mean as it would be if this month's sale prices counted, and how many
+// products are in it. It isn't saved, so it costs a report nothing, and every closed month has one.
+pub fn mean_with_sales(state: State, month: YearMonth, group: Str) -> (Change, Size) {
+  var changes = List<Change>()
+  for row in state.entries.all_with_key(it => it.group, (month, group)) {
+    entry = row.value()
+    price = entry.price() else continue
+    if entry.is_unconfirmed() { continue }
+    last = entry.baseline?.last_regular() else continue
+    changes.push(last.change_to(price))
+  }
+
+  (prices.mean_change(changes), changes.size)
+}

@@ -1,0 +1,145 @@
+import server/scenarios
+import ./helpers { Market, Team, missing, priced, with_server }
+
+// Each point's index, with an "e" if it's an estimate.
+fn figures(team: Team, path: Str) -> Text {
+  reply = json.parse(team.boss.get(path).body)
+  var written = List<Text>()
+  for point in reply.at("points").items() {
+    written.push("{point.at("index").float()}{if point.at("estimated").bool() { "e" } else { "" }}")
+  }
+
+  written.join(" ")
+}
+
+// One whole number from each point.
+fn column(team: Team, path: Str, field: Str) -> List<Int> {
+  reply = team.boss.get(path)
+  var found = List<Int>()
+  for at in 0..reply.int_at("points.size") { found.push(reply.int_at("points.{at}.{field}")) }
+  found
+}
+
+fn index_path(team: Team) -> Text { "/groups/{team.group}/index" }
+
+// Runs a round in which each recheck finds what Ann did.
+fn run_confirmed(team: Team, month: Str, products: [Text], reports: [Text]) {
+  team.collect(month, products, reports)
+  confirm_and_close(team, month, products, reports)
+}
+
+fn confirm_and_close(team: Team, month: Str, products: [Text], reports: [Text]) {
+  for at, product in products {
+    if helpers.offered(team.bob, month).has(product) { team.recheck(month, product, reports[at]) }
+  }
+
+  expect team.close(month).status() == 200
+}
+
+// Four coffees are 400, and in February the beans are 200 on sale.
+fn set_up_sale() -> Market {
+  var market = Market()
+  market.run(priced(400))
+  market.run(priced(200, on_sale: true))
+  market
+}
+
+test "a group's index counts a sale, and its regular index doesn't" with scenarios {
+  with_server(() => {
+    Market { team, beans, others, rounds: _ } = set_up_sale()
+    run_confirmed(team, "2026-03", others + [beans], List.filled(4, priced(440)))
+
+    path = index_path(team)
+    expect figures(team, path) == "100 84.0896 110"
+    expect column(team, path, "products") == [0, 4, 4]
+    expect figures(team, "{path}?regular=true") == "100 100 110"
+    expect column(team, "{path}?regular=true", "products") == [0, 3, 4]
+    expect team.boss.get(path).json_at("points.0")
+      == `{"month":"2026-01","index":100.0000,"products":0,"estimated":false}`
+  })
+}
+
+test "a retired product's last sale doesn't stay in its group's index" with scenarios {
+  with_server(() => {
+    Market { team, beans, others, rounds: _ } = set_up_sale()
+    expect team.boss.post("/products/{beans}/retire", "").status() == 200
+    team.run_round("2026-03", others, List.filled(3, priced(400)))
+    expect figures(team, index_path(team)) == "100 84.0896 100"
+  })
+}
+
+test "a group's index counts a smaller package, and a rise across an empty month" with scenarios {
+  with_server(() => {
+    team = Team()
+    products = [team.track("Beans"), team.track("Decaf")]
+    team.run_round("2026-01", products, [priced(400), priced(400)])
+    team.run_round("2026-02", products, [priced(400, size: 450), priced(400)])
+    team.begin("2026-03")
+    team.force_close("2026-03")
+    team.collect("2026-04", products, [priced(440, size: 450), priced(440)])
+    expect figures(team, index_path(team)) == "100 105.4093 105.4093e"
+
+    expect team.close("2026-04").status() == 200
+    expect figures(team, index_path(team)) == "100 105.4093 105.4093e 115.9502"
+  })
+}
+
+test "a slip, a switch and an opening sale don't move a group's index" with scenarios {
+  with_server(() => {
+    team = Team()
+    (steady, slipped, lost) = (team.track("Steady"), team.track("Slipped"), team.track("Lost"))
+    team.run_round("2026-01", [steady, slipped, lost], List.filled(3, priced(400)))
+
+    products = [steady, slipped, lost, team.track("Added")]
+    february = [priced(400), priced(4_000), missing, priced(200, on_sale: true)]
+    team.collect("2026-02", products, february)
+    team.recheck("2026-02", slipped, missing)
+    confirm_and_close(team, "2026-02", products, february)
+
+    for (month, report) in [
+      ("2026-03", missing),
+      ("2026-04", missing),
+      ("2026-05", priced(300, on_sale: true)),
+      ("2026-06", priced(600)),
+    ] {
+      reports = [priced(400), priced(400), report, priced(400)]
+      team.collect(month, products, reports)
+      if month == "2026-04" { expect team.replace(month, lost, "Decaf").status() == 201 }
+      confirm_and_close(team, month, products, reports)
+    }
+
+    for path in [index_path(team), "{index_path(team)}?regular=true"] {
+      expect figures(team, path) == "100 100 100 100 100 100"
+      expect column(team, path, "products") == [0, 1, 2, 3, 3, 3]
+    }
+  })
+}
+
+test "a sale price stays out of a group's index if it's unconfirmed" with scenarios {
+  with_server(() => {
+    var market = Market()
+    market.run(priced(400))
+    market.run_rechecked(priced(40, on_sale: true), missing)
+    expect figures(market.team, index_path(market.team)) == "100 100"
+    expect column(market.team, index_path(market.team), "products") == [0, 3]
+  })
+}
+
+test "a group's index starts at its first price, and is for analysts" with scenarios {
+  with_server(() => {
+    team = Team()
+    path = index_path(team)
+    beans = team.track("Beans")
+    team.run_round("2026-01", [beans], [missing])
+    expect team.boss.get(path).body == `{"points":[]}`
+
+    team.run_round("2026-02", [beans], [priced(200, on_sale: true)])
+    run_confirmed(team, "2026-03", [beans], [priced(400)])
+    expect team.boss.get(path).text_at("points.0.month") == "2026-02"
+    expect figures(team, path) == "100 100e"
+
+    expect team.ann.get(path).status() == 403
+    expect team.boss.get("/groups/nothing/index").status() == 404
+    expect team.boss.get("{path}?regular=perhaps").status() == 400
+  })
+}
