@@ -1,9 +1,16 @@
 import server/scenarios
+import ./entries { Baseline }
+import ./fieldwork { nth_month, Shelf, visit }
 import ./helpers { Market, Team, missing, priced, with_server }
+import ./prices { Change }
+import ./products { Product }
+import ./state { Group }
 
 // Each point's index, with an "e" if it's an estimate.
-fn figures(team: Team, path: Str) -> Text {
-  reply = json.parse(team.boss.get(path).body)
+fn figures(team: Team, path: Str) -> Text { figures_in(team.boss.get(path).body) }
+
+fn figures_in(body: Str) -> Text {
+  reply = json.parse(body)
   var written = List<Text>()
   for point in reply.at("points").items() {
     written.push("{point.at("index").float()}{if point.at("estimated").bool() { "e" } else { "" }}")
@@ -142,4 +149,42 @@ test "a group's index starts at its first price, and is for analysts" with scena
     expect team.boss.get("/groups/nothing/index").status() == 404
     expect team.boss.get("{path}?regular=perhaps").status() == 400
   })
+}
+
+// ## Months that an earlier release closed
+
+fn add_product(edit state: State, id: Str, group: Str) {
+  state.groups.put(group, Group { name: "Drinks", unit: :g })
+  state.products.put(id, Product { shop: "shop", group, descriptions: ["Drink"] })
+}
+
+// Closes a month as the release that linked through sales did. Its entries had no regular price,
+// and its mean was of the change since the month before, whether or not either price was on sale.
+fn add_early_month(edit state: State, beans: Shelf, mean: GroupChange) {
+  month = nth_month(state.rounds.size())
+  state.rounds.put(month, :open)
+  visit(edit state, month, "beans", beans, 400)
+  expect state.entries.update((month, "beans"), entry => {
+    entry.baseline = entry.baseline.map(saved => Baseline { ..saved, regular: none })
+  })
+
+  state.group_changes.put((month, "coffee"), mean)
+  state.rounds.put(month, :closed)
+}
+
+test "a month from before regular prices were saved still goes by the last of them" {
+  var state = State {}
+  add_product(edit state, "beans", "coffee")
+  add_early_month(edit state, :regular, GroupChange {})
+  for (beans, after, before) in [(Shelf.on_sale, 1, 2), (:on_sale, 1, 1), (:regular, 2, 1)] {
+    mean = Change { after: prices.Term(after), before: prices.Term(before) }
+    add_early_month(edit state, beans, GroupChange { mean, products: 1 })
+  }
+
+  // The upgrade is still to come, or came in the last of those months, or came after them.
+  state.regular_linking_from = each(none, some(nth_month(3)), some(nth_month(4)))
+  for regular in [false, true] {
+    expect figures_in(json.encode(group_index(state, "coffee", Kind { regular })))
+      == "100 50 50 100"
+  }
 }

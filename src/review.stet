@@ -22,7 +22,7 @@ pub fn find_baseline(state: State, month: YearMonth, product: Str, version: Size
 }
 
 fn find_last_regular(state: State, month: YearMonth, product: Str, version: Size) -> LastRegular? {
-  for row in state.entries.all_with_key(it => it.product, product).reversed() {
+  for row in state.entries.all_with_key(it => it.product, product).before(month).reversed() {
     ((then, _), entry) = (row.key(), row.value())
     if entry.version != version { return none }
     price = entry.regular_price() else continue
@@ -111,13 +111,20 @@ fn group_change(state: State, month: YearMonth, group: Str, median: Norm) -> Gro
 // Returns the group's mean as it would be if this month's sale prices counted, and how many
 // products are in it. It isn't saved, so it costs a report nothing, and every closed month has one.
 pub fn mean_with_sales(state: State, month: YearMonth, group: Str) -> (Change, Size) {
+  // Entries didn't always save their last regular price. Some in the month of that upgrade may not.
+  may_be_unsaved = month <= (state.regular_linking_from else month)
+
   var changes = List<Change>()
   for row in state.entries.all_with_key(it => it.group, (month, group)) {
-    entry = row.value()
+    ((_, product), entry) = (row.key(), row.value())
     price = entry.price() else continue
     if entry.is_unconfirmed() { continue }
-    last = entry.baseline?.last_regular() else continue
-    changes.push(last.change_to(price))
+    var last = entry.baseline?.last_regular()
+    if last is none and may_be_unsaved {
+      last = find_last_regular(state, month, product, entry.version)
+    }
+
+    changes.push((last else continue).change_to(price))
   }
 
   (prices.mean_change(changes), changes.size)

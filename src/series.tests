@@ -1,9 +1,7 @@
 import tasks
 import server/scenarios { power_loss, Reply, start }
-import ./entries { Report }
+import ./fieldwork { nth_month, Shelf, visit }
 import ./helpers { Market, Team, missing, priced, with_server }
-import ./prices { Price }
-import ./review
 import ./state { Group }
 
 fn fetch(team: Team, product: Str) -> Reply { team.boss.get("/products/{product}/series") }
@@ -356,34 +354,10 @@ test "a series has the closed months from its first price on, and they outlast a
 // Every regular price follows one path here, so it's plain what a series should read.
 
 type Percent = Int where 50 <= it <= 200
-type Shelf = regular | on_sale | slip | missing | not_collected
 
 // How far regular prices move in a month, and what's found of three coffees.
 data Step { percent: Percent, coffees: [Shelf; 3] }
 type Steps = List<Step> where it.size <= 8
-
-fn nth_month(number: Int) -> YearMonth {
-  YearMonth { year: 2026, month: 1 }.plus_months(number) else panic("it's a near month")
-}
-
-// Saves what's found of a product whose regular price is `cents`. A second collector confirms any
-// price but a slip.
-fn visit(edit state: State, month: YearMonth, product: Str, shelf: Shelf, cents: Int) {
-  price: Price? = match shelf {
-    :regular => Price { cents: Cents(cents), size: 500 }
-    :on_sale => Price { cents: Cents(cents / 2), size: 500, on_sale: true }
-    :slip => Price { cents: Cents(cents * 10), size: 500 }
-    :missing => none
-    :not_collected => return
-  }
-
-  first = Report { collector: "ann", at: Moment.epoch(), price }
-  second = Report { ..first, collector: "bob", price: if shelf is :slip { none } else { price } }
-  version = state.known_product(product).version()
-  baseline = review.find_baseline(state, month, product, version)
-  entry = Entry { shop: "shop", group: "coffee", version, baseline, first, second }
-  review.save(edit state, month, product, entry)
-}
 
 // Returns a market whose first month is closed, in which each product cost `cents`.
 fn first_month(cents: Int = 100_000) -> State {
