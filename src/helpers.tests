@@ -45,6 +45,17 @@ pub fn Team.add_product(self, description: Str) -> Reply {
 // Adds a product, and returns its id.
 pub fn Team.track(self, description: Str) -> Text { @add_product(description).text_at("id") }
 
+// Adds another group, and returns its id.
+pub fn Team.add_group(self, name: Str) -> Text {
+  @boss.post("/groups", json.object().put("name", name).put("unit", "g").finish()).text_at("id")
+}
+
+// Posts a basket, with a weight for each group.
+pub fn Team.weigh(self, from: Str, weights: [(Text, Int)]) -> Reply {
+  basket = json.object().put("from", from).put("weights", Map.of_pairs(weights))
+  @boss.post("/baskets", basket.finish())
+}
+
 pub fn is_refused(reply: Reply, status: Int, code: Str) -> Bool {
   reply.status() == status and reply.text_at("error") == code
 }

@@ -13,6 +13,7 @@ import server/http
 import server/members
 import server/saved_state
 import ./accounts
+import ./baskets
 import ./catalog
 import ./indexes
 import ./lists
@@ -34,6 +35,7 @@ fn add_routes(edit router: http.Router<Text>) {
   rechecks.add_routes(edit router)
   replacements.add_routes(edit router)
   series.add_routes(edit router)
+  baskets.add_routes(edit router)
   indexes.add_routes(edit router)
   router.health("/healthz", () => true)
 }

@@ -13,6 +13,7 @@ fn set_up_team(name: Str) -> Customer {
   group = boss.post("/groups", `{"name":"Coffee","unit":"g"}`).text_at("id")
   team = Team { boss, ann, bob, shop, group }
   work_three_months(team)
+  expect team.weigh(boss.get("/rounds").text_at("items.0.month"), [(group, 600)]).status() == 201
 
   Customer {
     people: [boss, ann, bob],
@@ -26,6 +27,7 @@ const analysts_routes: List<Text> = [
   "GET POST /groups/*",
   "GET POST /products/*",
   "GET /replacements",
+  "GET POST /baskets",
   "POST /rounds",
   "POST /rounds/:month/close",
 ]

@@ -69,6 +69,13 @@ pub data GroupChange {
   median: Norm = screening.steady,
 }
 
+pub type Weight = Int where 1 <= it <= 1_000_000
+
+// by group
+pub type Weights = Map<Text, Weight> where 1 <= it.size <= 1_000, "must have 1 to 1,000 groups"
+
+pub data Basket { weights: Weights }
+
 pub type State {
   pub shops: store.Table<Text, Shop> = store.Table(),
   pub groups: store.Table<Text, Group> = store.Table(),
@@ -80,9 +87,11 @@ pub type State {
   // by month and group
   pub group_changes: store.Table<(YearMonth, Text), GroupChange> = store.Table(),
 
-  // The first month that this release closed. A series is linked as it's read, and the months
-  // before this one have to read as they were published.
+  // The first month that was linked through regular prices. A series is linked as it's read, and
+  // the months before this one have to read as they were published.
   pub regular_linking_from: YearMonth? = none,
+
+  pub baskets: store.Table<YearMonth, Basket> = store.Table(),  // by the month that each begins
 }
 
 pub State is store.Tables
@@ -119,6 +128,12 @@ fn State.is_after_closed_rounds(self, month: YearMonth) -> Bool {
   @rounds.all().to_list().all(((other, round)) => round is :open or other < month)
 }
 
+// Any month will do until a basket applies to a closed one, which gives the overall index a point.
+pub fn State.accepts_basket_from(self, month: YearMonth) -> Bool {
+  (earliest, _) = @baskets.all().limit(1).to_list().first() else return true
+  @is_after_closed_rounds(month) or @is_after_closed_rounds(earliest)
+}
+
 fn State.is_next_round(self, month: YearMonth) -> Bool {
   (latest, round) = @rounds.all().to_list().last() else return true
   round is :closed and latest < month
@@ -143,6 +158,7 @@ pub State is saved_state.Stored {
       entries,
       group_changes,
       regular_linking_from,
+      baskets,
     } = after
 
     is_analyst = roles.is_analyst(tx.role)
@@ -237,6 +253,18 @@ pub State is saved_state.Stored {
     kept_linking_stays =
       tx.keeps_rule("the new way of linking begins once, with an open round", linking_stays)
     proved require kept_linking_stays
+
+    weighed_by_analyst = baskets.all_changes(before.baskets, (_, _, _) => is_analyst)
+    kept_weighed_by_analyst = tx.keeps_rule("only an analyst changes a basket", weighed_by_analyst)
+    proved require kept_weighed_by_analyst
+
+    weights_stay =
+      baskets.all_changes(before.baskets, (from, _, _) => before.accepts_basket_from(from))
+    kept_weights_stay = tx.keeps_rule(
+      "once the overall index has a point, closed months keep their baskets",
+      weights_stay,
+    )
+    proved require kept_weights_stay
 
     lists_stay_held = list_holds.all_changes(before.list_holds, (_, old_hold, _) => {
       is_analyst or holds.is_free_for(old_hold, tx.user_id, tx.now)

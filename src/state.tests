@@ -148,6 +148,24 @@ test "the new way of linking begins once, with an open round" {
   expect not is_allowed_in(begun, "ada", state => { state.regular_linking_from = none })
 }
 
+fn basket(weight: Weight) -> Basket { Basket { weights: Map.of_pairs([("group", weight)]) } }
+
+test "only an analyst changes a basket" {
+  (person, may) = each(("ada", true), ("ann", false))
+  expect is_allowed(person, state => state.baskets.put(january, basket(1))) == may
+}
+
+test "once the overall index has a point, closed months keep their baskets" {
+  var before = sample()
+  before.baskets.put(february, basket(1))
+  expect is_allowed_in(before, "ada", state => state.baskets.put(december, basket(1)))
+
+  before.baskets.put(january, basket(1))
+  (month, may) = each((december, false), (january, false), (february, true), (march, true))
+  expect is_allowed_in(before, "ada", state => state.baskets.put(month, basket(2))) == may
+  expect not is_allowed_in(before, "ada", state => state.baskets.remove(january))
+}
+
 test "only an analyst can take work from the collector who holds it" {
   (person, may) = each(("ada", true), ("cat", false))
   expect is_allowed(person, state => state.list_holds.put((february, "shop"), hold(person))) == may
