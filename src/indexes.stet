@@ -4,12 +4,13 @@ import json { Json, RawJson }
 import time { YearMonth }
 import server/http { Request, Staff }
 import server/verbs { Verbs }
-import ./chaining { Move }
+import ./chaining { Move, Overall, Part }
 import ./review
 import ./state { database, GroupChange, State }
 
 pub fn add_routes(edit router: http.Router<Text>) {
   router.read("GET /groups/:id/index", show_group)
+  router.read("GET /index", show_overall)
 }
 
 // The regular index leaves out sale prices.
@@ -36,6 +37,49 @@ fn group_index(state: State, group: Str, kind: Kind) -> GroupIndex {
   })
 
   GroupIndex { points }
+}
+
+data OverallPoint is Json {
+  month: YearMonth,
+  index: RawJson,
+  basket: YearMonth,
+  estimated_weight: Int,
+  estimated: Bool,
+}
+
+data OverallIndex is Json { points: List<OverallPoint> }
+
+fn show_overall(_: Staff<Text>, request: Request, kind: Kind) -> OverallIndex {
+  database.read(request, state => overall_index(state, kind))
+}
+
+fn overall_index(state: State, kind: Kind) -> OverallIndex {
+  var points = List<OverallPoint>(), overall = Overall.start([])
+  for month in closed_months(state) {
+    (from, basket) = state.basket_in(month) else continue
+    parts = basket.weights.map((group, weight) => {
+      Part { group, weight, move: move_of(state, month, group, kind) }
+    })
+
+    var estimated_weight = 0
+    if points.last() is some(previous) {
+      if previous.basket != from { overall.link() }
+      overall.add_month(parts)
+      estimated_weight = parts.sum(part => if part.move.products == 0 { part.weight } else { 0 })
+    } else {
+      overall = Overall.start(parts)
+    }
+
+    points.push(OverallPoint {
+      month,
+      index: number(overall.level.as_index()),
+      basket: from,
+      estimated_weight,
+      estimated: estimated_weight > 0,
+    })
+  }
+
+  OverallIndex { points }
 }
 
 fn closed_months(state: State) -> List<YearMonth> {

@@ -1,4 +1,5 @@
-import server/scenarios
+import tasks
+import server/scenarios { Reply }
 import ./entries { Baseline }
 import ./fieldwork { nth_month, Shelf, visit }
 import ./helpers { Market, Team, missing, priced, with_server }
@@ -148,6 +149,145 @@ test "a group's index starts at its first price, and is for analysts" with scena
     expect team.ann.get(path).status() == 403
     expect team.boss.get("/groups/nothing/index").status() == 404
     expect team.boss.get("{path}?regular=perhaps").status() == 400
+  })
+}
+
+// ## The overall index
+
+// Coffee and tea, with a product each. Its rounds begin in January 2026.
+data Drinks { team: Team, tea_group: Text, products: List<Text>, rounds: Int = 0 }
+
+fn Drinks.new() -> Drinks {
+  team = Team()
+  Drinks { team, tea_group: team.add_group("Tea"), products: [team.track("Beans")] }
+}
+
+fn Drinks.tea(self) -> Team { Team { ..@team, group: @tea_group } }
+
+fn Drinks.weigh(self, from: Str, coffee: Int, tea: Int) -> Reply {
+  @team.weigh(from, [(@team.group, coffee), (@tea_group, tea)])
+}
+
+// Runs the next round. The tea's product is added in the first that has a report on it.
+fn Drinks.run(edit self, reports: [Text]) {
+  if reports.size > @products.size { @products.push(@tea().track("Leaves")) }
+  run_confirmed(@team, "{nth_month(@rounds)}", @products, reports)
+  @rounds += 1
+}
+
+// The tea stays at 400.
+fn Drinks.run_coffee(edit self, cents: [Int]) {
+  for price in cents { @run([priced(price), priced(400)]) }
+}
+
+test "the overall index is a weighted mean, and a new basket is linked to it" with scenarios {
+  with_server(() => {
+    var drinks = Drinks()
+    expect drinks.weigh("2026-01", 600, 400).status() == 201
+    drinks.run_coffee([400, 440])
+    (basket, march) = each(("2026-01", "112.6"), ("2026-03", "108.12"))
+    if basket == "2026-03" { expect drinks.weigh(basket, 200, 800).status() == 201 }
+    drinks.run_coffee([484])
+
+    expect figures(drinks.team, each("/index", "/index?regular=true")) == "100 106 {march}"
+    reply = drinks.team.boss.get("/index")
+    expect reply.text_at("points.2.basket") == basket
+    expect reply.json_at("points.1")
+      == `{"month":"2026-02","index":106.0000,"basket":"2026-01","estimated_weight":0,"estimated":false}`
+    expect drinks.team.ann.get("/index").status() == 403
+  })
+}
+
+test "a sale in a link month doesn't stay in the overall index" with scenarios {
+  with_server(() => {
+    var drinks = Drinks()
+    expect drinks.weigh("2026-01", 600, 400).status() == 201
+    expect drinks.weigh("2026-03", 200, 800).status() == 201
+    for coffee in [priced(400), priced(200, on_sale: true), priced(400)] {
+      drinks.run([coffee, priced(400)])
+    }
+
+    expect figures(drinks.team, "/index") == "100 70 100"
+    expect figures(drinks.team, "/index?regular=true") == "100 100e 100"
+    expect column(drinks.team, "/index?regular=true", "estimated_weight") == [0, 600, 0]
+  })
+}
+
+test "a sale in the first month shows in its point, which is never an estimate" with scenarios {
+  with_server(() => {
+    var drinks = Drinks()
+    expect drinks.weigh("2026-02", 600, 400).status() == 201
+    drinks.run_coffee([400])
+    drinks.run([priced(200, on_sale: true), priced(440)])
+    drinks.run([priced(400), priced(440)])
+    expect figures(drinks.team, "/index") == "70 100"
+    expect figures(drinks.team, "/index?regular=true") == "100 100"
+  })
+}
+
+test "a group counts as 100 before its start, and its weight as estimated" with scenarios {
+  with_server(() => {
+    var drinks = Drinks()
+    expect drinks.weigh("2026-01", 600, 400).status() == 201
+    for cents in [400, 440] { drinks.run([priced(cents)]) }
+    expect figures(drinks.team, index_path(drinks.tea())) == ""
+    for cents in [400, 480] { drinks.run([priced(440), priced(cents)]) }
+
+    expect figures(drinks.team, "/index") == "100 106e 106e 114"
+    expect column(drinks.team, "/index", "estimated_weight") == [0, 400, 400, 0]
+    expect figures(drinks.team, index_path(drinks.tea())) == "100 120"
+  })
+}
+
+test "a first basket may cover the past, which is then fixed" with scenarios {
+  with_server(() => {
+    var drinks = Drinks()
+    drinks.run_coffee([400, 440, 484])
+    expect figures(drinks.team, index_path(drinks.team)) == "100 110 121"
+    expect figures(drinks.team, "/index") == ""
+
+    expect drinks.weigh("2026-02", 600, 400).status() == 201
+    for month in ["2026-01", "2026-02", "2026-03"] {
+      expect helpers.is_refused(drinks.weigh(month, 200, 800), 409, "month_closed")
+    }
+
+    for coffee in [200, 300] { expect drinks.weigh("2026-04", coffee, 800).status() == 201 }
+    listed = drinks.team.boss.get("/baskets")
+    expect listed.int_at("items.size") == 2
+    expect listed.int_at("items.0.weights.{drinks.team.group}") == 300
+    expect figures(drinks.team, "/index") == "100 106"
+  })
+}
+
+test "of the baskets from before the first round, only the last applies" with scenarios {
+  with_server(() => {
+    var drinks = Drinks()
+    expect drinks.weigh("2025-07", 600, 400).status() == 201
+    expect drinks.weigh("2025-01", 200, 800).status() == 201
+    drinks.run_coffee([400, 440])
+    expect figures(drinks.team, "/index") == "100 106"
+    expect drinks.team.boss.get("/index").text_at("points.0.basket") == "2025-07"
+  })
+}
+
+test "a basket that races its round's close is in the index exactly if it was accepted"
+    with scenarios {
+  with_server(() => {
+    var drinks = Drinks()
+    expect drinks.weigh("2026-01", 600, 400).status() == 201
+    drinks.run_coffee([400])
+    drinks.team.collect("2026-02", drinks.products, [priced(440), priced(400)])
+
+    replies = simulate(only: [], () => {
+      tasks.map([true, false], is_basket => {
+        if is_basket { drinks.weigh("2026-02", 200, 800) } else { drinks.team.close("2026-02") }
+      })
+    })
+
+    expect replies[1].status() == 200
+    was_accepted = replies[0].status() == 201
+    expect was_accepted or helpers.is_refused(replies[0], 409, "month_closed")
+    expect figures(drinks.team, "/index") == if was_accepted { "100 102" } else { "100 106" }
   })
 }
 

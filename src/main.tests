@@ -28,6 +28,7 @@ const analysts_routes: List<Text> = [
   "GET POST /products/*",
   "GET /replacements",
   "GET POST /baskets",
+  "GET /index",
   "POST /rounds",
   "POST /rounds/:month/close",
 ]

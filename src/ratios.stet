@@ -43,3 +43,21 @@ fn percent(part: Integer, whole: Integer) -> Text {
     part.mul_int(1_000_000).div_rounded(whole, :half_even) else panic("a term is positive")
   linking.four_places(ten_thousandths)
 }
+
+// The weighted arithmetic mean of the ratios that have been added, or 1 if there are none.
+pub type WeightedMean { pub readonly value: Ratio, weight: Integer }
+  claim @weight.value() >= 0
+
+pub fn WeightedMean.new() -> WeightedMean {
+  WeightedMean { value: Ratio.one(), weight: Integer.from_int(0) }
+}
+
+pub fn WeightedMean.add(edit self, ratio: Ratio, weight: Int) {
+  require weight > 0
+
+  so_far = @value.after.mul(ratio.before).mul(@weight)
+  added = ratio.after.mul(@value.before).mul_int(weight)
+  total = @weight.add_int(weight)
+  @value = shortened(so_far.add(added), @value.before.mul(ratio.before).mul(total))
+  @weight = total
+}

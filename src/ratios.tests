@@ -43,3 +43,11 @@ test "cutting the terms short keeps 35 digits of the exact product" (changes: Li
   expect error.mul(Integer.from_int(10).pow(35)).compare(exact) < 0
   expect min(product.after.magnitude.bit_length(), product.before.magnitude.bit_length()) <= 128
 }
+
+test "a weighted mean is arithmetic, however far apart its ratios are" {
+  var mean = WeightedMean()
+  mean.add(ratio(11, 10), 600)
+  mean.add(ratio(1, max_term).times(ratio(1, max_term)), 300)
+  mean.add(ratio(1, 3), 100)
+  expect mean.value.as_index() == "69.3333"
+}

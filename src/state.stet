@@ -128,6 +128,11 @@ fn State.is_after_closed_rounds(self, month: YearMonth) -> Bool {
   @rounds.all().to_list().all(((other, round)) => round is :open or other < month)
 }
 
+// Returns the basket that applies in a month, and the month that it began.
+pub fn State.basket_in(self, month: YearMonth) -> (YearMonth, Basket)? {
+  @baskets.all().through(month).reversed().limit(1).to_list().first()
+}
+
 // Any month will do until a basket applies to a closed one, which gives the overall index a point.
 pub fn State.accepts_basket_from(self, month: YearMonth) -> Bool {
   (earliest, _) = @baskets.all().limit(1).to_list().first() else return true
