@@ -5,6 +5,7 @@ import time { YearMonth }
 import server/http { Request, Staff }
 import server/verbs { Verbs }
 import ./chaining { Move, Overall, Part }
+import ./ratios { Ratio }
 import ./review
 import ./state { database, GroupChange, State }
 
@@ -16,7 +17,14 @@ pub fn add_routes(edit router: http.Router<Text>) {
 // The regular index leaves out sale prices.
 data Kind is http.Query { regular: Bool = false }
 
-data GroupPoint is Json { month: YearMonth, index: RawJson, products: Int, estimated: Bool }
+data GroupPoint is Json {
+  month: YearMonth,
+  index: RawJson,
+  year_change: RawJson?,
+  products: Int,
+  estimated: Bool,
+}
+
 data GroupIndex is Json { points: List<GroupPoint> }
 
 fn show_group(_: Staff<Text>, request: Request, id: Str, kind: Kind) -> GroupIndex {
@@ -32,6 +40,7 @@ fn group_index(state: State, group: Str, kind: Kind) -> GroupIndex {
   points = List.filled_by(months.size, at => GroupPoint {
     month: months[at],
     index: number(levels[at].as_index()),
+    year_change: year_change(levels[at], levels[..at]),
     products: if at == 0 { 0 } else { moves[at].products },
     estimated: at > 0 and moves[at].products == 0,
   })
@@ -42,6 +51,7 @@ fn group_index(state: State, group: Str, kind: Kind) -> GroupIndex {
 data OverallPoint is Json {
   month: YearMonth,
   index: RawJson,
+  year_change: RawJson?,
   basket: YearMonth,
   estimated_weight: Int,
   estimated: Bool,
@@ -54,7 +64,7 @@ fn show_overall(_: Staff<Text>, request: Request, kind: Kind) -> OverallIndex {
 }
 
 fn overall_index(state: State, kind: Kind) -> OverallIndex {
-  var points = List<OverallPoint>(), overall = Overall.start([])
+  var points = List<OverallPoint>(), levels = List<Ratio>(), overall = Overall.start([])
   for month in closed_months(state) {
     (from, basket) = state.basket_in(month) else continue
     parts = basket.weights.map((group, weight) => {
@@ -73,10 +83,13 @@ fn overall_index(state: State, kind: Kind) -> OverallIndex {
     points.push(OverallPoint {
       month,
       index: number(overall.level.as_index()),
+      year_change: year_change(overall.level, levels),
       basket: from,
       estimated_weight,
       estimated: estimated_weight > 0,
     })
+
+    levels.push(overall.level)
   }
 
   OverallIndex { points }
@@ -104,6 +117,11 @@ fn move_of(state: State, month: YearMonth, group: Str, kind: Kind) -> Move {
   }
 
   Move { regular: saved.mean, shown, products }
+}
+
+// No month can be skipped, so a year is twelve points.
+fn year_change(level: Ratio, earlier: [Ratio]) -> RawJson? {
+  number(level.change_since(try earlier.get(earlier.size - 12)))
 }
 
 fn number(digits: Str) -> RawJson { RawJson.read_json(digits) else panic("a ratio is a number") }

@@ -270,6 +270,26 @@ test "of the baskets from before the first round, only the last applies" with sc
   })
 }
 
+test "a point has the change since the one twelve months before it" with scenarios {
+  with_server(() => {
+    var drinks = Drinks()
+    expect drinks.weigh("2026-01", 600, 400).status() == 201
+    drinks.run_coffee(List.filled(12, 400))
+    expect not drinks.team.boss.get(each("/index", index_path(drinks.team))).contains("year_change")
+
+    drinks.run_coffee([380])
+    for (path, index, change) in [
+      ("/index", "97.0000", "-3.0000"),
+      (index_path(drinks.team), "95.0000", "-5.0000"),
+    ] {
+      reply = drinks.team.boss.get(path)
+      expect reply.json_at("points.12.index") == index
+      expect reply.json_at("points.12.year_change") == change
+      expect reply.body.count("year_change") == 1
+    }
+  })
+}
+
 test "a basket that races its round's close is in the index exactly if it was accepted"
     with scenarios {
   with_server(() => {
