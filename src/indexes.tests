@@ -5,7 +5,7 @@ import ./fieldwork { nth_month, Shelf, visit }
 import ./helpers { Market, Team, missing, priced, with_server }
 import ./prices { Change }
 import ./products { Product }
-import ./state { Group }
+import ./state { Basket, Group, Weight }
 
 // Each point's index, with an "e" if it's an estimate.
 fn figures(team: Team, path: Str) -> Text { figures_in(team.boss.get(path).body) }
@@ -346,5 +346,88 @@ test "a month from before regular prices were saved still goes by the last of th
   for regular in [false, true] {
     expect figures_in(json.encode(group_index(state, "coffee", Kind { regular })))
       == "100 50 50 100"
+  }
+}
+
+// ## Drawn markets
+
+// What's found of a product in a month, and what's done with it afterward.
+type Fate = stays | replaced | retired
+data Outcome { shelf: Shelf, fate: Fate }
+
+// Each group has three products, which start when they're first found. A basket is offered before
+// the month closes, and leaves out a group that has no weight.
+type Percent = Int where 50 <= it <= 200
+type MonthNumber = Int where -1 <= it <= 8
+data Offer { from: MonthNumber, coffee: Weight, tea: Weight? }
+data Step { percent: Percent, outcomes: [Outcome; 6], offer: Offer? }
+type Steps = List<Step> where it.size <= 8
+
+fn empty_market() -> State {
+  var state = State { regular_linking_from: nth_month(0) }
+  for id in 0..6 {
+    add_product(edit state, "{id}", if id < 3 { "coffee" } else { "tea" })
+  }
+
+  state
+}
+
+// Closes a month in which each original's regular price is `cents`. Each replacement costs as much
+// again.
+fn play(edit state: State, step: Step, cents: Int) {
+  month = nth_month(state.rounds.size())
+  state.rounds.put(month, :open)
+  for id, Outcome { shelf, fate } in step.outcomes {
+    var product = state.known_product("{id}")
+    if product.retired_from is not none { continue }
+    visit(edit state, month, "{id}", shelf, cents * product.descriptions.size)
+    match fate {
+      :stays => {}
+      :replaced => product.descriptions.push("Other")
+      :retired => product.retired_from = month.plus_months(1)
+    }
+
+    state.products.put("{id}", product)
+  }
+
+  if step.offer is some(offer) and state.accepts_basket_from(nth_month(offer.from)) {
+    var weights: Map<Text, Weight> = Map.of_pairs([("coffee", offer.coffee)])
+    if offer.tea is some(weight) { weights.put("tea", weight) }
+    state.baskets.put(nth_month(offer.from), Basket { weights })
+  }
+
+  state.rounds.put(month, :closed)
+}
+
+// Returns the points of both groups' indexes and of the overall one, as JSON.
+fn published(state: State, kind: Kind) -> List<List<Text>> {
+  groups = ["coffee", "tea"].map(group => {
+    group_index(state, group, kind).points.map(point => json.encode(point))
+  })
+
+  groups + [overall_index(state, kind).points.map(point => json.encode(point))]
+}
+
+test "while no regular price moves, each index reads 100 in a month with no sale" (steps: Steps) {
+  var state = empty_market()
+  for step in steps {
+    play(edit state, step, 1_000)
+    has_sale = step.outcomes.any(outcome => outcome.shelf is :on_sale)
+    for regular in [true, has_sale] {
+      for points in published(state, Kind { regular }) {
+        if points.last() is some(latest) { expect latest.contains(`"index":100.0000,`) }
+      }
+    }
+  }
+}
+
+test "once an index has a point, that point never changes" (steps: Steps, regular: Bool) {
+  var state = empty_market()
+  for step in steps {
+    before = published(state, Kind { regular })
+    play(edit state, step, 10 * step.percent)
+    for at, points in published(state, Kind { regular }) {
+      expect points.first_items(before[at].size) == before[at]
+    }
   }
 }

@@ -1,6 +1,6 @@
 #!/usr/bin/env python3
 """Runs three years of a made-up market through the built server, and compares its rechecks,
-replacement requests and series with a plain model of what README.md says."""
+replacement requests, series and indexes with a plain model of what README.md says."""
 import math
 import random
 import statistics
@@ -17,6 +17,8 @@ dice = random.Random(1)
 cases_met = Counter()
 closed_middles = {}  # each group's two middle changes, by the group and the month's number
 closed_means = {}  # and its mean, by the same
+group_points = {}  # its index and how many products are in that, by the same and whether it's regular
+baskets = {}  # their weights, by the month's number
 
 
 def unit_price(report):
@@ -153,6 +155,15 @@ def publish(products, month, number):
         closed_middles[group, number] = middle_changes(group, products, number)
         peers[group] = [each.regular_change(number) for each in regular if each.group == group and each.last_regular]
         closed_means[group, number] = statistics.geometric_mean(peers[group]) if peers[group] else 1
+        confirmed = [each for each in products if each.group == group and each.is_priced() and each not in doubted]
+        with_sales = [each.regular_change(number) for each in confirmed if each.last_regular]
+        if (group, number - 1, True) in group_points:
+            before, _ = group_points[group, number - 1, True]
+            for is_regular, changes in [(True, peers[group]), (False, with_sales)]:
+                mean = statistics.geometric_mean(changes) if changes else 1
+                group_points[group, number, is_regular] = (before * mean, len(changes))
+        elif any(each.group == group and each.is_priced() for each in products):
+            group_points[group, number, True] = group_points[group, number, False] = (100, 0)
     for product in products:
         is_priced = product.is_priced()
         if product.index is None and not is_priced:
@@ -185,6 +196,54 @@ def publish(products, month, number):
     cases_met["unconfirmed"] += len(doubted)
 
 
+def group_index(group, is_regular):
+    points = []
+    for number, month in enumerate(MONTHS):
+        if (group, number, is_regular) in group_points:
+            index, count = group_points[group, number, is_regular]
+            points.append({"month": month, "index": index, "products": count, "estimated": bool(points) and count == 0})
+    return points
+
+
+def overall_level(number, is_regular):
+    start = max(start for start in baskets if start <= number)
+    link, at_link = (start, 100) if start == min(baskets) else (start - 1, overall_level(start - 1, True))
+    relatives = [
+        group_points.get((group, number, is_regular), [100])[0] / group_points.get((group, link, True), [100])[0]
+        for group in baskets[start]
+    ]
+    return at_link * statistics.fmean(relatives, list(baskets[start].values()))
+
+
+def overall_index(is_regular):
+    points = []
+    for number in range(min(baskets), len(MONTHS)):
+        start = max(start for start in baskets if start <= number)
+        estimated_weight = sum(
+            weight
+            for group, weight in baskets[start].items()
+            if points and group_points.get((group, number, is_regular), [100, 0])[1] == 0
+        )
+        point = {"month": MONTHS[number], "index": overall_level(number, is_regular), "basket": MONTHS[start]}
+        points.append({**point, "estimated_weight": estimated_weight, "estimated": estimated_weight > 0})
+    return points
+
+
+def weigh(service, groups, number):
+    baskets[number] = {group: dice.randint(1, 1_000_000) for group in dice.sample(groups, len(groups) - 1)}
+    service.call(service.boss, "POST", "/baskets", {"from": MONTHS[number], "weights": baskets[number]})
+
+
+def check_index(service, path, expected):
+    for year_before, point in zip(expected, expected[12:]):
+        point["year_change"] = (point["index"] / year_before["index"] - 1) * 100
+    for point, modeled in zip(service.call(service.boss, "GET", path)["points"], expected, strict=True):
+        assert point.keys() == modeled.keys(), (path, point, modeled)
+        for name, value in modeled.items():
+            is_figure = name in ("index", "year_change")
+            assert abs(point[name] - value) < 0.0000501 if is_figure else point[name] == value, (path, point, modeled)
+
+
 def read_series(service, product):
     return service.call(service.boss, "GET", f"/products/{product.id}/series")["points"]
 
@@ -200,13 +259,17 @@ def check_closed_months_stay(service, products, new_months):
 with Service() as service:
     ann, bob = service.hire("ann"), service.hire("bob")
     shops = [service.add("shops", name="Shop", address="Street") for _ in range(3)]
+    groups = [service.add("groups", name="Coffee", unit="g") for _ in range(6)]
     products = []
-    for count in (1, 3, 4, 12):
-        group = service.add("groups", name="Coffee", unit="g")
+    for group, count in zip(groups, (1, 3, 4, 12)):  # The fifth starts late, and the sixth never does.
         products += [Product(service, dice.choice(shops), group) for _ in range(count)]
 
     for number, month in enumerate(MONTHS):
         service.call(service.boss, "POST", "/rounds", {"month": month})
+        if number == 15:
+            products += [Product(service, dice.choice(shops), groups[4]) for _ in range(2)]
+        if number in (5, 9, 10, 13, 20, 30):
+            weigh(service, groups, number if baskets else 2)  # The first covers the past.
         for shop in shops:
             service.call(ann, "POST", f"/rounds/{month}/lists/{shop}/claim")
         collect(service, ann, products, month)
@@ -224,5 +287,9 @@ with Service() as service:
         for point, (index, expected) in zip(read_series(service, product), product.points, strict=True):
             assert abs(point.pop("index") - index) < 0.0000501, (point, float(index))
             assert point == expected, (point, expected)
+    for is_regular, query in [(False, ""), (True, "?regular=true")]:
+        check_index(service, f"/index{query}", overall_index(is_regular))
+        for group in groups:
+            check_index(service, f"/groups/{group}/index{query}", group_index(group, is_regular))
 
 assert len(cases_met) == 8 and min(cases_met.values()) >= 5, cases_met
