@@ -48,3 +48,8 @@ with Service() as service, ThreadPoolExecutor(8) as pool:
         points = service.call(boss, "GET", f"/products/{id}/series")["points"][1:]
         assert [point["index"] for point in points] == [1e20] * 3, points
         assert [point.get("estimated_from") for point in points] == estimated_from, points
+
+    service.call(boss, "POST", "/baskets", {"from": "2026-01", "weights": {group: 1_000_000}})
+    for path in (f"/groups/{group}/index", "/index"):
+        points = service.call(boss, "GET", path)["points"]
+        assert [point["index"] for point in points] == [100] + [1e20] * 3, points
