@@ -22,6 +22,12 @@ fn add(caller: Staff<Text>, request: Request, new: BasketView) -> Response {
 }
 
 fn save(edit state: State, new: BasketView) {
+  claim if succeeds { state.baskets.row(new.from)?.weights == new.weights }
+  claim state.baskets.differs_only_at(old state.baskets, new.from)
+  claim succeeds
+    == ((old state).accepts_basket_from(new.from)
+      and every group, _ in new.weights { state.groups.row(group) is not none })
+
   are_known = new.weights.all((group, _) => state.groups.has(group))
   error.check(are_known, "There is no such group.", code: "unknown_group")
   if not state.accepts_basket_from(new.from) {

@@ -10,6 +10,14 @@ pub data Move { regular: Change, shown: Change, products: Size }
 // Returns a group's index in each month, from its first.
 pub fn group_levels(moves: [Move]) -> List<Ratio> {
   claim result.size == moves.size
+  claim if result.first() is some(first) { first.is_one() }
+
+  // No sale has a lasting effect.
+  claim if every move in moves { is_flat(move.regular) } {
+    every at, move in moves {
+      if is_flat(move.shown) { result[at].is_one() }
+    }
+  }
 
   var levels = List<Ratio>(), regular = Ratio.one()
   for at, move in moves {
@@ -39,6 +47,9 @@ pub type Overall {
 
 // The first month is its own link month, so each group starts from where it was a month before.
 pub fn Overall.start(parts: [Part]) -> Overall {
+  claim if are_steady(parts) { result.is_steady() }
+  claim if are_steady(parts) and show_no_change(parts) { result.level.is_one() }
+
   var overall = Overall {}
   for part in parts {
     overall.since_link.put(part.group, Ratio.of(part.move.regular.inverse()))
@@ -50,14 +61,27 @@ pub fn Overall.start(parts: [Part]) -> Overall {
 
 // Makes the latest month the link month, for a basket that begins in the next.
 pub fn Overall.link(edit self) {
+  claim if (old self).is_steady() { @is_steady() }
+
   @regular_at_link = @regular
   @since_link = Map()
 }
 
 // A group has no means until after its first price, so it counts as 100 before its start.
 pub fn Overall.add_month(edit self, parts: [Part]) {
+  claim if (old self).is_steady() and are_steady(parts) { @is_steady() }
+  claim if (old self).is_steady() and are_steady(parts) and show_no_change(parts) {
+    @level.is_one()
+  }
+
   var shown = WeightedMean(), regular = WeightedMean()
   for part in parts {
+    invariant if (old self).is_steady() and are_steady(parts) {
+      @is_steady()
+        and regular.value.is_one()
+        and (shown.value.is_one() or not show_no_change(parts))
+    }
+
     last_month = @since_link.get(part.group) else Ratio.one()
     this_month = last_month.times(Ratio.of(part.move.regular))
     shown.add(last_month.times(Ratio.of(part.move.shown)), part.weight)
@@ -67,4 +91,23 @@ pub fn Overall.add_month(edit self, parts: [Part]) {
 
   @level = @regular_at_link.times(shown.value)
   @regular = @regular_at_link.times(regular.value)
+}
+
+// ## While no regular price moves
+
+pub spec fn is_flat(change: Change) -> Bool { change.after == change.before }
+
+pub spec fn are_steady(parts: [Part]) -> Bool {
+  every part in parts { is_flat(part.move.regular) }
+}
+
+pub spec fn show_no_change(parts: [Part]) -> Bool {
+  every part in parts { is_flat(part.move.shown) }
+}
+
+// Everything that a later month goes on from is at 100.
+pub spec fn Overall.is_steady(self) -> Bool {
+  @regular.is_one()
+    and @regular_at_link.is_one()
+    and every _, ratio in @since_link { ratio.is_one() }
 }

@@ -7,7 +7,7 @@ import server/verbs { Verbs }
 import ./chaining { Move, Overall, Part }
 import ./ratios { Ratio }
 import ./review
-import ./state { database, GroupChange, State }
+import ./state { Basket, database, GroupChange, State }
 
 pub fn add_routes(edit router: http.Router<Text>) {
   router.read("GET /groups/:id/index", show_group)
@@ -64,15 +64,42 @@ fn show_overall(_: Staff<Text>, request: Request, kind: Kind) -> OverallIndex {
 }
 
 fn overall_index(state: State, kind: Kind) -> OverallIndex {
-  var points = List<OverallPoint>(), levels = List<Ratio>(), overall = Overall.start([])
-  for month in closed_months(state) {
-    (from, basket) = state.basket_in(month) else continue
-    parts = basket.weights.map((group, weight) => {
-      Part { group, weight, move: move_of(state, month, group, kind) }
-    })
+  readings = overall_readings(state, kind)
+  levels = readings.map(reading => reading.level)
+  points = List.filled_by(readings.size, at => OverallPoint {
+    month: readings[at].month,
+    index: number(levels[at].as_index()),
+    year_change: year_change(levels[at], levels[..at]),
+    basket: readings[at].basket,
+    estimated_weight: readings[at].estimated_weight,
+    estimated: readings[at].estimated_weight > 0,
+  })
 
+  OverallIndex { points }
+}
+
+// A point of the overall index, before it's rounded.
+data Reading { month: YearMonth, level: Ratio, basket: YearMonth, estimated_weight: Int }
+
+fn overall_readings(state: State, kind: Kind) -> List<Reading> {
+  claim if result.first() is some(first) { first.estimated_weight == 0 }
+  claim every reading in result { state.rounds.row(reading.month) == :closed }
+
+  // No weight, sale or change of basket has a lasting effect.
+  claim if has_steady_means(state) {
+    every reading in result { reads_100_if_due(state, reading, kind) }
+  }
+
+  var readings = List<Reading>(), overall = Overall.start([])
+  for month in closed_months(state) {
+    invariant if has_steady_means(state) {
+      overall.is_steady() and every reading in readings { reads_100_if_due(state, reading, kind) }
+    }
+
+    (from, basket) = state.basket_in(month) else continue
+    parts = parts_of(state, month, basket, kind)
     var estimated_weight = 0
-    if points.last() is some(previous) {
+    if readings.last() is some(previous) {
       if previous.basket != from { overall.link() }
       overall.add_month(parts)
       estimated_weight = parts.sum(part => if part.move.products == 0 { part.weight } else { 0 })
@@ -80,19 +107,20 @@ fn overall_index(state: State, kind: Kind) -> OverallIndex {
       overall = Overall.start(parts)
     }
 
-    points.push(OverallPoint {
-      month,
-      index: number(overall.level.as_index()),
-      year_change: year_change(overall.level, levels),
-      basket: from,
-      estimated_weight,
-      estimated: estimated_weight > 0,
-    })
-
-    levels.push(overall.level)
+    readings.push(Reading { month, level: overall.level, basket: from, estimated_weight })
   }
 
-  OverallIndex { points }
+  readings
+}
+
+fn parts_of(state: State, month: YearMonth, basket: Basket, kind: Kind) -> List<Part> {
+  claim result.size == basket.weights.size
+  claim if has_steady_means(state) { chaining.are_steady(result) }
+  claim if shows_no_change(state, month, kind) { chaining.show_no_change(result) }
+
+  basket.weights.map((group, weight) => {
+    Part { group, weight, move: move_of(state, month, group, kind) }
+  })
 }
 
 fn closed_months(state: State) -> List<YearMonth> {
@@ -125,3 +153,22 @@ fn year_change(level: Ratio, earlier: [Ratio]) -> RawJson? {
 }
 
 fn number(digits: Str) -> RawJson { RawJson.read_json(digits) else panic("a ratio is a number") }
+
+// ## While no regular price moves
+
+spec fn has_steady_means(state: State) -> Bool {
+  every key: (YearMonth, Text) {
+    if state.group_changes.row(key) is some(saved) { chaining.is_flat(saved.mean) }
+  }
+}
+
+spec fn shows_no_change(state: State, month: YearMonth, kind: Kind) -> Bool {
+  if kind.regular { return has_steady_means(state) }
+  every group: Text {
+    chaining.is_flat(review.mean_with_sales(state, month, group).0)
+  }
+}
+
+spec fn reads_100_if_due(state: State, reading: Reading, kind: Kind) -> Bool {
+  reading.level.is_one() or not shows_no_change(state, reading.month, kind)
+}

@@ -13,19 +13,41 @@ const kept_bits = 128
 
 fn shortened(after: Integer, before: Integer) -> Ratio {
   proved require after.value() > 0 and before.value() > 0
+  claim if after.value() == before.value() { result.is_one() }
 
   bits = min(after.magnitude.bit_length(), before.magnitude.bit_length())
   spare = max(bits - kept_bits, 0)
-  Ratio { after: after.shr(spare), before: before.shr(spare) }
+  Ratio { after: without_low_bits(after, spare), before: without_low_bits(before, spare) }
 }
 
+fn without_low_bits(term: Integer, count: Size) -> Integer {
+  proved require term.value() > 0 and count < big.bit_size(term.value())
+  claim result.value() == term.value() / big.power(2, count) and result.value() > 0
+
+  proof bit_size_bounds(term.value(), count)
+  term.magnitude.shr(count).to_integer()
+}
+
+proof fn bit_size_bounds(number: Int, count: Int) {
+  require 0 <= count < big.bit_size(number)
+  claim big.power(2, count) <= number
+
+  if count > 0 { bit_size_bounds(number / 2, count - 1) }
+}
+
+pub spec fn Ratio.is_one(self) -> Bool { @after.value() == @before.value() }
+
 pub fn Ratio.of(change: Change) -> Ratio {
+  claim result.is_one() == (change.after == change.before)
+
   Ratio { after: Integer.from_int(change.after), before: Integer.from_int(change.before) }
 }
 
 pub fn Ratio.one() -> Ratio { Ratio.of(prices.no_change) }
 
 pub fn Ratio.times(self, other: Ratio) -> Ratio {
+  claim if @is_one() and other.is_one() { result.is_one() }
+
   shortened(@after.mul(other.after), @before.mul(other.before))
 }
 
@@ -54,6 +76,7 @@ pub fn WeightedMean.new() -> WeightedMean {
 
 pub fn WeightedMean.add(edit self, ratio: Ratio, weight: Int) {
   require weight > 0
+  claim if (old @value).is_one() and ratio.is_one() { @value.is_one() }
 
   so_far = @value.after.mul(ratio.before).mul(@weight)
   added = ratio.after.mul(@value.before).mul_int(weight)

@@ -130,13 +130,31 @@ fn State.is_after_closed_rounds(self, month: YearMonth) -> Bool {
 
 // Returns the basket that applies in a month, and the month that it began.
 pub fn State.basket_in(self, month: YearMonth) -> (YearMonth, Basket)? {
+  claim if result is some((from, basket)) { from <= month and @baskets.row(from) == basket }
+  claim every other: YearMonth {
+    if other <= month and @baskets.row(other) is not none {
+      result is some((from, _)) and other <= from
+    }
+  }
+
   @baskets.all().through(month).reversed().limit(1).to_list().first()
 }
 
 // Any month will do until a basket applies to a closed one, which gives the overall index a point.
 pub fn State.accepts_basket_from(self, month: YearMonth) -> Bool {
+  claim result == not (@reaches_closed_month(month) and @has_overall_point())
+
   (earliest, _) = @baskets.all().limit(1).to_list().first() else return true
   @is_after_closed_rounds(month) or @is_after_closed_rounds(earliest)
+}
+
+// Whether `month` is closed, or is before one that is.
+pub spec fn State.reaches_closed_month(self, month: YearMonth) -> Bool {
+  any (other, round) in @rounds.entries() { round is :closed and month <= other }
+}
+
+pub spec fn State.has_overall_point(self) -> Bool {
+  any (from, _) in @baskets.entries() { @reaches_closed_month(from) }
 }
 
 fn State.is_next_round(self, month: YearMonth) -> Bool {
