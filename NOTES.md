@@ -66,4 +66,4 @@
 - With sales, the overall index's first point isn't 100 if a product was on sale that month and had a
   regular price before.
 - A basket may begin before the first round, or in a month that hasn't begun. It can be replaced until
-  its month closes, but can't be withdrawn. An unknown group is refused before a closed month is.
+  it applies to a closed month, but can't be withdrawn. An unknown group is refused before a closed month is.

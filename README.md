@@ -2,7 +2,8 @@
 
 An HTTP service for a consumer price index team. Each month, collectors claim a shop's list and report
 what's on the shelf. The service sends surprising prices to a second collector, asks for a replacement
-when a product has gone, and gives analysts a linked series for each product.
+when a product has gone, and gives analysts a linked series for each product, an index for each group
+and a weighted one overall.
 
 ## Running it
 
@@ -35,6 +36,8 @@ round 2026-01 '{"price_cents":799,"size":500}'
 round 2026-02 '{"price_cents":799,"size":450}'
 round 2026-03 '{"missing":true}'
 call $boss /products/$beans/series  # 100.0000, 111.1111, and then 111.1111 as an estimate
+call $boss /baskets '{"from":"2026-01","weights":{"'$group'":600}}'
+call $boss /index                   # the same figures, since that's all there is in the basket
 ```
 
 ## How it works
@@ -70,6 +73,31 @@ call $boss /products/$beans/series  # 100.0000, 111.1111, and then 111.1111 as a
   if that has the same cents as its previous price, it's an observed change, so a smaller package is
   still a rise.
 
+### Indexes
+An index is `{"points": […]}`, with a point for each closed month from its start. It counts sale prices,
+and `?regular=true` gives the **regular index**, which doesn't.
+
+- **A group's regular index** starts at 100 in the first month in which the group has a price, and is
+  then multiplied by the group's mean for each month.
+- **With sales,** it's the regular index of the month before, times a mean that's worked out as the
+  group's is, except that this month's price may be on sale. The earlier price still has to be regular.
+- **A group's point** has `month`, `index`, `products` (how many are in the mean that it used) and
+  `estimated`, which is true if there are none.
+- **A basket** is `{"from": "2026-01", "weights": {"<group id>": 600}}`, with 1 to 1,000 groups and whole
+  weights from 1 to 1,000,000. It applies until the next basket's month, and a new one with the same
+  `from` replaces it. Once the overall index has a point, a `from` that isn't after the latest closed
+  month gets a 409, `month_closed`.
+- **The overall index** starts in the first closed month that a basket applies to, where its regular
+  index is 100. That's the basket's **link month**, and a later basket's is the month before its `from`.
+  Each group's index is divided by its regular index in the link month, and the weighted arithmetic mean
+  of those is multiplied by the overall regular index then. Before its start, a group counts as 100.
+- **An overall point** has `month`, `index`, `basket` (its `from`), `estimated_weight` and `estimated`,
+  which is true if that's above 0. It's the weight of the groups that have no point that month, or one
+  whose `products` is 0.
+- **In both,** the first point is never estimated, and its `products` or `estimated_weight` is 0. A point
+  with one twelve months before it has `year_change`, in percent. Figures are written to four places,
+  and worked out from unrounded ones.
+
 ### Limits
 - A smaller slip in a product's first price, within the factor of three, is rechecked only on request.
 - A change in regular price during a product's final sale, or during a replacement's opening sale, is
@@ -81,6 +109,10 @@ call $boss /products/$beans/series  # 100.0000, 111.1111, and then 111.1111 as a
   200 from then on. A tenfold slip in its first price reads 10, if the recheck is skipped or its group
   has under three prices.
 
+### Upgrading from a release without indexes
+Months that it closed have their points at once, and the first basket may cover them. That release won't
+start on data that has a basket, so take a backup first.
+
 ### Upgrading from the release that linked through sales
 Months that it closed read exactly as before. In those, an estimate goes on from the month before, and
 only a replacement's very first price is estimated. Later months go on from them, and use their saved
@@ -90,6 +122,9 @@ A round that's open at the upgrade is linked by the new rules. Each group keeps 
 mean that it had until its next report, or until one of its rechecks is asked for, claimed, released or
 done. Both are then worked out by the new rules, except that a report from before the upgrade counts in
 the mean only if its product had a regular price the month before.
+
+The indexes use that release's saved means as they are too. Those took in sales, and left out a product
+after a gap. So an index can be off 100 in and after its months, though no regular price has moved.
 
 ## Routes
 Send the login's `token` as a bearer token. Roles are `collector` (0), `analyst` (1) and `admin` (2),
@@ -109,6 +144,8 @@ or other write that may be retried can carry an `Idempotency-Key` header.
 | `POST /products/:id/retire` | analyst | Stop following it |
 | `GET /products/:id/series` | analyst | Its linked series |
 | `GET /products/:id/reports` | analyst | All that was reported, including this month |
+| `GET /groups/:id/index`, `GET /index` | analyst | A group's index; the overall one. Both take `?regular=true` |
+| `POST /baskets`, `GET /baskets` | analyst | `from`, `weights`; the baskets, latest month first |
 | `GET /replacements` | analyst | The products that need one |
 | `POST /rounds` | analyst | Open a `month`, such as `2026-01` |
 | `POST /rounds/:month/close` | analyst | Close it for good. With reports or rechecks due, add `?force=true` |
@@ -137,10 +174,12 @@ for a stored id that has no row. That those aren't reached is only tested.
 - A month's reports are about the version of the product that was on the list when the first was made.
 - A round opens only after the latest has closed. A closed round is never reopened, and its reports and
   its groups' means and medians never change.
-- The month from which series are linked by this release's rules is set only once, to the open round's.
+- The month from which series are linked through regular prices is set only once, to the open round's.
 - A product keeps its shop, its group and its earlier descriptions, and a group keeps its unit. A
   product is retired only once, and never from a month that's closed.
 - Only an analyst adds shops, groups and products, retires products, and opens or closes rounds.
+- Only an analyst changes a basket. Once a basket applies to a closed month, none is added, changed or
+  removed whose `from` isn't after the latest closed month.
 - A product is replaced only once its count of absences is at least three, by whoever holds its list in
   the open round.
 
@@ -162,8 +201,8 @@ for a stored id that has no row. That those aren't reached is only tested.
 - An estimate is exactly the index at the latest regular price, or else at the first point, times the
   group's stored means since, whatever a replacement costs. Working out a mean is only tested, including
   that sales, unconfirmed prices and the switch itself stay out of it.
-- Months before the first that this release closed follow the earlier release's rules instead, as given
-  under Upgrading. That closing a round records that month is only tested.
+- Months that were closed by the release that linked through sales follow its rules instead, as given
+  under Upgrading. That closing a round records where those end is only tested.
 - Say that a series begins with a regular price and has no such earlier months, that each version's
   regular unit price is steady, and that its group's stored means are all no change. Then each regular
   price and each estimate in it reads exactly 100, whatever its sales, slips, gaps and switches. This
@@ -173,6 +212,23 @@ for a stored id that has no row. That those aren't reached is only tested.
 
 So a closed month's point rests on rows that can't change. That it then reads the same, month after
 month, is tested and isn't a proof of its own.
+
+**Proved of the indexes,** before their figures are rounded and written:
+- Say that every group's stored means are all no change. Then each point of the overall regular index is
+  exactly 100, whatever the baskets and their weights. So is each point with sales, in a month in which
+  every group's mean with sales is no change too. That steady regular prices give such means, and that a
+  month with no sale does, is only tested.
+- The same goes for the step that chains a group's means into its index, and its first point is always
+  100. Finding its first month and handing it the right means are only tested.
+- The overall index has only closed months, and its first point has no estimated weight. That it leaves
+  no month out is only tested.
+- The step that finds a month's basket gives the latest that has begun by then.
+- The step that saves a basket accepts it exactly if its groups are known and its month is allowed, as
+  above. It saves the weights that it's given, and leaves the other baskets alone.
+
+The figures for prices that do move are only tested, as are `products`, the other estimated weights and
+`year_change`. A point rests on closed months' rows and baskets, which can't change. That it then reads
+the same is tested.
 
 **Proved of what collectors are shown:** changing the prices and sizes in any month's reports makes no
 difference to a shop's list, its summary, their refusals, or the details of a recheck. The proof is of
@@ -188,5 +244,6 @@ only tested.
 **Only tested,** besides the above: reading and writing JSON, when a recheck is due, which prices are
 `unconfirmed` and so aren't regular, who may read what, that the other routes accept valid requests,
 races and crashes. The tests of the upgrade build its rows by hand, and don't run the earlier release.
-test/model.py compares three made-up years with a plain model, and test/largest.py runs the largest
-shop and group.
+test/model.py compares three made-up years with a plain model. test/largest.py runs the largest shop and
+group, test/largest_basket.py runs the largest basket, and test/overall.py reads the overall index of
+5,000 products over 24 months in under a second.
