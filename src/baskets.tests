@@ -1,3 +1,4 @@
+import tasks
 import server/scenarios { power_loss, start }
 import ./helpers { Team, is_refused, with_server }
 
@@ -67,5 +68,19 @@ test "a closed month takes a basket only until one applies to a closed month" wi
     expect team.close("2026-04").status() == 200
     expect is_refused(team.weigh("2026-04", weights), 409, "month_closed")
     expect team.weigh("2026-05", weights).status() == 201
+  })
+}
+
+test "of two first baskets that race to cover the past, just one is taken" with scenarios {
+  with_server(() => {
+    team = Team()
+    expect team.try_open("2026-01").status() == 201 and team.close("2026-01").status() == 200
+    replies = simulate(only: [], () => {
+      tasks.map([200, 600], weight => team.weigh("2026-01", [(team.group, weight)]))
+    })
+
+    expect replies.count(reply => is_refused(reply, 409, "month_closed")) == 1
+    taken = replies.first_where(reply => reply.status() == 201) else panic("one is taken")
+    expect team.boss.get("/baskets").json_at("items.0") == taken.body
   })
 }
