@@ -1,9 +1,10 @@
 # Notes
 
 ## Open questions about the spec
-- **Should the past be covered by more than one basket?** It can't be. The first basket from a closed
-  month gives the overall index its points at once, and then no closed month takes another, even to put
-  a wrong weight right. The alternative is a step that publishes the index, once its baskets are in.
+- **If a product is moved during a gap, whose means carry its estimate over the months before the move?**
+  The old group's do, so its estimates go on from those that were published. Its next price is compared
+  by the new group's for the whole gap. Doing that for an estimate too would make it jump at the move,
+  against rule 12.
 
 ## Rules that must always hold
 1. A price that a collector reported is kept to the cent, and nothing changes or removes it.
@@ -15,14 +16,16 @@
    without an analyst until their claim lapses.
 7. Once a month is closed, its figures never change, even across an upgrade. A series is linked as it's
    read, so a new way of linking has to begin from a recorded month.
-8. If a series begins with a regular price and its group's regular prices never move, each regular
+8. If a series begins with a regular price and the regular prices in its groups never move, each regular
    price in it reads 100. The exception is from a replacement's first regular price on, if that has the
    same cents as its price before. And what an earlier release published stands, as do its means.
 9. While no regular price moves, a group's index and the overall one read 100 in each month with no
-   sale, whatever the weights, and whatever is added, retired or replaced. Means that were saved before
-   regular prices were used are the one exception.
+   sale, whatever the weights, and whatever is added, moved, retired or replaced. Means that were saved
+   before regular prices were used are the one exception.
 10. Once an index has a point, that point never changes. An index is also worked out as it's read, so a
     new way of doing that has to begin from a recorded month too.
+11. A product never counts in two groups in the same month.
+12. Moving a product to another group is never a price change by itself.
 
 ## Other rules
 - A price is 1 to 1,000,000,000 cents, so nothing is free. A size is 0.001 to 1,000,000, in at most
@@ -57,13 +60,17 @@
   can't be retired until that closes. Its series ends with the last month that was closed by then.
 - A product that's retired before the first round is in none, and its `retired_from` is the month in
   which that was done.
+- A move applies to every month that isn't closed, so one before the first round applies to that round,
+  whichever month it's for. A body that can't be read gets its 400 before any other refusal of a move.
 - Whoever adds a person chooses their first password. There's no reset, and disabling is final, so
   someone who forgets their password needs a new account.
 - Nobody can disable an admin, and disabling an analyst leaves the accounts that they added.
 - A disabled collector's claims stay until they lapse or an analyst releases them.
 - A group's index starts at its first price, even if that's on sale or unconfirmed. It goes on after its
-  last product is retired, as an estimate.
+  last product is retired or moved, as an estimate.
+- A moved product can give a group a mean in the month that its index starts. No index counts that mean,
+  but estimates and later comparisons across a gap do.
 - With sales, the overall index's first point isn't 100 if a product was on sale that month and had a
-  regular price before.
+  regular price before, unless its group's index starts then too.
 - A basket may begin before the first round, or in a month that hasn't begun. It can be replaced until
   it applies to a closed month, but can't be withdrawn. An unknown group is refused before a closed month is.

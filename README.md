@@ -108,6 +108,8 @@ and `?regular=true` gives the **regular index**, which doesn't.
 - Only a replacement joins again at its first regular price. So an original that opens at half off reads
   200 from then on. A tenfold slip in its first price reads 10, if the recheck is skipped or its group
   has under three prices.
+- One basket covers the past, and it's final. The first basket from a closed month gives the overall
+  index its points at once, and then no closed month takes another, even to put a wrong weight right.
 
 ### Upgrading from a release without indexes
 Months that it closed have their points at once, and the first basket may cover them. That release won't
