@@ -5,12 +5,16 @@ import ./labels { Label }
 
 const absences_before_replacement = 3
 
+// A group that a product was moved out of, and the last month that it was in it.
+pub data Stay { group: Text, through: YearMonth }
+
 pub data Product {
   shop: Text,
   group: Text,
   descriptions: List<Label>,        // the original's, and then each replacement's
   absences: Size = 0,               // reports of it as missing since it was last priced or replaced
   retired_from: YearMonth? = none,  // the first month in which it isn't followed
+  earlier_groups: List<Stay> = [],  // earliest first
 } where not descriptions.is_empty()
 
 // The original is version 0, and its first replacement is version 1.
@@ -31,8 +35,24 @@ pub fn Product.needs_replacement(self) -> Bool {
 
 pub fn Product.keeps_history_of(self, earlier: Product) -> Bool {
   @shop == earlier.shop
-    and @group == earlier.group
     and @descriptions.first_items(earlier.descriptions.size) == earlier.descriptions
+}
+
+pub fn Product.group_in(self, month: YearMonth) -> Text {
+  @earlier_groups.first_where(stay => month <= stay.through)?.group else @group
+}
+
+pub fn Product.was_moved_since(self, earlier: Product) -> Bool {
+  @group != earlier.group or @earlier_groups != earlier.earlier_groups
+}
+
+// Closed months keep the group that they had, however often it's moved before the next one closes.
+pub fn Product.move_to(edit self, group: Str, last_closed: YearMonth?) {
+  if last_closed is some(through) and @earlier_groups.all(stay => stay.through < through) {
+    @earlier_groups.push(Stay { group: @group, through })
+  }
+
+  @group = group
 }
 
 pub fn Product.is_retired_in(self, month: YearMonth) -> Bool {

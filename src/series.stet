@@ -75,7 +75,9 @@ fn closed_months(state: State, id: Str, product: Product) -> List<Month> {
     state.rounds.entries()[at] == (found.month, :closed)
       and not product.is_retired_in(found.month)
       and found.entry == state.entries.row((found.month, id))
-      and found.group == (state.group_changes.row((found.month, product.group)) else GroupChange {})
+      and found.group
+        == (state.group_changes.row((found.month, product.group_in(found.month)))
+          else GroupChange {})
       and found.method == state.linking_in(found.month)
   }
 
@@ -89,7 +91,7 @@ fn closed_months(state: State, id: Str, product: Product) -> List<Month> {
     month,
     entry: state.entries.get((month, id)),
     // There's no row for a group that had no reports that month.
-    group: state.group_changes.get((month, product.group)) else GroupChange {},
+    group: state.group_changes.get((month, product.group_in(month))) else GroupChange {},
     method: state.linking_in(month),
   })
 }

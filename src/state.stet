@@ -111,6 +111,14 @@ pub fn State.latest_round(self) -> (YearMonth, Round)? {
   @rounds.all().reversed().limit(1).to_list().first()
 }
 
+pub fn State.last_closed_month(self) -> YearMonth? {
+  @rounds.all().to_list().last_where(((_, round)) => round is :closed)?.0
+}
+
+pub fn State.is_reported_in_open_round(self, product: Str) -> Bool {
+  @rounds.all().to_list().any(((month, round)) => round is :open and @entries.has((month, product)))
+}
+
 pub fn State.linking_in(self, month: YearMonth) -> Method {
   claim (result is :regular_prices) == (@regular_linking_from is some(first) and first <= month)
 
@@ -190,6 +198,7 @@ pub State is saved_state.Stored {
       and products.all_changes(before.products, (_, old_product, product) => {
         old_product?.shop == product?.shop
           and old_product?.group == product?.group
+          and old_product?.earlier_groups == product?.earlier_groups
           and old_product?.retired_from == product?.retired_from
       })
 
@@ -225,11 +234,35 @@ pub State is saved_state.Stored {
       product is some(later) and later.keeps_history_of(earlier)
     })
 
-    kept_history_stays = tx.keeps_rule(
-      "a product keeps its shop, its group and its earlier descriptions",
-      history_stays,
-    )
+    kept_history_stays =
+      tx.keeps_rule("a product keeps its shop and its earlier descriptions", history_stays)
     proved require kept_history_stays
+
+    past_groups_stay = products.all_changes(before.products, (_, old_product, product) => {
+      (some(earlier), some(later)) = (old_product, product) else return true
+      not later.was_moved_since(earlier) or rounds.all().to_list().all(((month, round)) => {
+        round is :open or later.group_in(month) == earlier.group_in(month)
+      })
+    })
+
+    kept_past_groups_stay =
+      tx.keeps_rule("a product keeps the group that it had in each closed month", past_groups_stay)
+    proved require kept_past_groups_stay
+
+    // A report stays in the group that it was made in, and a size means nothing in another unit.
+    moved_when_free = products.all_changes(before.products, (id, old_product, product) => {
+      (some(earlier), some(later)) = (old_product, product) else return true
+      if not later.was_moved_since(earlier) { return true }
+      earlier.retired_from is none
+        and not after.is_reported_in_open_round(id)
+        and groups.get(later.group)?.unit == groups.get(earlier.group)?.unit
+    })
+
+    kept_moved_when_free = tx.keeps_rule(
+      "a product is moved only within its unit, and not once it's retired or in this month's reports",
+      moved_when_free,
+    )
+    proved require kept_moved_when_free
 
     units_stay = groups.all_changes(before.groups, (_, old_group, group) => {
       old_group is none or group?.unit == old_group?.unit

@@ -28,6 +28,8 @@ fn hold(collector: Str) -> Hold { Hold { collector, until: Moment.epoch() + 48h 
 fn sample() -> State {
   var state = State {}
   state.groups.put("group", Group { name: "Food", unit: :g })
+  state.groups.put("snacks", Group { name: "Snacks", unit: :g })
+  state.groups.put("drinks", Group { name: "Drinks", unit: :ml })
   state.products.put("beans", listed(["Beans"]))
   state.products.put("rice", listed(["Rice"]))
   state.products.put("milk", Product { ..listed(["Cream", "Milk"]), absences: 3 })
@@ -69,6 +71,8 @@ test "only an analyst changes the catalog" {
   expect is_allowed(person, state => state.groups.put("new", Group { name: "a", unit: :g })) == may
   expect is_allowed(person, state => state.products.put("new", state.known_product("beans"))) == may
   expect may_edit_product(person, "rice", product => { product.retired_from = february }) == may
+  expect may_edit_product(person, "rice", product => product.move_to("snacks", january)) == may
+  expect may_edit_product(person, "rice", product => product.move_to("group", january)) == may
 }
 
 test "a product is replaced only after repeated absences" {
@@ -94,15 +98,36 @@ test "a replacement is named by whoever holds the product's list in the open rou
   expect not may_replace_milk(before, "ann")
 }
 
-test "a product keeps its shop, its group and its earlier descriptions" {
+test "a product keeps its shop and its earlier descriptions" {
   descriptions: List<Label> = each(["Oats", "Milk"], ["Cream", "Oats"], ["Cream"], ["A", "B", "C"])
   for person in ["ann", "ada"] {
     expect not may_edit_product(person, "milk", product => { product.descriptions = descriptions })
   }
 
-  expect not may_edit_product("ada", "milk", product => { product.group = "other" })
   expect not may_edit_product("ada", "milk", product => { product.shop = "other" })
   expect not is_allowed("ada", state => state.products.remove("milk"))
+}
+
+test "a product keeps the group that it had in each closed month" {
+  expect not may_edit_product("ada", "milk", product => { product.group = each("snacks", "other") })
+  expect not may_edit_product("ada", "milk", product => product.move_to("snacks", december))
+
+  var moved = sample()
+  expect moved.products.update("milk", product => product.move_to("snacks", january))
+  expect not is_allowed_in(moved, "ada", state => {
+    expect state.products.update("milk", product => product.earlier_groups.clear())
+  })
+}
+
+test "a product is moved only within its unit, and not once it's retired or in this month's reports" {
+  (id, group, may) = each(
+    ("rice", "snacks", true),
+    ("rice", "drinks", false),
+    ("rice", "other", false),
+    ("salt", "snacks", false),
+    ("beans", "snacks", false),
+  )
+  expect may_edit_product("ada", id, product => product.move_to(group, january)) == may
 }
 
 test "a group keeps its unit" {
