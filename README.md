@@ -144,6 +144,7 @@ or other write that may be retried can carry an `Idempotency-Key` header.
 | `POST /groups`, `GET /groups` | analyst | `name`, and a `unit` of `g`, `ml`, `m` or `piece` |
 | `POST /products`, `GET /products` | analyst | `shop`, `group`, `description` |
 | `POST /products/:id/retire` | analyst | Stop following it |
+| `POST /products/:id/move` | analyst | File it under another `group` |
 | `GET /products/:id/series` | analyst | Its linked series |
 | `GET /products/:id/reports` | analyst | All that was reported, including this month |
 | `GET /groups/:id/index`, `GET /index` | analyst | A group's index; the overall one. Both take `?regular=true` |

@@ -17,6 +17,7 @@ pub fn add_routes(edit router: http.Router<Text>) {
   router.write("POST /products", add_product)
   router.read("GET /products", list_products)
   router.write("POST /products/:id/retire", retire)
+  router.write("POST /products/:id/move", move)
 }
 
 // A shop's list is sent whole, and each report is compared with its whole group.
@@ -92,20 +93,23 @@ fn add_product(caller: Staff<Text>, request: Request, new: NewProduct) -> Respon
   database.write(request, caller, (state, tx) => {
     error.check(state.shops.has(new.shop), "There is no such shop.", code: "unknown_shop")
     error.check(state.groups.has(new.group), "There is no such group.", code: "unknown_group")
-    in_shop = state.products.count_by(it => it.shop, new.shop)
-    in_group = state.products.count_by(it => it.group, new.group)
-    if max(in_shop, in_group) >= max_products_together {
-      fail error.conflict(
-        "A shop or a group can have {max_products_together} products.",
-        code: "too_many_products",
-      )
-    }
+    check_room(state.products.count_by(it => it.shop, new.shop))
+    check_room(state.products.count_by(it => it.group, new.group))
 
     id = tx.new_id()
     product = Product { shop: new.shop, group: new.group, descriptions: [new.description] }
     state.products.insert(id, product)
     Created(product_view(id, product)).respond()
   })
+}
+
+fn check_room(followed: Int) {
+  if followed >= max_products_together {
+    fail error.conflict(
+      "A shop or a group can have {max_products_together} products.",
+      code: "too_many_products",
+    )
+  }
 }
 
 fn list_products(_: Staff<Text>, request: Request, wanted: Wanted) -> Page<ProductView> {
@@ -122,17 +126,16 @@ fn retire(caller: Staff<Text>, request: Request, id: Str) -> Response {
     var product = error.found(state.products.get(id))
     product.check_followed()
     month = first_unclosed_month(state, tx.now)
-    if state.entries.has((month, id)) {
-      fail error.conflict(
-        "It has a report in the open round. Close that first.",
-        code: "already_reported",
-      )
-    }
+    if state.entries.has((month, id)) { fail already_reported() }
 
     product.retired_from = month
     state.products.put(id, product)
     http.json_of(200, product_view(id, product))
   })
+}
+
+fn already_reported() -> error.Error {
+  error.conflict("It has a report in the open round. Close that first.", code: "already_reported")
 }
 
 fn first_unclosed_month(state: State, now: Moment) -> YearMonth {
@@ -141,4 +144,30 @@ fn first_unclosed_month(state: State, now: Moment) -> YearMonth {
     some((month, :open)) => month
     some((month, :closed)) => month.plus_months(1) else panic("no round is far in the future")
   }
+}
+
+data Destination is Json { group: Text }
+
+// Files a product under another group, for every month that isn't closed. Its series goes on.
+fn move(caller: Staff<Text>, request: Request, id: Str, to: Destination) -> Response {
+  database.write(request, caller, (state, _) => {
+    http.json_of(200, product_view(id, save_move(edit state, id, to.group)))
+  })
+}
+
+fn save_move(edit state: State, id: Str, group: Str) -> Product {
+  var product = error.found(state.products.get(id))
+  error.check(state.groups.has(group), "There is no such group.", code: "unknown_group")
+  product.check_followed()
+  if product.group == group { return product }
+  if state.groups.get(group)?.unit != state.unit_of(product) {
+    fail error.conflict("That group has another unit.", code: "different_unit")
+  }
+
+  if state.is_reported_in_open_round(id) { fail already_reported() }
+  check_room(state.products.count_by(it => it.group, group))
+
+  product.move_to(group, state.last_closed_month())
+  state.products.put(id, product)
+  product
 }

@@ -1,5 +1,6 @@
 import server/scenarios { anonymous, kill, start, stored_rows }
-import ./helpers { Team, is_refused, log_in, missing, with_server }
+import ./fieldwork { nth_month, visit }
+import ./helpers { Team, is_refused, log_in, missing, priced, with_server }
 
 test "a shop is saved, and survives a crash" with scenarios {
   with_server(() => {
@@ -54,4 +55,82 @@ test "a retired product leaves the lists, and its series ends" with scenarios {
       products.map(product => team.boss.get("/products/{product}/series").int_at("points.size"))
     expect sizes == [1, 1, 2]
   })
+}
+
+test "a moved product keeps its absences, and its new group outlasts a crash" with scenarios {
+  with_server(() => {
+    team = Team()
+    (chai, tea) = (team.track("Chai"), team.add_group("Tea"))
+    for month in ["2026-01", "2026-02"] { team.run_round(month, [chai], [missing]) }
+    listed = team.boss.get("/products").json_at("items.0")
+    for group in [tea, team.group, tea] {
+      expect team.move(chai, group).body == listed.replace(team.group, group)
+    }
+
+    kill()
+    start([])
+    expect team.boss.get("/products").text_at("items.0.group") == tea
+    expect team.boss.get("/products").int_at("items.0.absences") == 2
+    team.collect("2026-03", [chai], [missing])
+    expect team.boss.get("/replacements").text_at("items.0.id") == chai
+  })
+}
+
+test "a move gets the first refusal that applies, and then nothing changes" with scenarios {
+  with_server(() => {
+    team = Team()
+    (chai, gone, tea) = (team.track("Chai"), team.track("Gone"), team.add_group("Tea"))
+    milk = team.boss.post("/groups", `{"name":"Milk","unit":"ml"}`).text_at("id")
+    expect team.boss.post("/products/{gone}/retire", "").status() == 200
+    listed = team.boss.get("/products").body
+
+    expect Team { ..team, boss: team.ann }.move(chai, tea).status() == 403
+    expect team.boss.post("/products/{chai}/move", "\{}").status() == 400
+    expect team.move("nothing", "nothing").status() == 404
+    for group in ["nothing", "", "g".repeat(60_000)] {
+      expect is_refused(team.move(gone, group), 400, "unknown_group")
+    }
+
+    for group in [team.group, tea, milk] {
+      expect is_refused(team.move(gone, group), 409, "retired")
+    }
+
+    expect is_refused(team.move(chai, milk), 409, "different_unit")
+
+    team.collect("2026-01", [chai], [priced(400)])
+    expect is_refused(team.move(chai, milk), 409, "different_unit")
+    expect is_refused(team.move(chai, tea), 409, "already_reported")
+    expect team.move(chai, team.group).text_at("group") == team.group
+    expect team.boss.get("/products").body == listed
+  })
+}
+
+test "a full group takes a product once one of its own has been moved or retired" {
+  var state = State {}
+  for group in ["coffee", "tea"] { state.groups.put(group, Group { name: "Drinks", unit: :g }) }
+  leaves = Product { shop: "shop", group: "tea", descriptions: ["Leaves"] }
+  for number in 0..2_000 { state.products.put("{number}", leaves) }
+  state.products.put("chai", Product { ..leaves, group: "coffee" })
+  expect refusal(state, "chai", "tea") == "too_many_products"
+  expect refusal(state, "0", "tea") is none
+
+  var reported = copy state
+  reported.rounds.put(nth_month(0), :open)
+  visit(edit reported, nth_month(0), "chai", :missing, 400)
+  expect refusal(reported, "chai", "tea") == "already_reported"
+
+  if each(true, false) {
+    _ = save_move(edit state, "0", "coffee")
+  } else {
+    state.products.put("0", Product { ..leaves, retired_from: nth_month(0) })
+  }
+
+  expect save_move(edit state, "chai", "tea").group == "tea"
+}
+
+// Returns the code that a move would be refused with.
+fn refusal(state: State, id: Str, group: Str) -> Text? {
+  var tried = copy state
+  _ = save_move(edit tried, id, group) catch e { return e.code }
+  none
 }

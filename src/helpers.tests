@@ -50,6 +50,10 @@ pub fn Team.add_group(self, name: Str) -> Text {
   @boss.post("/groups", json.object().put("name", name).put("unit", "g").finish()).text_at("id")
 }
 
+pub fn Team.move(self, product: Str, group: Str) -> Reply {
+  @boss.post("/products/{product}/move", json.object().put("group", group).finish())
+}
+
 // Posts a basket, with a weight for each group.
 pub fn Team.weigh(self, from: Str, weights: [(Text, Int)]) -> Reply {
   basket = json.object().put("from", from).put("weights", Map.of_pairs(weights))

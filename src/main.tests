@@ -52,6 +52,7 @@ fn work_three_months(team: Team) {
     }
   }
 
+  expect team.move(products[4], team.add_group("Tea")).status() == 200
   team.recheck(month, products[0], priced(100))
   expect team.replace(month, products[2], "Decaf").status() == 201
   path = "/rounds/{month}/rechecks/{products[1]}"
