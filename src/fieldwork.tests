@@ -26,7 +26,7 @@ pub fn visit(edit state: State, month: YearMonth, product: Str, shelf: Shelf, ce
   second = Report { ..first, collector: "bob", price: if shelf is :slip { none } else { price } }
   tracked = state.known_product(product)
   version = tracked.version()
-  baseline = review.find_baseline(state, month, product, version)
+  baseline = review.find_baseline(state, month, product, version, tracked.group)
   entry = Entry { shop: "shop", group: tracked.group, version, baseline, first, second }
   review.save(edit state, month, product, entry)
 }

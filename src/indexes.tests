@@ -311,6 +311,171 @@ test "a basket that races its round's close is in the index exactly if it was ac
   })
 }
 
+// ## Moved products
+
+// Chai starts among the coffees. Everything costs 400 in January 2026, whose round is closed, and
+// the basket is 600 for coffee and 400 for tea.
+data Cafe { team: Team, tea: Team, chai: Text, coffees: List<Text>, teas: List<Text>, rounds: Int }
+
+fn Cafe.new(coffees: Size, teas: Size) -> Cafe {
+  team = Team()
+  tea = Team { ..team, group: team.add_group("Tea") }
+  var cafe = Cafe {
+    team,
+    tea,
+    chai: team.track("Chai"),
+    coffees: List.filled_by(coffees, _ => team.track("Beans")),
+    teas: List.filled_by(teas, _ => tea.track("Leaves")),
+    rounds: 0,
+  }
+
+  expect team.weigh("2026-01", [(team.group, 600), (tea.group, 400)]).status() == 201
+  cafe.run(priced(400))
+  cafe
+}
+
+fn Cafe.products(self) -> List<Text> { @coffees + @teas + [@chai] }
+
+// The other coffees stay at 400.
+fn Cafe.reports(self, chai: Str, tea: Int) -> List<Text> {
+  @coffees.map(_ => priced(400)) + @teas.map(_ => priced(tea)) + [chai]
+}
+
+fn Cafe.run(edit self, chai: Str, tea: Int = 400) {
+  run_confirmed(@team, "{nth_month(@rounds)}", @products(), @reports(chai, tea))
+  @rounds += 1
+}
+
+fn Cafe.move_chai(self) {
+  expect @team.move(@chai, @tea.group).text_at("group") == @tea.group
+}
+
+fn Cafe.series_path(self) -> Text { "/products/{@chai}/series" }
+
+test "a moved product counts in its new group alone, and its series goes on" with scenarios {
+  with_server(() => {
+    var cafe = Cafe(coffees: 1, teas: 2)
+    cafe.move_chai()
+    cafe.run(priced(440), tea: 440)
+
+    team = cafe.team
+    expect figures(team, index_path(team)) == "100 100"
+    expect column(team, index_path(team), "products") == [0, 1]
+    expect figures(team, index_path(cafe.tea)) == "100 110"
+    expect column(team, index_path(cafe.tea), "products") == [0, 3]
+    expect figures(team, "/index") == "100 104"
+    expect figures(team, cafe.series_path()) == "100 110"
+  })
+}
+
+test "a moved product is estimated from its new group" with scenarios {
+  with_server(() => {
+    var cafe = Cafe(coffees: 1, teas: 2)
+    cafe.move_chai()
+    cafe.run(missing, tea: 440)
+    expect figures(cafe.team, cafe.series_path()) == "100 110e"
+    expect cafe.team.boss.get(cafe.series_path()).int_at("points.1.estimated_from") == 2
+  })
+}
+
+test "a product that's moved during a round is screened with its new group" with scenarios {
+  with_server(() => {
+    cafe = Cafe(coffees: 3, teas: 3)
+    (team, is_moved) = (cafe.team, each(true, false))
+    team.begin("2026-02")
+    if is_moved { cafe.move_chai() }
+    reports = cafe.reports(priced(560), tea: 560)
+    for at, product in cafe.products() {
+      expect team.report("2026-02", product, reports[at]).status() == 201
+    }
+
+    if is_moved {
+      expect helpers.offered(team.bob).is_empty()
+      expect team.close("2026-02").status() == 200
+      expect figures(team, index_path(team)) == "100 100"
+      expect figures(team, index_path(cafe.tea)) == "100 140"
+    } else {
+      expect helpers.offered(team.bob) == [cafe.chai]
+    }
+  })
+}
+
+test "a sale that ends after a move is no rise in the new group" with scenarios {
+  with_server(() => {
+    var cafe = Cafe(coffees: 1, teas: 2)
+    cafe.run(priced(200, on_sale: true))
+    cafe.move_chai()
+    cafe.run(priced(400))
+    expect figures(cafe.team, cafe.series_path()) == "100 50 100"
+    expect figures(cafe.team, index_path(cafe.tea)) == "100 100 100"
+    expect column(cafe.team, index_path(cafe.tea), "products") == [0, 2, 3]
+  })
+}
+
+test "a price after a gap is compared by the new group's medians and means" with scenarios {
+  with_server(() => {
+    var cafe = Cafe(coffees: 3, teas: 3)
+    cafe.run(missing, tea: 560)
+    cafe.move_chai()
+    cafe.team.run_round("2026-03", cafe.products(), cafe.reports(priced(560), tea: 560))
+    expect figures(cafe.team, cafe.series_path()) == "100 100e 140"
+    for path in [index_path(cafe.tea), "{index_path(cafe.tea)}?regular=true"] {
+      expect figures(cafe.team, path) == "100 140 140"
+      expect column(cafe.team, path, "products") == [0, 3, 4]
+    }
+  })
+}
+
+test "a move in a gap changes no closed month, and the estimate doesn't jump" with scenarios {
+  with_server(() => {
+    var cafe = Cafe(coffees: 1, teas: 2)
+    cafe.run(missing, tea: 440)
+    paths = [cafe.series_path(), index_path(cafe.team), index_path(cafe.tea), "/index"]
+    published = paths.map(path => cafe.team.boss.get(path).body)
+    cafe.move_chai()
+    expect paths.map(path => cafe.team.boss.get(path).body) == published
+
+    for tea in [440, 484] { cafe.run(missing, tea) }
+    expect figures(cafe.team, cafe.series_path()) == "100 100e 100e 110e"
+  })
+}
+
+test "a move before the first round applies to it, however early that is" with scenarios {
+  with_server(() => {
+    team = Team()
+    tea = Team { ..team, group: team.add_group("Tea") }
+    (chai, leaves) = (team.track("Chai"), tea.track("Leaves"))
+    expect team.move(chai, tea.group).status() == 200
+    team.run_round("2026-01", [chai, leaves], [priced(400), priced(400)])
+    team.run_round("2026-02", [chai, leaves], [missing, priced(440)])
+    expect figures(team, "/products/{chai}/series") == "100 110e"
+  })
+}
+
+test "a move that races a report leaves the product counted in just one group" with scenarios {
+  with_server(() => {
+    cafe = Cafe(coffees: 1, teas: 1)
+    team = cafe.team
+    team.collect("2026-02", cafe.coffees + cafe.teas, [priced(400), priced(400)])
+    replies = simulate(only: [], () => {
+      tasks.map([true, false], is_move => {
+        if is_move {
+          team.move(cafe.chai, cafe.tea.group)
+        } else {
+          team.report("2026-02", cafe.chai, priced(400))
+        }
+      })
+    })
+
+    was_moved = replies[0].status() == 200
+    expect was_moved or helpers.is_refused(replies[0], 409, "already_reported")
+    expect replies[1].status() == 201
+    expect team.close("2026-02").status() == 200
+    counts = [team, cafe.tea].map(group => column(team, index_path(group), "products")[1])
+    expect counts == if was_moved { [1, 2] } else { [2, 1] }
+  })
+}
+
 // ## Months that an earlier release closed
 
 fn add_product(edit state: State, id: Str, group: Str) {

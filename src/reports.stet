@@ -123,7 +123,7 @@ fn save_first(edit state: State, month: YearMonth, product: Str, first: Report) 
   }
 
   version = tracked.version()
-  baseline = review.find_baseline(state, month, product, version)
+  baseline = review.find_baseline(state, month, product, version, tracked.group)
   entry = Entry { shop: tracked.shop, group: tracked.group, version, baseline, first }
   review.save(edit state, month, product, entry)
   tracked.note_visit(was_found: first.price is not none)

@@ -7,26 +7,39 @@ import ./prices { Change }
 import ./screening { Norm }
 import ./state { Entries, GroupChange, State }
 
-pub fn find_baseline(state: State, month: YearMonth, product: Str, version: Size) -> Baseline? {
+// A gap is bridged by the group that the product is in now, even if it was in another then.
+pub fn find_baseline(
+  state: State,
+  month: YearMonth,
+  product: Str,
+  version: Size,
+  group: Str,
+) -> Baseline? {
   for row in state.entries.all_with_key(it => it.product, product).reversed() {
     ((then, _), entry) = (row.key(), row.value())
     if entry.version != version { return none }
     price = entry.price() else continue
     is_monthly = then.months_until(month) == 1 and not entry.is_unconfirmed()
-    (_, during_gap) = moved_between(state, entry.group, then, month)
-    regular = find_last_regular(state, month, product, version)
+    (_, during_gap) = moved_between(state, group, then, month)
+    regular = find_last_regular(state, month, product, version, group)
     return Baseline { price, is_monthly, during_gap, regular }
   }
 
   none
 }
 
-fn find_last_regular(state: State, month: YearMonth, product: Str, version: Size) -> LastRegular? {
+fn find_last_regular(
+  state: State,
+  month: YearMonth,
+  product: Str,
+  version: Size,
+  group: Str,
+) -> LastRegular? {
   for row in state.entries.all_with_key(it => it.product, product).before(month).reversed() {
     ((then, _), entry) = (row.key(), row.value())
     if entry.version != version { return none }
     price = entry.regular_price() else continue
-    (during_gap, _) = moved_between(state, entry.group, then, month)
+    (during_gap, _) = moved_between(state, group, then, month)
     return LastRegular { price, during_gap }
   }
 
@@ -121,7 +134,7 @@ pub fn mean_with_sales(state: State, month: YearMonth, group: Str) -> (Change, S
     if entry.is_unconfirmed() { continue }
     var last = entry.baseline?.last_regular()
     if last is none and may_be_unsaved {
-      last = find_last_regular(state, month, product, entry.version)
+      last = find_last_regular(state, month, product, entry.version, group)
     }
 
     changes.push((last else continue).change_to(price))
