@@ -5,6 +5,7 @@ import time { YearMonth }
 import server/http { Request, Staff }
 import server/verbs { Verbs }
 import ./chaining { Move, Overall, Part }
+import ./prices
 import ./ratios { Ratio }
 import ./review
 import ./state { Basket, database, GroupChange, State }
@@ -135,6 +136,14 @@ fn has_price(state: State, month: YearMonth, group: Str) -> Bool {
   false
 }
 
+fn has_price_before(state: State, month: YearMonth, group: Str) -> Bool {
+  for round in state.rounds.all().before(month).reversed() {
+    if has_price(state, round.key(), group) { return true }
+  }
+
+  false
+}
+
 fn move_of(state: State, month: YearMonth, group: Str, kind: Kind) -> Move {
   // There's no row for a group that had no reports that month.
   saved = state.group_changes.get((month, group)) else GroupChange {}
@@ -142,6 +151,11 @@ fn move_of(state: State, month: YearMonth, group: Str, kind: Kind) -> Move {
     (saved.mean, saved.products)
   } else {
     review.mean_with_sales(state, month, group)
+  }
+
+  // An index starts at 100, even if products that were moved in give its first month a mean.
+  if products > 0 and not has_price_before(state, month, group) {
+    return Move { regular: prices.no_change, shown: prices.no_change, products: 0 }
   }
 
   Move { regular: saved.mean, shown, products }

@@ -400,6 +400,49 @@ test "a product that's moved during a round is screened with its new group" with
   })
 }
 
+test "a group that starts with a moved product starts at 100, in the overall index too"
+    with scenarios {
+  with_server(() => {
+    var cafe = Cafe(coffees: 1, teas: 0)
+    cafe.move_chai()
+    for cents in [440, 484] { cafe.run(priced(cents)) }
+
+    team = cafe.team
+    expect figures(team, cafe.series_path()) == "100 110 121"
+    for query in ["", "?regular=true"] {
+      expect team.boss.get("{index_path(cafe.tea)}{query}").text_at("points.0.month") == "2026-02"
+      expect figures(team, "{index_path(cafe.tea)}{query}") == "100 110"
+      expect figures(team, "/index{query}") == "100 100e 104"
+      expect column(team, "/index{query}", "estimated_weight") == [0, 400, 0]
+    }
+  })
+}
+
+test "a group also starts at 100 if its moved product is on sale, or after an absence"
+    with scenarios {
+  with_server(() => {
+    var cafe = Cafe(coffees: 1, teas: 0)
+    cafe.move_chai()
+    for chai in [missing, priced(200, on_sale: true), priced(400)] { cafe.run(chai) }
+    expect figures(cafe.team, index_path(cafe.tea)) == "100 100"
+    expect figures(cafe.team, "/index") == "100 100e 100e 100"
+  })
+}
+
+test "a new group's first mean carries an estimate, and a rise in it isn't counted later"
+    with scenarios {
+  with_server(() => {
+    cafe = Cafe(coffees: 1, teas: 0)
+    (team, products) = (cafe.team, cafe.products())
+    for product in products { expect team.move(product, cafe.tea.group).status() == 200 }
+    team.run_round("2026-02", products, [priced(440), missing])
+    team.run_round("2026-03", products, [priced(440), priced(440)])
+    expect figures(team, cafe.series_path()) == "100 110e 110"
+    expect figures(team, index_path(cafe.tea)) == "100 100"
+    expect figures(team, index_path(team)) == "100 100e 100e"
+  })
+}
+
 test "a sale that ends after a move is no rise in the new group" with scenarios {
   with_server(() => {
     var cafe = Cafe(coffees: 1, teas: 2)
