@@ -560,11 +560,11 @@ test "a month from before regular prices were saved still goes by the last of th
 // ## Drawn markets
 
 // What's found of a product in a month, and what's done with it afterward.
-type Fate = stays | replaced | retired
+type Fate = stays | replaced | retired | moved
 data Outcome { shelf: Shelf, fate: Fate }
 
-// Each group has three products, which start when they're first found. A basket is offered before
-// the month closes, and leaves out a group that has no weight.
+// Each group begins with three products, which start when they're first found. A basket is offered
+// before the month closes, and leaves out a group that has no weight.
 type Percent = Int where 50 <= it <= 200
 type MonthNumber = Int where -1 <= it <= 8
 data Offer { from: MonthNumber, coffee: Weight, tea: Weight? }
@@ -593,6 +593,7 @@ fn play(edit state: State, step: Step, cents: Int) {
       :stays => {}
       :replaced => product.descriptions.push("Other")
       :retired => product.retired_from = month.plus_months(1)
+      :moved => product.move_to(if product.group == "tea" { "coffee" } else { "tea" }, month)
     }
 
     state.products.put("{id}", product)
@@ -637,5 +638,17 @@ test "once an index has a point, that point never changes" (steps: Steps, regula
     for at, points in published(state, Kind { regular }) {
       expect points.first_items(before[at].size) == before[at]
     }
+  }
+}
+
+test "a product never counts in two groups in the same month" (steps: Steps, regular: Bool) {
+  var state = empty_market()
+  for number, step in steps {
+    play(edit state, step, 10 * step.percent)
+    counted = ["coffee", "tea"].sum(group => {
+      move_of(state, nth_month(number), group, Kind { regular }).products
+    })
+
+    expect counted <= step.outcomes.count(outcome => outcome.shelf is :regular | :on_sale)
   }
 }

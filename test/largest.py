@@ -1,6 +1,7 @@
 #!/usr/bin/env python3
 """Takes the largest shop and group through four rounds, with the longest descriptions and the most
-extreme prices, sent on eight connections at once. In the third, the whole group is on sale."""
+extreme prices, sent on eight connections at once. In the third, the whole group is on sale. Then every
+product is moved to another group, which is filled to its limit."""
 import sys
 import time
 from concurrent.futures import ThreadPoolExecutor
@@ -53,3 +54,21 @@ with Service() as service, ThreadPoolExecutor(8) as pool:
     for path in (f"/groups/{group}/index", "/index"):
         points = service.call(boss, "GET", path)["points"]
         assert [point["index"] for point in points] == [100] + [1e20] * 3, points
+
+    def move(id, to):
+        return service.call(boss, "POST", f"/products/{id}/move", {"group": to}, expect=[200, 409])
+
+    chai = service.add("products", shop=other_shop, group=other_group, description="Chai")
+    assert move(chai, group)["error"] == "too_many_products"
+    assert move(products[0], other_group)["group"] == other_group
+    assert move(chai, group)["group"] == group
+
+    # Two thousand race for the room that's left, and one has to lose.
+    paths = [f"/products/{products[-1]}/series", f"/groups/{group}/index", "/index"]
+    published = [service.call(boss, "GET", path) for path in paths]
+    began = time.monotonic()
+    replies = pool.map(lambda id: move(id, other_group), products[1:] + [chai])
+    refusals = [reply["error"] for reply in replies if "error" in reply]
+    print(f"moving took {time.monotonic() - began:.1f} s")
+    assert refusals == ["too_many_products"], refusals
+    assert [service.call(boss, "GET", path) for path in paths] == published

@@ -13,7 +13,7 @@ from service import Service
 
 MONTHS = [f"{year}-{month:02}" for year in (2023, 2024, 2025) for month in range(1, 13)]
 MISSING = {"missing": True}
-dice = random.Random(1)
+dice = random.Random(10)
 cases_met = Counter()
 closed_middles = {}  # each group's two middle changes, by the group and the month's number
 closed_means = {}  # and its mean, by the same
@@ -30,6 +30,7 @@ class Product:
         self.description = "Coffee"
         self.id = service.add("products", shop=shop, group=group, description=self.description)
         self.group = group
+        self.groups = {}  # the one that it was in when each month closed, by the month's number
         self.absences = 0
         self.is_replacement = False
         self.index = None
@@ -106,6 +107,20 @@ def is_outlier(product, products, number):
     return not all(least <= product.change() / median <= most for median in medians)
 
 
+def move(service, product, group):
+    if group == product.group:
+        return
+    moved = service.call(service.boss, "POST", f"/products/{product.id}/move", {"group": group})
+    assert (moved["group"], moved["absences"]) == (group, product.absences), moved
+    product.group = group
+    cases_met["moved in a gap" if product.absences else "moved"] += 1
+
+
+def maybe_move(service, product, products):
+    if dice.random() < (0.1 if product.absences else 0.02):
+        move(service, product, dice.choice(products).group)
+
+
 def collect(service, collector, products, month):
     inflation = dice.choice([1, 1.01, 1.02, 0.98, 1.3])
     for product in dice.sample(products, len(products)):
@@ -116,6 +131,7 @@ def collect(service, collector, products, month):
             product.restock()
             product.is_replacement = True
             product.absences = 0
+        maybe_move(service, product, products)
         product.truth = product.on_shelf(inflation)
         product.report = product.second = None
         if dice.random() < 0.03:
@@ -143,7 +159,7 @@ def recheck(service, collector, products, month, number):
         cases_met["recheck"] += 1
 
 
-def publish(products, month, number):
+def publish(groups, products, month, number):
     doubted = {
         each
         for each in products
@@ -151,7 +167,7 @@ def publish(products, month, number):
     }
     regular = [each for each in products if each.is_priced() and not each.report["on_sale"] and each not in doubted]
     peers = {}
-    for group in {each.group for each in products}:
+    for group in groups:
         closed_middles[group, number] = middle_changes(group, products, number)
         peers[group] = [each.regular_change(number) for each in regular if each.group == group and each.last_regular]
         closed_means[group, number] = statistics.geometric_mean(peers[group]) if peers[group] else 1
@@ -165,6 +181,7 @@ def publish(products, month, number):
         elif any(each.group == group and each.is_priced() for each in products):
             group_points[group, number, True] = group_points[group, number, False] = (100, 0)
     for product in products:
+        product.groups[number] = product.group
         is_priced = product.is_priced()
         if product.index is None and not is_priced:
             continue
@@ -180,7 +197,7 @@ def publish(products, month, number):
             product.index = product.last[2] * product.change()
         else:
             then, index = product.anchor
-            product.index = index * math.prod(closed_means[product.group, away + 1] for away in range(then, number))
+            product.index = index * math.prod(closed_means[product.groups[away], away] for away in range(then + 1, number + 1))
             basis = "replacement" if is_priced else "missing" if product.report else "not_collected"
             point.update(basis=basis, estimated=True, estimated_from=len(peers[product.group]))
         if product.report:
@@ -259,12 +276,18 @@ def check_closed_months_stay(service, products, new_months):
 with Service() as service:
     ann, bob = service.hire("ann"), service.hire("bob")
     shops = [service.add("shops", name="Shop", address="Street") for _ in range(3)]
-    groups = [service.add("groups", name="Coffee", unit="g") for _ in range(6)]
+    groups = [service.add("groups", name="Coffee", unit="g") for _ in range(7)]
     products = []
-    for group, count in zip(groups, (1, 3, 4, 12)):  # The fifth starts late, and the sixth never does.
+    # The fifth starts late, the sixth never does, and the seventh is split from the largest.
+    for group, count in zip(groups, (1, 3, 4, 12)):
         products += [Product(service, dice.choice(shops), group) for _ in range(count)]
 
     for number, month in enumerate(MONTHS):
+        for product in products:
+            maybe_move(service, product, products)
+        if number == 22:
+            for product in products[8:14]:
+                move(service, product, groups[6])
         service.call(service.boss, "POST", "/rounds", {"month": month})
         if number == 15:
             products += [Product(service, dice.choice(shops), groups[4]) for _ in range(2)]
@@ -277,7 +300,7 @@ with Service() as service:
         check_closed_months_stay(service, products, new_months=0)
         service.call(service.boss, "POST", f"/rounds/{month}/close?force=true")
         check_closed_months_stay(service, products, new_months=1)
-        publish(products, month, number)
+        publish(groups, products, month, number)
         requested = {item["id"] for item in service.items(service.boss, "/replacements")}
         assert requested == {each.id for each in products if each.absences >= 3}, month
 
@@ -292,4 +315,5 @@ with Service() as service:
         for group in groups:
             check_index(service, f"/groups/{group}/index{query}", group_index(group, is_regular))
 
-assert len(cases_met) == 8 and min(cases_met.values()) >= 5, cases_met
+assert groups[6] in baskets[20] and closed_means[groups[6], 22] != 1, "the split has to reach the overall index"
+assert len(cases_met) == 10 and min(cases_met.values()) >= 5, cases_met
