@@ -156,6 +156,18 @@ fn move(caller: Staff<Text>, request: Request, id: Str, to: Destination) -> Resp
 }
 
 fn save_move(edit state: State, id: Str, group: Str) -> Product {
+  claim succeeds == can_move(old state, id, group)
+  claim if succeeds { result.group == group and state.products.row(id) == result }
+
+  // Nothing changes but its group: no other product, and no report, mean or basket.
+  claim if succeeds {
+    (old state).products.row(id) is some(was)
+      and result == Product { ..was, group, earlier_groups: result.earlier_groups }
+  }
+
+  claim state.products.differs_only_at(old state.products, id)
+  claim identical(state, State { ..old state, products: state.products })
+
   var product = error.found(state.products.get(id))
   error.check(state.groups.has(group), "There is no such group.", code: "unknown_group")
   product.check_followed()
@@ -170,4 +182,16 @@ fn save_move(edit state: State, id: Str, group: Str) -> Product {
   product.move_to(group, state.last_closed_month())
   state.products.put(id, product)
   product
+}
+
+spec fn can_move(state: State, id: Str, group: Str) -> Bool {
+  product = state.products.row(id) else return false
+  joined = state.groups.row(group) else return false
+  if product.retired_from is not none { return false }
+  if product.group == group { return true }
+  state.groups.row(product.group)?.unit == joined.unit
+    and state.products.rows_with(it => it.group, group).size() < 2_000
+    and every (month, round) in state.rounds.entries() {
+      round is :closed or state.entries.row((month, id)) is none
+    }
 }

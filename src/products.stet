@@ -48,6 +48,14 @@ pub fn Product.was_moved_since(self, earlier: Product) -> Bool {
 
 // Closed months keep the group that they had, however often it's moved before the next one closes.
 pub fn Product.move_to(edit self, group: Str, last_closed: YearMonth?) {
+  claim every month: YearMonth {
+    if last_closed is some(closed) and month <= closed {
+      @group_in(month) == (old self).group_in(month)
+    } else if every stay in old @earlier_groups { stay.through < month } {
+      @group_in(month) == group
+    }
+  }
+
   if last_closed is some(through) and @earlier_groups.all(stay => stay.through < through) {
     @earlier_groups.push(Stay { group: @group, through })
   }
