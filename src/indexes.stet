@@ -137,6 +137,10 @@ fn has_price(state: State, month: YearMonth, group: Str) -> Bool {
 }
 
 fn has_price_before(state: State, month: YearMonth, group: Str) -> Bool {
+  // Last month's mean nearly always settles it, and is quicker to read than its reports.
+  last = state.group_changes.get((month.plus_months(-1) else return false, group))
+  if last is some(saved) and saved.products > 0 { return true }
+
   for round in state.rounds.all().before(month).reversed() {
     if has_price(state, round.key(), group) { return true }
   }
