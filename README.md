@@ -73,6 +73,21 @@ call $boss /index                   # the same figures, since that's all there i
   if that has the same cents as its previous price, it's an observed change, so a smaller package is
   still a rise.
 
+### Moving a product
+An analyst can move a product to another group with the same unit, any number of times, during a round
+or between rounds. It keeps its id, shop, description, reports and absences, and baskets stay as they are.
+
+- **In every month that isn't closed,** it's screened with its new group, counts in that group's mean and
+  index, and is estimated from it. Closed months read as they did, so an estimate goes on by the mean of
+  whichever group the product was in each month.
+- **Its next price** isn't a first price. It's compared with its earlier ones, by the new group's medians
+  and means for any months in between.
+- **A group that had no price before** starts at 100 as usual, in its own index and in the overall one.
+- **The answer** is the first of these that applies: 404 for an unknown product, 400 `unknown_group`,
+  409 `retired`, 200 if it's in that group already, 409 `different_unit`, 409 `already_reported` if it
+  has a report in the open round, and 409 `too_many_products` if the group has 2,000. Otherwise it's
+  moved, and the answer is 200 with the product.
+
 ### Indexes
 An index is `{"points": […]}`, with a point for each closed month from its start. It counts sale prices,
 and `?regular=true` gives the **regular index**, which doesn't.
@@ -110,6 +125,10 @@ and `?regular=true` gives the **regular index**, which doesn't.
   has under three prices.
 - One basket covers the past, and it's final. The first basket from a closed month gives the overall
   index its points at once, and then no closed month takes another, even to put a wrong weight right.
+
+### Upgrading from a release without moves
+Everything reads as before. Once a product has been moved, that release may refuse to start on the data,
+so take a backup first.
 
 ### Upgrading from a release without indexes
 Months that it closed have their points at once, and the first basket may cover them. That release won't
@@ -178,9 +197,13 @@ for a stored id that has no row. That those aren't reached is only tested.
 - A round opens only after the latest has closed. A closed round is never reopened, and its reports and
   its groups' means and medians never change.
 - The month from which series are linked through regular prices is set only once, to the open round's.
-- A product keeps its shop, its group and its earlier descriptions, and a group keeps its unit. A
-  product is retired only once, and never from a month that's closed.
-- Only an analyst adds shops, groups and products, retires products, and opens or closes rounds.
+- A product keeps its shop and its earlier descriptions, and a group keeps its unit. A product is retired
+  only once, and never from a month that's closed.
+- A product keeps the group that it had in each closed month. It's moved only within its unit, and not
+  once it's retired or has a report in the open round.
+- A product's reports for a month are filed under one group for good, which is the one that it was in
+  when the first was made. That a mean counts only what's filed under its group is only tested.
+- Only an analyst adds shops, groups and products, moves or retires products, and opens or closes rounds.
 - Only an analyst changes a basket. Once a basket applies to a closed month, none is added, changed or
   removed whose `from` isn't after the latest closed month.
 - A product is replaced only once its count of absences is at least three, by whoever holds its list in
@@ -193,6 +216,12 @@ for a stored id that has no row. That those aren't reached is only tested.
 - A first report adds one to the count of absences, or clears it if it has a price. What a recheck does
   to the count is only tested.
 
+**Proved of the step that saves a move:** it's accepted exactly when the list above allows it. The product
+is then in the group that was asked for, and nothing else changes but its record of earlier groups. Which
+refusal comes first is only tested, and so is that the new group applies from the first month that isn't
+closed. That a move is no price change follows for a series from what's below, and for the means that
+make up an index is only tested.
+
 **Proved of a series,** for any stored rows, up to the point where it's written as JSON:
 - It has a point for each round from the first price on, until one is open or the product is retired.
 - A point has that month's reported cents, size and sale, which are the second collector's if they found
@@ -202,15 +231,15 @@ for a stored id that has no row. That those aren't reached is only tested.
 - Any other price moves the index by exactly the change in unit price since the last, across any gap. So
   a smaller package at the same price raises it, though a tiny rise may not show in four places.
 - An estimate is exactly the index at the latest regular price, or else at the first point, times the
-  group's stored means since, whatever a replacement costs. Working out a mean is only tested, including
-  that sales, unconfirmed prices and the switch itself stay out of it.
+  stored mean of its group in each month since, whatever a replacement costs. Working out a mean is only
+  tested, including that sales, unconfirmed prices and the switch itself stay out of it.
 - Months that were closed by the release that linked through sales follow its rules instead, as given
   under Upgrading. That closing a round records where those end is only tested.
 - Say that a series begins with a regular price and has no such earlier months, that each version's
-  regular unit price is steady, and that its group's stored means are all no change. Then each regular
-  price and each estimate in it reads exactly 100, whatever its sales, slips, gaps and switches. This
-  leaves out a series in which a replacement's first regular price has the same cents as its last. That
-  a group's steady regular prices give such means is only tested.
+  regular unit price is steady, and that its groups' stored means are all no change. Then each regular
+  price and each estimate in it reads exactly 100, whatever its sales, slips, gaps, switches and moves.
+  This leaves out a series in which a replacement's first regular price has the same cents as its last.
+  That a group's steady regular prices give such means is only tested.
 - An index is rounded to the nearest ten-thousandth. Writing its digits is only tested.
 
 So a closed month's point rests on rows that can't change. That it then reads the same, month after
@@ -248,5 +277,5 @@ only tested.
 `unconfirmed` and so aren't regular, who may read what, that the other routes accept valid requests,
 races and crashes. The tests of the upgrade build its rows by hand, and don't run the earlier release.
 test/model.py compares three made-up years with a plain model. test/largest.py runs the largest shop and
-group, test/largest_basket.py runs the largest basket, and test/overall.py reads the overall index of
-5,000 products over 24 months in under a second.
+group and then moves all of it, test/largest_basket.py runs the largest basket, and test/overall.py reads
+the overall index of 5,000 products over 24 months in under a second.
