@@ -184,28 +184,37 @@ or other write that may be retried can carry an `Idempotency-Key` header.
 
 ## What's proved, and what's tested
 The proofs trust the libraries, such as the store's. They say nothing of a request that panics, which
-gets a 500. No index, conversion or `where` in src/ can fail, but the code has a few explicit panics, as
-for a stored id that has no row. That those aren't reached is only tested.
+gets a 500. In src/, no position in a list, conversion or value of a limited type can be out of range. But
+the code has a few explicit panics, as for a stored id that has no row, and it's only tested that those
+aren't reached.
+
+Two gaps apply throughout:
+- **Working out a group's means and medians is only tested.** The proofs take them as given. So it's
+  only tested that a mean counts the right products, leaves out sales, unconfirmed prices and switches,
+  and shows no change while regular prices are steady, whatever is moved.
+- **The proofs are about accounts, and not people.** Who may add an account, give it a role or disable
+  it is only tested. An analyst who adds an account knows its first password, and could recheck their own
+  report from it.
 
 **Proved of every route,** and also checked at each write:
 - A saved report is never changed or removed.
 - A report is saved under the name of whoever holds its list or recheck, and only an analyst can take
   away a claim that hasn't lapsed.
 - A claim that's taken or renewed is in its maker's name, and is set to last 48 hours.
-- Nobody claims or reports on the recheck of their own report.
+- No account claims or reports on the recheck of its own report.
 - A month's reports are about the version of the product that was on the list when the first was made.
 - A round opens only after the latest has closed. A closed round is never reopened, and its reports and
   its groups' means and medians never change.
-- The month from which series are linked through regular prices is set only once, to the open round's.
+- The first month that's linked by today's rules (see Upgrading) is recorded once, while it's open.
 - A product keeps its shop and its earlier descriptions, and a group keeps its unit. A product is retired
   only once, and never from a month that's closed.
 - A product keeps the group that it had in each closed month. It's moved only within its unit, and not
   once it's retired or has a report in the open round.
 - A product's reports for a month are filed under one group for good, which is the one that it was in
-  when the first was made. That a mean counts only what's filed under its group is only tested.
+  when the first was made.
 - Only an analyst adds shops, groups and products, moves or retires products, and opens or closes rounds.
-- Only an analyst changes a basket. Once a basket applies to a closed month, none is added, changed or
-  removed whose `from` isn't after the latest closed month.
+- Only an analyst changes a basket. Once one applies to a closed month, a basket can be added, changed
+  or removed only if it begins after the latest closed month.
 - A product is replaced only once its count of absences is at least three, by whoever holds its list in
   the open round.
 
@@ -216,51 +225,51 @@ for a stored id that has no row. That those aren't reached is only tested.
 - A first report adds one to the count of absences, or clears it if it has a price. What a recheck does
   to the count is only tested.
 
-**Proved of the step that saves a move:** it's accepted exactly when the list above allows it. The product
-is then in the group that was asked for, and nothing else changes but its record of earlier groups. Which
-refusal comes first is only tested, and so is that the new group applies from the first month that isn't
-closed. That a move is no price change follows for a series from what's below, and for the means that
-make up an index is only tested.
+**Proved of the step that saves a move:**
+- It's accepted exactly when "Moving a product" allows it. Which refusal comes first is only tested.
+- The product is then in the group that was asked for, and nothing else changes but its record of earlier
+  groups. That the new group applies from the first month that isn't closed is only tested.
+
+That a move is never a price change is proved only of the step from one observed price to the next in
+a series, below. Estimates and indexes rest on the groups' means, so for those it's only tested.
 
 **Proved of a series,** for any stored rows, up to the point where it's written as JSON:
 - It has a point for each round from the first price on, until one is open or the product is retired.
 - A point has that month's reported cents, size and sale, which are the second collector's if they found
   a price, and the description that was looked for. If no price was reported, it has none.
-- The index starts at 100. After that, a point is marked as an estimate exactly when it has no price, or
-  has a replacement's first, or has a replacement's first regular price at other cents than its last.
+- The index starts at 100. A later point is marked as an estimate in just three cases: it has no price,
+  it has a replacement's first price, or it has a replacement's first regular price and the cents differ
+  from its price before. Which `basis` an estimate is given, and its `estimated_from`, are only tested.
 - Any other price moves the index by exactly the change in unit price since the last, across any gap. So
   a smaller package at the same price raises it, though a tiny rise may not show in four places.
 - An estimate is exactly the index at the latest regular price, or else at the first point, times the
-  stored mean of its group in each month since, whatever a replacement costs. Working out a mean is only
-  tested, including that sales, unconfirmed prices and the switch itself stay out of it.
+  stored mean of its group in each month since, whatever a replacement costs.
 - Months that were closed by the release that linked through sales follow its rules instead, as given
   under Upgrading. That closing a round records where those end is only tested.
-- Say that a series begins with a regular price and has no such earlier months, that each version's
-  regular unit price is steady, and that its groups' stored means are all no change. Then each regular
-  price and each estimate in it reads exactly 100, whatever its sales, slips, gaps, switches and moves.
-  This leaves out a series in which a replacement's first regular price has the same cents as its last.
-  That a group's steady regular prices give such means is only tested.
+- While a product's regular unit price is steady and its groups' means show no change, each regular price
+  and each estimate reads exactly 100, whatever its sales, unconfirmed prices, gaps, switches and moves.
+  The series has to begin with a regular price, and have no months from that earlier release. It may not
+  read 100 once a replacement's first regular price has the same cents as its price before (see Limits).
 - An index is rounded to the nearest ten-thousandth. Writing its digits is only tested.
 
-So a closed month's point rests on rows that can't change. That it then reads the same, month after
-month, is tested and isn't a proof of its own.
-
 **Proved of the indexes,** before their figures are rounded and written:
-- Say that every group's stored means are all no change. Then each point of the overall regular index is
-  exactly 100, whatever the baskets and their weights. So is each point with sales, in a month in which
-  every group's mean with sales is no change too. That steady regular prices give such means, and that a
-  month with no sale does, is only tested.
+- If no group's mean has ever shown a change, each point of the overall regular index is exactly 100,
+  whatever the baskets and their weights. So is the index with sales, in a month in which no group's mean
+  with sales shows a change either. That this is so of a month with no sale is only tested.
 - The same goes for the step that chains a group's means into its index, and its first point is always
   100. Finding its first month and handing it the right means are only tested.
 - The overall index has only closed months, and its first point has no estimated weight. That it leaves
   no month out is only tested.
 - The step that finds a month's basket gives the latest that has begun by then.
-- The step that saves a basket accepts it exactly if its groups are known and its month is allowed, as
+- The step that saves a basket accepts it exactly when its groups are known and its month is allowed, as
   above. It saves the weights that it's given, and leaves the other baskets alone.
 
 The figures for prices that do move are only tested, as are `products`, the other estimated weights and
-`year_change`. A point rests on closed months' rows and baskets, which can't change. That it then reads
-the same is tested.
+`year_change`.
+
+**That a published point never changes** is only tested, for a series and for an index. What's proved is
+that closed months keep their reports, means and groups, and that their weights can't change once the
+overall index has a point.
 
 **Proved of what collectors are shown:** changing the prices and sizes in any month's reports makes no
 difference to a shop's list, its summary, their refusals, or the details of a recheck. The proof is of
@@ -268,10 +277,9 @@ the functions that build those, and doesn't cover which rechecks are offered, or
 tested by playing two scenes with different prices, and comparing every reply that another collector
 gets.
 
-**Also proved:** a change is an outlier by just the factors above, given the group's median. Finding
-that median, carrying it across a gap, and finding a product's last price are only tested. The same goes
-for a first price: the rule is proved, and telling that it's a first price and finding its median are
-only tested.
+**Also proved:** a change is an outlier by just the factors above, given the group's median and the
+product's last price. So is a first price, given its median. Finding the last price, carrying medians
+across a gap and telling that a price is a first one are only tested.
 
 **Only tested,** besides the above: reading and writing JSON, when a recheck is due, which prices are
 `unconfirmed` and so aren't regular, who may read what, that the other routes accept valid requests,
