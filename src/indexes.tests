@@ -341,8 +341,11 @@ fn Cafe.reports(self, chai: Str, tea: Int) -> List<Text> {
   @coffees.map(_ => priced(400)) + @teas.map(_ => priced(tea)) + [chai]
 }
 
-fn Cafe.run(edit self, chai: Str, tea: Int = 400) {
-  run_confirmed(@team, "{nth_month(@rounds)}", @products(), @reports(chai, tea))
+fn Cafe.run(edit self, chai: Str, tea: Int = 400) { @run_each(@reports(chai, tea)) }
+
+// The reports are on the other coffees, then the teas, and then Chai.
+fn Cafe.run_each(edit self, reports: [Text]) {
+  run_confirmed(@team, "{nth_month(@rounds)}", @products(), reports)
   @rounds += 1
 }
 
@@ -400,7 +403,7 @@ test "a product that's moved during a round is screened with its new group" with
   })
 }
 
-test "a group that starts with a moved product starts at 100, in the overall index too"
+test "a group that starts with a moved product starts a month earlier, in the overall index too"
     with scenarios {
   with_server(() => {
     var cafe = Cafe(coffees: 1, teas: 0)
@@ -410,26 +413,38 @@ test "a group that starts with a moved product starts at 100, in the overall ind
     team = cafe.team
     expect figures(team, cafe.series_path()) == "100 110 121"
     for query in ["", "?regular=true"] {
-      expect team.boss.get("{index_path(cafe.tea)}{query}").text_at("points.0.month") == "2026-02"
-      expect figures(team, "{index_path(cafe.tea)}{query}") == "100 110"
-      expect figures(team, "/index{query}") == "100 100e 104"
-      expect column(team, "/index{query}", "estimated_weight") == [0, 400, 0]
+      expect team.boss.get("{index_path(cafe.tea)}{query}").text_at("points.0.month") == "2026-01"
+      expect figures(team, "{index_path(cafe.tea)}{query}") == "100 110 121"
+      expect figures(team, "/index{query}") == "100 104 108.4"
+      expect column(team, "/index{query}", "estimated_weight") == [0, 0, 0]
     }
   })
 }
 
-test "a group also starts at 100 if its moved product is on sale, or after an absence"
+test "a group also starts a month earlier if its moved product is on sale, or after an absence"
     with scenarios {
   with_server(() => {
     var cafe = Cafe(coffees: 1, teas: 0)
     cafe.move_chai()
     for chai in [missing, priced(200, on_sale: true), priced(400)] { cafe.run(chai) }
-    expect figures(cafe.team, index_path(cafe.tea)) == "100 100"
-    expect figures(cafe.team, "/index") == "100 100e 100e 100"
+    expect cafe.team.boss.get(index_path(cafe.tea)).text_at("points.0.month") == "2026-02"
+    expect figures(cafe.team, index_path(cafe.tea)) == "100 50 100"
+    expect figures(cafe.team, "/index") == "100 100e 80 100"
   })
 }
 
-test "a new group's first mean carries an estimate, and a rise in it isn't counted later"
+test "a group starts no earlier if its moved product's price is unconfirmed" with scenarios {
+  with_server(() => {
+    var cafe = Cafe(coffees: 1, teas: 0)
+    cafe.move_chai()
+    cafe.team.collect("2026-02", cafe.products(), [priced(440), priced(4_000)])
+    cafe.team.force_close("2026-02")
+    expect cafe.team.boss.get(index_path(cafe.tea)).text_at("points.0.month") == "2026-02"
+    expect figures(cafe.team, index_path(cafe.tea)) == "100"
+  })
+}
+
+test "a new group's first mean carries an estimate, and a rise in it counts just once"
     with scenarios {
   with_server(() => {
     cafe = Cafe(coffees: 1, teas: 0)
@@ -438,8 +453,101 @@ test "a new group's first mean carries an estimate, and a rise in it isn't count
     team.run_round("2026-02", products, [priced(440), missing])
     team.run_round("2026-03", products, [priced(440), priced(440)])
     expect figures(team, cafe.series_path()) == "100 110e 110"
-    expect figures(team, index_path(cafe.tea)) == "100 100"
+    expect figures(team, index_path(cafe.tea)) == "100 110 110"
     expect figures(team, index_path(team)) == "100 100e 100e"
+  })
+}
+
+// After January, Chai and the second of two other coffees are moved to Tea, which was empty.
+fn set_up_split() -> Cafe {
+  cafe = Cafe(coffees: 2, teas: 0)
+  cafe.move_chai()
+  expect cafe.team.move(cafe.coffees[1], cafe.tea.group).status() == 200
+  cafe
+}
+
+test "a rise in the month of a split counts, and so does its fall" with scenarios {
+  with_server(() => {
+    var cafe = set_up_split()
+    (team, path) = (cafe.team, index_path(cafe.tea))
+    reports = [priced(400), priced(480), priced(480)]
+    team.collect("2026-02", cafe.products(), reports)
+    expect figures(team, path) == ""
+
+    confirm_and_close(team, "2026-02", cafe.products(), reports)
+    expect figures(team, path) == "100 120"
+    run_confirmed(team, "2026-03", cafe.products(), List.filled(3, priced(400)))
+    expect team.boss.get(path).text_at("points.0.month") == "2026-01"
+    expect figures(team, path) == "100 120 100"
+    expect column(team, path, "products") == [0, 2, 2]
+    expect figures(team, "/index") == "100 108 100"
+  })
+}
+
+test "a product that's missing in the month of a split is compared by that month's mean"
+    with scenarios {
+  with_server(() => {
+    var cafe = set_up_split()
+    for chai in [missing, priced(400)] { cafe.run_each([priced(400), priced(480), chai]) }
+    expect figures(cafe.team, index_path(cafe.tea)) == "100 120 109.5445"
+    expect figures(cafe.team, "/index") == "100 108 103.8178"
+  })
+}
+
+test "a sale in the month of a split starts both indexes, and is in just one" with scenarios {
+  with_server(() => {
+    var cafe = set_up_split()
+    for moved in [priced(200, on_sale: true), priced(400)] {
+      cafe.run_each([priced(400), moved, moved])
+    }
+
+    expect figures(cafe.team, index_path(cafe.tea)) == "100 50 100"
+    expect figures(cafe.team, "/index") == "100 80 100"
+    for path in [index_path(cafe.tea), "/index"] {
+      expect figures(cafe.team, "{path}?regular=true") == "100 100e 100"
+    }
+  })
+}
+
+test "a rise before a split isn't counted again when a missing product returns" with scenarios {
+  with_server(() => {
+    team = Team()
+    tea = Team { ..team, group: team.add_group("Tea") }
+    products = List.filled_by(3, _ => team.track("Beans"))
+    expect team.weigh("2026-01", [(team.group, 600)]).status() == 201
+    team.run_round("2026-01", products, List.filled(3, priced(400)))
+    team.run_round("2026-02", products, [priced(480), priced(480), missing])
+    for product in products[1..] { expect team.move(product, tea.group).status() == 200 }
+    expect team.weigh("2026-03", [(team.group, 600), (tea.group, 400)]).status() == 201
+    team.run_round("2026-03", products, [priced(480), priced(480), missing])
+    team.run_round("2026-04", products, List.filled(3, priced(480)))
+
+    expect team.boss.get(index_path(tea)).text_at("points.0.month") == "2026-02"
+    expect figures(team, index_path(tea)) == "100 100 100"
+    expect column(team, index_path(tea), "products") == [0, 1, 2]
+    expect figures(team, "/index") == "100 120 120 120"
+  })
+}
+
+test "a gap before a new group's start is screened by the old group's medians" with scenarios {
+  with_server(() => {
+    var cafe = Cafe(coffees: 3, teas: 0)
+    risen = List.filled(3, priced(600))
+    cafe.run_each(risen + [missing])
+    cafe.move_chai()
+    (cents, is_due) = each((600, false), (400, true))
+    cafe.team.collect("2026-03", cafe.products(), risen + [priced(cents)])
+    expect helpers.offered(cafe.team.bob, "2026-03") == if is_due { [cafe.chai] } else { [] }
+  })
+}
+
+test "a group that has started keeps its own means across a gap" with scenarios {
+  with_server(() => {
+    var cafe = Cafe(coffees: 1, teas: 1)
+    cafe.run_each([priced(480), missing, missing])
+    cafe.move_chai()
+    cafe.run_each(List.filled(3, priced(480)))
+    expect figures(cafe.team, index_path(cafe.tea)) == "100 100e 120"
   })
 }
 
