@@ -760,3 +760,71 @@ test "a product never counts in two groups in the same month" (steps: Steps, reg
     expect counted <= step.outcomes.count(outcome => outcome.shelf is :regular | :on_sale)
   }
 }
+
+// ## Drawn splits
+// Every regular price follows one path here, so it's plain what the overall index should read.
+
+type Drink = coffee | tea | cocoa
+
+// A group is opened with a product that's then priced in every month, so its index has no
+// estimates. That product brings its earlier prices from Coffee, or is replaced as it's moved.
+data Opening { group: Drink, is_split: Bool, weight: Weight }
+
+// Where a product is moved before a month's reports, and what's found of it if that group is open.
+data Roamer { moved_to: Drink?, shelf: Shelf }
+
+data SplitStep { percent: Percent, opening: Opening?, roamers: [Roamer; 3] }
+type SplitSteps = List<SplitStep> where it.size <= 8
+
+fn move_product(edit state: State, id: Str, group: Str) {
+  last_closed = state.last_closed_month()
+  expect state.products.update(id, product => product.move_to(group, last_closed))
+}
+
+// The product that opens a group has that group's name.
+fn play_split(edit state: State, edit weights: Map<Text, Weight>, step: SplitStep, cents: Int) {
+  month = nth_month(state.rounds.size())
+  state.rounds.put(month, :open)
+  if step.opening is some(opening) and not weights.has(opening.group.name) {
+    group = opening.group.name
+    move_product(edit state, group, group)
+    if not opening.is_split {
+      expect state.products.update(group, product => product.descriptions.push("New"))
+    }
+
+    // A replacement has no change to show until its second month.
+    weights.put(group, opening.weight)
+    from = nth_month(state.rounds.size() - if opening.is_split { 1 } else { 0 })
+    state.baskets.put(from, Basket { weights })
+  }
+
+  for drink in Drink.all { visit(edit state, month, drink.name, :regular, cents) }
+  for id, Roamer { moved_to, shelf } in step.roamers {
+    if moved_to is some(drink) { move_product(edit state, "{id}", drink.name) }
+    is_open = weights.has(state.known_product("{id}").group)
+    visit(edit state, month, "{id}", if is_open { shelf } else { :missing }, cents)
+  }
+
+  state.rounds.put(month, :closed)
+}
+
+test "if all prices move alike, the overall index moves just as they do, whatever is moved" (
+  steps: SplitSteps,
+) {
+  var state = State { regular_linking_from: nth_month(0) }, cents = 100_000
+  for id in ["coffee", "tea", "cocoa", "0", "1", "2"] { add_product(edit state, id, "coffee") }
+  var weights: Map<Text, Weight> = Map.of_pairs([("coffee", 600)])
+  state.baskets.put(nth_month(0), Basket { weights })
+
+  roamers = [Roamer { moved_to: none, shelf: :regular }; 3]
+  for step in [SplitStep { percent: 100, opening: none, roamers }] + steps {
+    cents = cents * step.percent / 100
+    play_split(edit state, edit weights, step, cents)
+    has_sale = step.roamers.any(roamer => roamer.shelf is :on_sale)
+    for regular in [true, has_sale] {
+      latest = overall_index(state, Kind { regular }).points.last() else panic("it has a basket")
+      expect latest.index.decode<F64>() == F64(cents) / 1_000.0
+      expect not latest.estimated
+    }
+  }
+}
