@@ -26,6 +26,8 @@
     new way of doing that has to begin from a recorded month too.
 11. A product never counts in two groups in the same month.
 12. Moving a product to another group is never a price change by itself.
+13. If all prices move alike and no index has an estimated point, the overall index moves just as they do,
+    whatever is moved.
 
 ## Other rules
 - A price is 1 to 1,000,000,000 cents, so nothing is free. A size is 0.001 to 1,000,000, in at most
@@ -66,11 +68,9 @@
   someone who forgets their password needs a new account.
 - Nobody can disable an admin, and disabling an analyst leaves the accounts that they added.
 - A disabled collector's claims stay until they lapse or an analyst releases them.
-- A group's index starts at its first price, even if that's on sale or unconfirmed. It goes on after its
-  last product is retired or moved, as an estimate.
-- A moved product can give a group a mean in the month that its index starts. No index counts that mean,
-  but estimates and later comparisons across a gap do.
+- Any price starts a group's index, even one that's on sale or unconfirmed. It goes on after its last
+  product is retired or moved, as an estimate.
 - With sales, the overall index's first point isn't 100 if a product was on sale that month and had a
-  regular price before, unless its group's index starts then too.
+  regular price before.
 - A basket may begin before the first round, or in a month that hasn't begun. It can be replaced until
   it applies to a closed month, but can't be withdrawn. An unknown group is refused before a closed month is.

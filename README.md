@@ -80,9 +80,11 @@ or between rounds. It keeps its id, shop, description, reports and absences, and
 - **In every month that isn't closed,** it's screened with its new group, counts in that group's mean and
   index, and is estimated from it. Closed months read as they did, so an estimate goes on by the mean of
   whichever group the product was in each month.
-- **Its next price** isn't a first price. It's compared with its earlier ones, by the new group's medians
-  and means for any months in between.
-- **A group that had no price before** starts at 100 as usual, in its own index and in the overall one.
+- **Its next price** isn't a first price, but is compared with its earlier ones. Months in between use the
+  new group's medians and means if they're after that group's first point. The others use those of the
+  group in which it had the earlier price.
+- **A group that had no price before** can have a mean in its first month, and then starts a month earlier
+  (see Indexes). So a change in the month of a split counts like any other.
 - **The answer** is the first of these that applies: 404 for an unknown product, 400 `unknown_group`,
   409 `retired`, 200 if it's in that group already, 409 `different_unit`, 409 `already_reported` if it
   has a report in the open round, and 409 `too_many_products` if the group has 2,000. Otherwise it's
@@ -93,7 +95,8 @@ An index is `{"points": […]}`, with a point for each closed month from its sta
 and `?regular=true` gives the **regular index**, which doesn't.
 
 - **A group's regular index** starts at 100 in the first month in which the group has a price, and is
-  then multiplied by the group's mean for each month.
+  then multiplied by the group's mean for each month. If that first month's mean with sales has a product,
+  which takes a move, both of its indexes start in the month before, and get two points at once.
 - **With sales,** it's the regular index of the month before, times a mean that's worked out as the
   group's is, except that this month's price may be on sale. The earlier price still has to be regular.
 - **A group's point** has `month`, `index`, `products` (how many are in the mean that it used) and

@@ -67,7 +67,7 @@ pub fn Overall.link(edit self) {
   @since_link = Map()
 }
 
-// A group doesn't move until after its first price, so it counts as 100 before its start.
+// A group doesn't move until after its first point, so it counts as 100 before its start.
 pub fn Overall.add_month(edit self, parts: [Part]) {
   claim if (old self).is_steady() and are_steady(parts) { @is_steady() }
   claim if (old self).is_steady() and are_steady(parts) and show_no_change(parts) {

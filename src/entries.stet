@@ -74,6 +74,10 @@ pub fn Entry.is_unconfirmed(self) -> Bool {
   @is_outlier and not both_saw_it
 }
 
+pub fn Entry.confirmed_price(self) -> Price? {
+  if @is_unconfirmed() { none } else { @price() }
+}
+
 // Returns its price, unless that's on sale or unconfirmed.
 pub fn Entry.regular_price(self) -> Price? {
   claim result == if @price()?.on_sale == false and not @is_unconfirmed() { @price() } else { none }

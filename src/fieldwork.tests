@@ -11,6 +11,11 @@ pub fn nth_month(number: Int) -> YearMonth {
   YearMonth { year: 2026, month: 1 }.plus_months(number) else panic("it's a near month")
 }
 
+// Every month of it will follow today's rules.
+pub fn new_state() -> State {
+  State { regular_linking_from: nth_month(0), move_rules_from: nth_month(0) }
+}
+
 // Saves what's found of a product whose regular price is `cents`. A second collector confirms any
 // price but a slip.
 pub fn visit(edit state: State, month: YearMonth, product: Str, shelf: Shelf, cents: Int) {

@@ -8,6 +8,7 @@ import ./chaining { Move, Overall, Part }
 import ./prices
 import ./ratios { Ratio }
 import ./review
+import ./starts
 import ./state { Basket, database, GroupChange, State }
 
 pub fn add_routes(edit router: http.Router<Text>) {
@@ -34,8 +35,8 @@ fn show_group(_: Staff<Text>, request: Request, id: Str, kind: Kind) -> GroupInd
 
 fn group_index(state: State, group: Str, kind: Kind) -> GroupIndex {
   _ = error.found(state.groups.get(group))
-  closed = closed_months(state)
-  months = closed[closed.find_where(month => has_price(state, month, group)) else closed.size..]
+  first = starts.first_point(state, group) else return GroupIndex { points: [] }
+  months = state.closed_months().filter(month => first <= month)
   moves = months.map(month => move_of(state, month, group, kind))
   levels = chaining.group_levels(moves)
   points = List.filled_by(months.size, at => GroupPoint {
@@ -92,7 +93,7 @@ fn overall_readings(state: State, kind: Kind) -> List<Reading> {
   }
 
   var readings = List<Reading>(), overall = Overall.start([])
-  for month in closed_months(state) {
+  for month in state.closed_months() {
     invariant if has_steady_means(state) {
       overall.is_steady() and every reading in readings { reads_100_if_due(state, reading, kind) }
     }
@@ -124,30 +125,6 @@ fn parts_of(state: State, month: YearMonth, basket: Basket, kind: Kind) -> List<
   })
 }
 
-fn closed_months(state: State) -> List<YearMonth> {
-  state.rounds.all().to_list().filter(((_, round)) => round is :closed).map(((month, _)) => month)
-}
-
-fn has_price(state: State, month: YearMonth, group: Str) -> Bool {
-  for row in state.entries.all_with_key(it => it.group, (month, group)) {
-    if row.value().price() is not none { return true }
-  }
-
-  false
-}
-
-fn has_price_before(state: State, month: YearMonth, group: Str) -> Bool {
-  // Last month's mean nearly always settles it, and is quicker to read than its reports.
-  last = state.group_changes.get((month.plus_months(-1) else return false, group))
-  if last is some(saved) and saved.products > 0 { return true }
-
-  for round in state.rounds.all().before(month).reversed() {
-    if has_price(state, round.key(), group) { return true }
-  }
-
-  false
-}
-
 fn move_of(state: State, month: YearMonth, group: Str, kind: Kind) -> Move {
   // There's no row for a group that had no reports that month.
   saved = state.group_changes.get((month, group)) else GroupChange {}
@@ -157,8 +134,7 @@ fn move_of(state: State, month: YearMonth, group: Str, kind: Kind) -> Move {
     review.mean_with_sales(state, month, group)
   }
 
-  // An index starts at 100, even if products that were moved in give its first month a mean.
-  if products > 0 and not has_price_before(state, month, group) {
+  if products > 0 and starts.skips_mean(state, month, group) {
     return Move { regular: prices.no_change, shown: prices.no_change, products: 0 }
   }
 

@@ -665,6 +665,38 @@ test "a month from before regular prices were saved still goes by the last of th
   }
 }
 
+// Closes a month in which the coffee is 400, and both teas cost `cents`.
+fn add_split_month(edit state: State, cents: Int) {
+  month = nth_month(state.rounds.size())
+  state.rounds.put(month, :open)
+  visit(edit state, month, "beans", :regular, 400)
+  for id in ["chai", "mate"] { visit(edit state, month, id, :regular, cents) }
+  state.rounds.put(month, :closed)
+}
+
+test "a group with a price from before the upgrade keeps its start, and any other needn't" {
+  var state = State { regular_linking_from: nth_month(0) }
+  for id in ["beans", "chai", "mate"] { add_product(edit state, id, "coffee") }
+  state.groups.put("tea", Group { name: "Tea", unit: :g })
+  weights: Map<Text, Weight> = Map.of_pairs([("coffee", 600), ("tea", 400)])
+  state.baskets.put(nth_month(0), Basket { weights })
+  add_split_month(edit state, 400)
+  for id in ["chai", "mate"] { move_product(edit state, id, "tea") }
+
+  (upgrade, tea, overall) = each(
+    (none, "100 83.3333 91.6667", "100 100e 93.3333 96.6667"),
+    (some(nth_month(3)), "100 83.3333 91.6667", "100 100e 93.3333 96.6667"),
+    (some(nth_month(2)), "100 83.3333 91.6667", "100 100e 93.3333 96.6667"),
+    (some(nth_month(1)), "100 120 100 110", "100 108 100 104"),
+  )
+  state.move_rules_from = upgrade
+  for cents in [480, 400, 440] { add_split_month(edit state, cents) }
+  for regular in [false, true] {
+    expect figures_in(json.encode(group_index(state, "tea", Kind { regular }))) == tea
+    expect figures_in(json.encode(overall_index(state, Kind { regular }))) == overall
+  }
+}
+
 // ## Drawn markets
 
 // What's found of a product in a month, and what's done with it afterward.
@@ -680,7 +712,7 @@ data Step { percent: Percent, outcomes: [Outcome; 6], offer: Offer? }
 type Steps = List<Step> where it.size <= 8
 
 fn empty_market() -> State {
-  var state = State { regular_linking_from: nth_month(0) }
+  var state = fieldwork.new_state()
   for id in 0..6 {
     add_product(edit state, "{id}", if id < 3 { "coffee" } else { "tea" })
   }
@@ -738,11 +770,16 @@ test "while no regular price moves, each index reads 100 in a month with no sale
   }
 }
 
-test "once an index has a point, that point never changes" (steps: Steps, regular: Bool) {
-  var state = empty_market()
-  for step in steps {
+test "once an index has a point, that point never changes, even across the upgrade" (
+  steps: Steps,
+  regular: Bool,
+  upgrade: MonthNumber,
+) {
+  var state = State { ..empty_market(), move_rules_from: none }
+  for number, step in steps {
     before = published(state, Kind { regular })
     play(edit state, step, 10 * step.percent)
+    if number == max(upgrade, 0) { state.move_rules_from = nth_month(number) }
     for at, points in published(state, Kind { regular }) {
       expect points.first_items(before[at].size) == before[at]
     }
@@ -766,8 +803,8 @@ test "a product never counts in two groups in the same month" (steps: Steps, reg
 
 type Drink = coffee | tea | cocoa
 
-// A group is opened with a product that's then priced in every month, so its index has no
-// estimates. That product brings its earlier prices from Coffee, or is replaced as it's moved.
+// A group is opened with a product that's then priced in every month. That product brings its
+// earlier prices from Coffee, or is replaced as it's moved.
 data Opening { group: Drink, is_split: Bool, weight: Weight }
 
 // Where a product is moved before a month's reports, and what's found of it if that group is open.
@@ -808,11 +845,19 @@ fn play_split(edit state: State, edit weights: Map<Text, Weight>, step: SplitSte
   state.rounds.put(month, :closed)
 }
 
+fn has_estimate(state: State, group: Str) -> Bool {
+  group_index(state, group, Kind { regular: true }).points.any(point => point.estimated)
+}
+
 test "if all prices move alike, the overall index moves just as they do, whatever is moved" (
   steps: SplitSteps,
 ) {
-  var state = State { regular_linking_from: nth_month(0) }, cents = 100_000
+  var state = fieldwork.new_state(), cents = 100_000
   for id in ["coffee", "tea", "cocoa", "0", "1", "2"] { add_product(edit state, id, "coffee") }
+  for drink in Drink.all {
+    state.groups.put(drink.name, Group { name: "Drinks", unit: :g })
+  }
+
   var weights: Map<Text, Weight> = Map.of_pairs([("coffee", 600)])
   state.baskets.put(nth_month(0), Basket { weights })
 
@@ -821,6 +866,13 @@ test "if all prices move alike, the overall index moves just as they do, whateve
     cents = cents * step.percent / 100
     play_split(edit state, edit weights, step, cents)
     has_sale = step.roamers.any(roamer => roamer.shelf is :on_sale)
+
+    // The rule is for indexes with no estimates. A group whose first mean is only of sales has one.
+    if Drink.all.any(drink => has_estimate(state, drink.name)) {
+      expect has_sale and step.opening?.is_split == false
+      return
+    }
+
     for regular in [true, has_sale] {
       latest = overall_index(state, Kind { regular }).points.last() else panic("it has a basket")
       expect latest.index.decode<F64>() == F64(cents) / 1_000.0

@@ -5,9 +5,10 @@ import time { YearMonth }
 import ./entries { Baseline, Entry, LastRegular }
 import ./prices { Change }
 import ./screening { Norm }
+import ./starts
 import ./state { Entries, GroupChange, State }
 
-// A gap is bridged by the group that the product is in now, even if it was in another then.
+// `group` is the one that the product is in now.
 pub fn find_baseline(
   state: State,
   month: YearMonth,
@@ -20,7 +21,7 @@ pub fn find_baseline(
     if entry.version != version { return none }
     price = entry.price() else continue
     is_monthly = then.months_until(month) == 1 and not entry.is_unconfirmed()
-    (_, during_gap) = moved_between(state, group, then, month)
+    (_, during_gap) = moved_between(state, entry.group, group, then, month)
     regular = find_last_regular(state, month, product, version, group)
     return Baseline { price, is_monthly, during_gap, regular }
   }
@@ -39,18 +40,28 @@ fn find_last_regular(
     ((then, _), entry) = (row.key(), row.value())
     if entry.version != version { return none }
     price = entry.regular_price() else continue
-    (during_gap, _) = moved_between(state, group, then, month)
+    (during_gap, _) = moved_between(state, entry.group, group, then, month)
     return LastRegular { price, during_gap }
   }
 
   none
 }
 
-// Returns how a group moved in the months after `then` and before `now`, going by its means and by
-// its medians.
-fn moved_between(state: State, group: Str, then: YearMonth, now: YearMonth) -> (Change, Norm) {
+// Returns how similar products moved in the months after `then` and before `now`, going by their
+// means and by their medians. That's the product's new group once its index has started, since it
+// has no figures for the time before that.
+fn moved_between(
+  state: State,
+  old_group: Str,
+  new_group: Str,
+  then: YearMonth,
+  now: YearMonth,
+) -> (Change, Norm) {
+  start = if new_group == old_group { none } else { starts.first_point(state, new_group) }
   var mean = prices.no_change, norm = screening.steady
   for month in state.rounds.all().after(then).before(now).keys() {
+    group = if start is some(first) and first < month { new_group } else { old_group }
+
     // There's no row for a group that had no reports that month.
     moved = state.group_changes.get((month, group)) else continue
     mean = mean.followed_by(moved.mean)
@@ -130,8 +141,7 @@ pub fn mean_with_sales(state: State, month: YearMonth, group: Str) -> (Change, S
   var changes = List<Change>()
   for row in state.entries.all_with_key(it => it.group, (month, group)) {
     ((_, product), entry) = (row.key(), row.value())
-    price = entry.price() else continue
-    if entry.is_unconfirmed() { continue }
+    price = entry.confirmed_price() else continue
     var last = entry.baseline?.last_regular()
     if last is none and may_be_unsaved {
       last = find_last_regular(state, month, product, entry.version, group)

@@ -70,6 +70,7 @@ fn close(caller: Staff<Text>, request: Request, month: YearMonth, closing: Closi
     if not closing.force { check_finished(state, month) }
     state.rounds.put(month, :closed)
     if state.regular_linking_from is none { state.regular_linking_from = month }
+    if state.move_rules_from is none { state.move_rules_from = month }
     http.json_of(200, RoundView { month, status: :closed })
   })
 }

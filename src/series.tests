@@ -361,7 +361,7 @@ type Steps = List<Step> where it.size <= 8
 
 // Returns a market whose first month is closed, in which each product cost `cents`.
 fn first_month(cents: Int = 100_000) -> State {
-  var state = State { regular_linking_from: nth_month(0) }
+  var state = fieldwork.new_state()
   state.groups.put("coffee", Group { name: "Coffee", unit: :g })
   state.rounds.put(nth_month(0), :open)
   for id in ["0", "1", "2", "beans"] {

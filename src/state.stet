@@ -92,6 +92,10 @@ pub type State {
   pub regular_linking_from: YearMonth? = none,
 
   pub baskets: store.Table<YearMonth, Basket> = store.Table(),  // by the month that each begins
+
+  // The first month that was closed by today's rules for moved products. Earlier months have to
+  // read as they were published too.
+  pub move_rules_from: YearMonth? = none,
 }
 
 pub State is store.Tables
@@ -111,6 +115,10 @@ pub fn State.latest_round(self) -> (YearMonth, Round)? {
   @rounds.all().reversed().limit(1).to_list().first()
 }
 
+pub fn State.closed_months(self) -> List<YearMonth> {
+  @rounds.all().to_list().filter(((_, round)) => round is :closed).map(((month, _)) => month)
+}
+
 pub fn State.last_closed_month(self) -> YearMonth? {
   @rounds.all().to_list().last_where(((_, round)) => round is :closed)?.0
 }
@@ -124,6 +132,14 @@ pub fn State.linking_in(self, month: YearMonth) -> Method {
 
   first = @regular_linking_from else return :all_prices
   if first <= month { :regular_prices } else { :all_prices }
+}
+
+// Whether a closed month was closed by an earlier release, in which a group's index started at its
+// first price.
+pub fn State.has_old_move_rules(self, month: YearMonth) -> Bool {
+  claim result == not (@move_rules_from is some(first) and first <= month)
+
+  month < (@move_rules_from else return true)
 }
 
 pub fn State.check_open(self, month: YearMonth) {
@@ -190,6 +206,7 @@ pub State is saved_state.Stored {
       group_changes,
       regular_linking_from,
       baskets,
+      move_rules_from,
     } = after
 
     is_analyst = roles.is_analyst(tx.role)
@@ -309,6 +326,15 @@ pub State is saved_state.Stored {
     kept_linking_stays =
       tx.keeps_rule("the new way of linking begins once, with an open round", linking_stays)
     proved require kept_linking_stays
+
+    move_rules_stay = move_rules_from == before.move_rules_from
+      or (before.move_rules_from is none
+        and move_rules_from is some(first_month)
+        and before.rounds.get(first_month) == :open)
+
+    kept_move_rules_stay =
+      tx.keeps_rule("the new rules for moves begin once, with an open round", move_rules_stay)
+    proved require kept_move_rules_stay
 
     weighed_by_analyst = baskets.all_changes(before.baskets, (_, _, _) => is_analyst)
     kept_weighed_by_analyst = tx.keeps_rule("only an analyst changes a basket", weighed_by_analyst)

@@ -173,6 +173,16 @@ test "the new way of linking begins once, with an open round" {
   expect not is_allowed_in(begun, "ada", state => { state.regular_linking_from = none })
 }
 
+test "the new rules for moves begin once, with an open round" {
+  (month, may) = each((february, true), (january, false), (december, false))
+  expect is_allowed("ada", state => { state.move_rules_from = month }) == may
+
+  var begun = sample()
+  begun.move_rules_from = january
+  expect not is_allowed_in(begun, "ada", state => { state.move_rules_from = february })
+  expect not is_allowed_in(begun, "ada", state => { state.move_rules_from = none })
+}
+
 fn basket(weight: Weight) -> Basket { Basket { weights: Map.of_pairs([("group", weight)]) } }
 
 test "only an analyst changes a basket" {

@@ -67,8 +67,12 @@ class Product:
 
     def regular_change(self, number):
         then, report = self.last_regular
-        between = math.prod(closed_means[self.group, away] for away in range(then + 1, number))
+        between = math.prod(closed_means[self.bridge(then, away), away] for away in range(then + 1, number))
         return unit_price(self.report) / unit_price(report) / between
+
+    def bridge(self, then, away):
+        """The group whose figures stand for the month `away`, in a comparison with the price from `then`."""
+        return self.group if (self.group, away - 1, True) in group_points else self.groups[then]
 
     def is_monthly(self, number):
         return self.change() and self.last[0] == number - 1 and not self.last[3]
@@ -99,7 +103,8 @@ def is_outlier(product, products, number):
         return False
     if not product.last:
         return is_first_outlier(product, products)
-    months = [closed_middles[product.group, away] for away in range(product.last[0] + 1, number)]
+    then = product.last[0]
+    months = [closed_middles[product.bridge(then, away), away] for away in range(then + 1, number)]
     months.append(middle_changes(product.group, products, number))
     medians = [math.prod(side) for side in zip(*months)]
     least = Fraction(1, 2) if product.sale_step() > 0 else Fraction(4, 5)
@@ -173,6 +178,8 @@ def publish(groups, products, month, number):
         closed_means[group, number] = statistics.geometric_mean(peers[group]) if peers[group] else 1
         confirmed = [each for each in products if each.group == group and each.is_priced() and each not in doubted]
         with_sales = [each.regular_change(number) for each in confirmed if each.last_regular]
+        if with_sales and (group, number - 1, True) not in group_points:
+            group_points[group, number - 1, True] = group_points[group, number - 1, False] = (100, 0)
         if (group, number - 1, True) in group_points:
             before, _ = group_points[group, number - 1, True]
             for is_regular, changes in [(True, peers[group]), (False, with_sales)]:
