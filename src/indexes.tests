@@ -152,6 +152,62 @@ test "a group's index starts at its first price, and is for analysts" with scena
   })
 }
 
+// ## Doubtful prices
+
+fn series_path(market: Market) -> Text { "/products/{market.beans}/series" }
+
+// The beans are 400, and then 4,000 in February, when their recheck finds nothing.
+fn set_up_slip() -> Market {
+  var market = Market()
+  market.run(priced(400))
+  market.run_rechecked(priced(4_000), missing)
+  market
+}
+
+test "a slip that's repeated is rechecked again" with scenarios {
+  with_server(() => {
+    var market = set_up_slip()
+    (second, series, index) =
+      each((400, "100 1000 100", "100 100 100"), (4_000, "100 1000 1000", "100 100 177.8279"))
+    market.run_rechecked(priced(4_000), priced(second))
+    expect figures(market.team, series_path(market)) == series
+    expect figures(market.team, index_path(market.team)) == index
+  })
+}
+
+test "a repeated slip stays unconfirmed if its round is closed by force" with scenarios {
+  with_server(() => {
+    var market = set_up_slip()
+    market.collect(priced(4_000))
+    market.team.force_close("2026-03")
+    expect market.team.boss.get(series_path(market)).json_at("points.2.unconfirmed") == "true"
+    expect figures(market.team, index_path(market.team)) == "100 100 100"
+  })
+}
+
+test "the right price after a slip needs no recheck" with scenarios {
+  with_server(() => {
+    var market = set_up_slip()
+    market.run(priced(400))
+    expect figures(market.team, series_path(market)) == "100 1000 100"
+  })
+}
+
+test "a repeated slip in a first price stays out of the index" with scenarios {
+  with_server(() => {
+    var market = Market()
+    team = market.team
+    market.run_rechecked(priced(4_000), missing)
+    market.collect(priced(4_000))
+    expect helpers.offered(team.bob) == [market.beans]
+    team.force_close("2026-02")
+    market.run(priced(400))
+    expect figures(team, index_path(team)) == "100 100 100"
+    expect column(team, index_path(team), "products") == [0, 3, 3]
+    expect figures(team, series_path(market)) == "100 100 10"
+  })
+}
+
 // ## The overall index
 
 // Coffee and tea, with a product each. Its rounds begin in January 2026.

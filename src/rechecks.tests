@@ -124,6 +124,16 @@ test "a replacement's first price is unconfirmed unless a second collector finds
   })
 }
 
+test "a replacement's price is rechecked until one is confirmed" with scenarios {
+  with_server(() => {
+    var market = Market()
+    market.run(priced(400))
+    market.lose_and_replace()
+    for second in [missing, priced(600)] { market.run_rechecked(priced(600), second) }
+    market.run(priced(600))
+  })
+}
+
 // Returns the path of a recheck that's due in February.
 fn set_up_outlier(team: Team) -> Text {
   products = team.track_since_january(1)
