@@ -1,4 +1,5 @@
 import ./entries { Report }
+import ./fieldwork { nth_month }
 import ./prices { Cents, Price }
 
 // Returns whether a recheck is due.
@@ -10,13 +11,20 @@ fn report(
   cents: Int?,
   version: Size = 0,
 ) -> Bool {
-  month = YearMonth { year: 2026, month: 1 }.plus_months(number) else panic("it's a near month")
+  month = nth_month(number)
   state.rounds.put(month, :open)
   price = cents.map(found => Price { cents: Cents(found), size: 500 })
   first = Report { collector: "ann", at: Moment.epoch(), price }
   baseline = find_baseline(state, month, product, version, group)
   save(edit state, month, product, Entry { shop: "shop", group, version, baseline, first })
   state.entries.get((month, product))?.needs_recheck() == true
+}
+
+// A second collector finds what the first did.
+fn confirm(edit state: State, number: Int, product: Str) {
+  var entry = state.entries.get((nth_month(number), product)) else panic("it has been reported")
+  entry.second = Report { ..entry.first, collector: "bob" }
+  save(edit state, nth_month(number), product, entry)
 }
 
 type Percent = Int where 50 <= it <= 200
@@ -58,18 +66,26 @@ test "gaps make no difference to whether a price is rechecked" (
   expect is_rechecked == (4 * beans > 5 * cents or 5 * beans < 4 * cents)
 }
 
-data Stage { step: Step, is_replaced: Bool }  // It's replaced after that month's report.
+// If they're priced, it may be with a slip that nobody rechecks. They're replaced after the report.
+data Stage { step: Step, has_slip: Bool, is_replaced: Bool }
 type Life = List<Stage> where it.size <= 8
 
-// The beans cost what every coffee does until the last month, which may be their first.
-test "a tenfold slip is rechecked wherever it falls in a product's life" (life: Life) {
+// The beans cost what every coffee does. The last month may be their first.
+test "a tenfold slip is rechecked wherever it falls in a product's life, and however often" (
+  life: Life,
+) {
   var state = State {}, cents = 100_000, version: Size = 0
   for number, stage in life {
     cents = cents * stage.step.percent / 100
     for other in ["a", "b", "c"] { _ = report(edit state, number, "coffee", other, cents) }
-    if stage.step.beans is not :not_collected {
-      found = if stage.step.beans is :priced { some(cents) } else { none }
-      _ = report(edit state, number, "coffee", "beans", found, version)
+    match stage.step.beans {
+      :priced if stage.has_slip =>
+        expect report(edit state, number, "coffee", "beans", cents * 10, version)
+      :priced => if report(edit state, number, "coffee", "beans", cents, version) {
+        confirm(edit state, number, "beans")
+      }
+      :missing => _ = report(edit state, number, "coffee", "beans", none, version)
+      :not_collected => {}
     }
 
     if stage.is_replaced { version += 1 }
