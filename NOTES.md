@@ -44,9 +44,9 @@
   prices can be. So do the means that it's divided by, taken together.
 - If a group has two middle changes, a change has to be near both to escape a recheck. The same goes
   for a first price and two middle prices.
-- A product that comes back after a gap is compared with its last price, and its index is worked out
-  from that price. The estimates in between aren't revised. A month of the gap counts as no change in
-  its screening if the group had fewer than three changes then, or it closed before medians were saved.
+- When a product comes back after a gap, its series goes on from its last price, and the estimates in
+  between aren't revised. A month of the gap counts as no change in its screening if the group had fewer
+  than three changes then, or it closed before medians were saved.
 - A recheck is withdrawn if later reports show that the change or the first price was ordinary, unless
   someone has claimed it or asked for it. There's at most one for a product in a month.
 - If the second collector doesn't find the product, the first price stands, and it isn't an absence. If

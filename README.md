@@ -50,6 +50,8 @@ call $boss /index                   # the same figures, since that's all there i
   more than 1.25, or 2 where a sale beginning or ending explains it. Until the group has three changes,
   the median is taken to be no change. A change across a gap is compared with the medians of all the
   months that it covers, multiplied together.
+- **Screening treats an earlier unconfirmed price as a gap.** A price is compared with its version's latest
+  that wasn't unconfirmed, and is screened as a first price if there's none.
 - **A first price** has no change to screen. A replacement's is always an outlier. A product's is one if
   its unit price is over three times, or under a third of, the median of all its group's unit prices
   that month, including its own. That takes three prices.

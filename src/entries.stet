@@ -16,8 +16,8 @@ pub fn LastRegular.change_to(self, now: Price) -> Change {
   prices.unit_price_change(@price, now).followed_by(@during_gap.inverse())
 }
 
-// The product's last price before this month, unless that was for a version that it replaced. It's
-// from a closed round, so it can't go stale.
+// The version's latest price before this month that wasn't unconfirmed. It's from a closed round,
+// so it can't go stale.
 pub data Baseline {
   price: Price,
   is_monthly: Bool,
@@ -59,7 +59,7 @@ pub fn Entry.movement(self) -> Movement? {
   Movement { then, now: try @price(), is_monthly, during_gap }
 }
 
-// Whether it has the first price of its version.
+// Whether it has a price, and its version has had none before but unconfirmed ones.
 pub fn Entry.is_first_price(self) -> Bool { @baseline is none and @price() is not none }
 
 pub fn Entry.needs_recheck(self) -> Bool { @second is none and (@is_outlier or @is_recheck_fixed) }

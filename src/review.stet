@@ -19,8 +19,8 @@ pub fn find_baseline(
   for row in state.entries.all_with_key(it => it.product, product).reversed() {
     ((then, _), entry) = (row.key(), row.value())
     if entry.version != version { return none }
-    price = entry.price() else continue
-    is_monthly = then.months_until(month) == 1 and not entry.is_unconfirmed()
+    price = entry.confirmed_price() else continue
+    is_monthly = then.months_until(month) == 1
     (_, during_gap) = moved_between(state, entry.group, group, then, month)
     regular = find_last_regular(state, month, product, version, group)
     return Baseline { price, is_monthly, during_gap, regular }

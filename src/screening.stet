@@ -4,8 +4,8 @@ import ./prices { Change, no_change, Price }
 // A median of fewer than this couldn't outvote one wrong price.
 const min_peers = 3
 
-// A product's price beside its last one. It's monthly if that one is from the month before and
-// isn't in doubt, and only then does it count toward its group's median.
+// A product's price beside its last one that isn't in doubt. It's monthly if that one is from the
+// month before, and only then does it count toward its group's median.
 pub data Movement { then: Price, now: Price, is_monthly: Bool, during_gap: Norm = steady }
 
 pub fn Movement.change(self) -> Change { prices.unit_price_change(@then, @now) }

@@ -258,7 +258,9 @@ test "an unconfirmed price stays in its own series, and spoils no estimate" with
 
     if each(true, false) { team.recheck("2026-02", products[0], missing) }
     team.force_close("2026-02")
-    team.run_round("2026-03", products, [priced(doubted + 100), missing])
+    team.collect("2026-03", products, [priced(doubted + 100), missing])
+    if doubted == 10_000 { team.recheck("2026-03", products[0], priced(10_100)) }
+    expect team.close("2026-03").status() == 200
 
     series = fetch(team, products[0])
     expect series.int_at("points.1.price_cents") == doubted

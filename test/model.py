@@ -42,7 +42,8 @@ class Product:
     def restock(self):
         self.cents, self.size = dice.randint(200, 2000), dice.randint(200, 900)
         self.is_gone = False
-        self.last = None  # the month's number, report, index and doubt, when it was last priced
+        self.last = None  # the month's number, report and index, when it was last priced
+        self.last_confirmed = None  # the month's number and report, when it last had a price that wasn't in doubt
         self.last_regular = None  # the month's number and report, when it last had a regular price
 
     def on_shelf(self, inflation):
@@ -65,6 +66,9 @@ class Product:
         if self.last and self.is_priced():
             return unit_price(self.report) / unit_price(self.last[1])
 
+    def screened_change(self):
+        return unit_price(self.report) / unit_price(self.last_confirmed[1])
+
     def regular_change(self, number):
         then, report = self.last_regular
         between = math.prod(closed_means[self.bridge(then, away), away] for away in range(then + 1, number))
@@ -75,15 +79,15 @@ class Product:
         return self.group if (self.group, away - 1, True) in group_points else self.groups[then]
 
     def is_monthly(self, number):
-        return self.change() and self.last[0] == number - 1 and not self.last[3]
+        return self.is_priced() and self.last_confirmed and self.last_confirmed[0] == number - 1
 
     def sale_step(self):
-        return self.report["on_sale"] - self.last[1]["on_sale"]
+        return self.report["on_sale"] - self.last_confirmed[1]["on_sale"]
 
 
 def middle_changes(group, products, number):
     peers = [
-        peer.change()
+        peer.screened_change()
         for peer in products
         if peer.group == group and peer.is_monthly(number) and peer.sale_step() == 0
     ]
@@ -101,15 +105,15 @@ def is_first_outlier(product, products):
 def is_outlier(product, products, number):
     if not product.is_priced():
         return False
-    if not product.last:
+    if not product.last_confirmed:
         return is_first_outlier(product, products)
-    then = product.last[0]
+    then = product.last_confirmed[0]
     months = [closed_middles[product.bridge(then, away), away] for away in range(then + 1, number)]
     months.append(middle_changes(product.group, products, number))
     medians = [math.prod(side) for side in zip(*months)]
     least = Fraction(1, 2) if product.sale_step() > 0 else Fraction(4, 5)
     most = 2 if product.sale_step() < 0 else Fraction(5, 4)
-    return not all(least <= product.change() / median <= most for median in medians)
+    return not all(least <= product.screened_change() / median <= most for median in medians)
 
 
 def move(service, product, group):
@@ -211,7 +215,9 @@ def publish(groups, products, month, number):
             point.update(description=product.description)
         if is_priced:
             point.update(product.report, unconfirmed=product in doubted)
-            product.last = (number, product.report, product.index, product in doubted)
+            product.last = (number, product.report, product.index)
+        if is_priced and product not in doubted:
+            product.last_confirmed = (number, product.report)
         if product in regular:
             product.last_regular = (number, product.report)
             product.anchor = (number, product.index)
