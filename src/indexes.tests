@@ -208,6 +208,35 @@ test "a repeated slip in a first price stays out of the index" with scenarios {
   })
 }
 
+test "a sale that the second collector doesn't mention isn't a regular price" with scenarios {
+  with_server(() => {
+    var market = Market()
+    team = market.team
+    market.run(priced(400))
+    market.run_rechecked(priced(160, on_sale: true), `{"price_cents":160,"size":500}`)
+    market.lose_and_replace()
+    market.run_rechecked(priced(600), priced(600))
+    market.run(priced(600))
+
+    expect figures(team, series_path(market)) == "100 40 100e 100e 100e 100e 100"
+    expect team.boss.get(series_path(market)).json_at("points.1.unconfirmed") == "true"
+    for query in ["", "?regular=true"] {
+      expect figures(team, "{index_path(team)}{query}") == "100 100 100 100 100 100 100"
+    }
+  })
+}
+
+test "a sale that only the second collector mentions counts, if it explains the fall"
+    with scenarios {
+  with_server(() => {
+    var market = Market()
+    market.run(priced(400))
+    market.run_rechecked(`{"price_cents":200,"size":500}`, priced(200, on_sale: true))
+    expect market.team.boss.get(series_path(market)).json_at("points.1.unconfirmed") == "false"
+    expect figures(market.team, index_path(market.team)) == "100 84.0896"
+  })
+}
+
 // ## The overall index
 
 // Coffee and tea, with a product each. Its rounds begin in January 2026.

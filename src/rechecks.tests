@@ -115,6 +115,7 @@ test "a replacement's first price is unconfirmed unless a second collector finds
       (priced(400), "false"),
       (priced(401), "true"),
       (priced(400, size: 499), "true"),
+      (priced(400, on_sale: true), "true"),
       (missing, "true"),
     )
     market.run_rechecked(priced(400), second)
@@ -228,6 +229,7 @@ test "both reports are kept, and an outlier is confirmed only if they agree" wit
       (priced(1_000), "false"),
       (priced(9_000), "true"),
       (priced(10_000, size: 400), "true"),
+      (priced(10_000, on_sale: true), "true"),
       (missing, "true"),
     )
     team.recheck("2026-02", products[0], second)
