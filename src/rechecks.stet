@@ -158,6 +158,13 @@ fn save_second(edit state: State, month: YearMonth, product: Str, second: Report
   // It's accepted whenever it's due, and comes from the recheck's holder.
   claim succeeds == is_second_due(old state, month, product, second)
 
+  // A price that's an outlier, now or after later reports, is confirmed just if both collectors
+  // reported the same in every respect.
+  claim if succeeds and state.entries.row((month, product)) is some(saved) {
+    Entry { ..saved, is_outlier: true }.confirmed_price()
+      == if saved.first.price == second.price { second.price } else { none }
+  }
+
   var entry = find_entry(state, month, product)
   check_due(entry)
   check_not_own(entry, second.collector)
