@@ -58,8 +58,8 @@ call $boss /index                   # the same figures, since that's all there i
 - **An outlier is rechecked,** by anyone but the first collector. Both reports are kept, and the second
   price counts.
 - **A price is `unconfirmed`** if its recheck wasn't done or didn't find the product, or if it's still
-  an outlier and the two collectors disagree on its cents or size. A price is **regular** if it's
-  neither unconfirmed nor on sale.
+  an outlier and the two collectors disagree on its cents, its size or whether it's on sale. Leaving out
+  `on_sale` means that it isn't. A price is **regular** if it's neither unconfirmed nor on sale.
 - **A group's mean** for a month is geometric. It uses each product that has a regular price then, and
   an earlier one of the same version. It counts the change in unit price since the latest of those,
   divided by the group's means for the months in between. With no such product, it's no change.

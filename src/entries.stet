@@ -43,7 +43,20 @@ pub data Entry {
   is_recheck_fixed: Bool = false,
   recheck_hold: Hold? = none,
   second: Report? = none,
+
+  // Whether the collectors disagree on a sale. It's saved with the second report, because an
+  // earlier release overlooked that, and the prices that it confirmed have to stay confirmed.
+  is_sale_disputed: Bool = false,
 } where second?.collector != first.collector
+
+pub fn Entry.finish_recheck(edit self, second: Report) {
+  require second.collector != @first.collector
+
+  @is_sale_disputed =
+    @first.price is some(first) and second.price is some(found) and first.on_sale != found.on_sale
+  @second = second
+  @recheck_hold = none
+}
 
 // The price that counts is the second collector's, if they found one.
 pub fn Entry.price(self) -> Price? {
@@ -71,7 +84,7 @@ pub fn Entry.is_unconfirmed(self) -> Bool {
   if second.price is none { return true }
   both_saw_it =
     @first.price is some(first) and first.cents == price.cents and first.size == price.size
-  @is_outlier and not both_saw_it
+  @is_outlier and (@is_sale_disputed or not both_saw_it)
 }
 
 pub fn Entry.confirmed_price(self) -> Price? {

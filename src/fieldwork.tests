@@ -32,6 +32,7 @@ pub fn visit(edit state: State, month: YearMonth, product: Str, shelf: Shelf, ce
   tracked = state.known_product(product)
   version = tracked.version()
   baseline = review.find_baseline(state, month, product, version, tracked.group)
-  entry = Entry { shop: "shop", group: tracked.group, version, baseline, first, second }
+  var entry = Entry { shop: "shop", group: tracked.group, version, baseline, first }
+  entry.finish_recheck(second)
   review.save(edit state, month, product, entry)
 }

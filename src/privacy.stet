@@ -9,7 +9,13 @@ import ./rechecks
 import ./state { GroupChange, State }
 
 // All that an entry holds about prices and sizes.
-pub data Figures { first: Price?, second: Price?, baseline: Baseline?, is_outlier: Bool }
+pub data Figures {
+  first: Price?,
+  second: Price?,
+  baseline: Baseline?,
+  is_outlier: Bool,
+  is_sale_disputed: Bool,
+}
 
 fn with_figures(entry: Entry, figures: Figures) -> Entry {
   Entry {
@@ -18,6 +24,7 @@ fn with_figures(entry: Entry, figures: Figures) -> Entry {
     second: entry.second.map(second => Report { ..second, price: figures.second }),
     baseline: figures.baseline,
     is_outlier: figures.is_outlier,
+    is_sale_disputed: figures.is_sale_disputed,
   }
 }
 

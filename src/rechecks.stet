@@ -170,8 +170,7 @@ fn save_second(edit state: State, month: YearMonth, product: Str, second: Report
   check_not_own(entry, second.collector)
   holds.check_held(entry.recheck_hold, second.collector, second.at)
 
-  entry.second = second
-  entry.recheck_hold = none
+  entry.finish_recheck(second)
   review.save(edit state, month, product, entry)
 
   // Finding the product ends its run of absences. Missing it again doesn't count twice.

@@ -23,7 +23,7 @@ fn report(
 // A second collector finds what the first did.
 fn confirm(edit state: State, number: Int, product: Str) {
   var entry = state.entries.get((nth_month(number), product)) else panic("it has been reported")
-  entry.second = Report { ..entry.first, collector: "bob" }
+  entry.finish_recheck(Report { ..entry.first, collector: "bob" })
   save(edit state, nth_month(number), product, entry)
 }
 

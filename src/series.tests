@@ -471,3 +471,18 @@ test "the first estimate after the upgrade goes back to a regular price, by the 
   add_month(edit state, :regular, 600)
   expect written(series_of(state, "beans")) == "100 50 50e 40e 40e 40e 80e"
 }
+
+test "a disputed sale that an earlier release confirmed stays confirmed" {
+  var state = first_month(400)
+  add_month(edit state, :regular, 160)
+  expect state.entries.update((nth_month(1), "beans"), entry => {
+    entry.first.price = prices.Price { cents: 160, size: 500, on_sale: true }
+  })
+
+  for _ in 0..3 { add_month(edit state, :missing) }
+  replace_beans(edit state)
+  for _ in 0..2 { add_month(edit state, :regular, 600) }
+  expect state.entries.get((nth_month(1), "beans"))?.is_outlier == true
+  expect series_of(state, "beans").points[1].unconfirmed == false
+  expect written(series_of(state, "beans")) == "100 40 40e 40e 40e 40e 40"
+}

@@ -13,7 +13,7 @@ from service import Service
 
 MONTHS = [f"{year}-{month:02}" for year in (2023, 2024, 2025) for month in range(1, 13)]
 MISSING = {"missing": True}
-dice = random.Random(10)
+dice = random.Random(5)
 cases_met = Counter()
 closed_middles = {}  # each group's two middle changes, by the group and the month's number
 closed_means = {}  # and its mean, by the same
@@ -161,6 +161,9 @@ def recheck(service, collector, products, month, number):
             return
         product = dice.choice(due)
         product.second = MISSING if dice.random() < 0.1 else product.truth
+        if product.second != MISSING and dice.random() < 0.15:
+            product.second = {**product.truth, "on_sale": not product.truth["on_sale"]}
+            cases_met["disputed sale"] += 1
         service.call(collector, "POST", f"/rounds/{month}/rechecks/{product.id}/claim")
         service.call(collector, "POST", f"/rounds/{month}/rechecks/{product.id}/report", product.second)
         if product.second != MISSING:
@@ -329,4 +332,4 @@ with Service() as service:
             check_index(service, f"/groups/{group}/index{query}", group_index(group, is_regular))
 
 assert groups[6] in baskets[20] and closed_means[groups[6], 22] != 1, "the split has to reach the overall index"
-assert len(cases_met) == 10 and min(cases_met.values()) >= 5, cases_met
+assert len(cases_met) == 11 and min(cases_met.values()) >= 5, cases_met
