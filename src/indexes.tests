@@ -237,6 +237,47 @@ test "a sale that only the second collector mentions counts, if it explains the 
   })
 }
 
+// Three coffees were 400 in January, and February's reports are in.
+fn set_up_three(team: Team, february: [Int]) -> List<Text> {
+  products = List.filled_by(3, _ => team.track("Beans"))
+  team.run_round("2026-01", products, List.filled(3, priced(400)))
+  team.collect("2026-02", products, february.map(cents => priced(cents)))
+  products
+}
+
+test "two slips don't outvote the right price" with scenarios {
+  with_server(() => {
+    team = Team()
+    products = set_up_three(team, [4, 4, 400])
+    expect helpers.offered(team.bob) == products
+
+    team.recheck("2026-02", products[0], priced(400))
+    expect helpers.offered(team.bob) == [products[1]]
+    team.recheck("2026-02", products[1], priced(400))
+    expect team.close("2026-02").status() == 200
+    expect figures(team, index_path(team)) == "100 100"
+  })
+}
+
+test "nor do they reach the index if nobody rechecks them" with scenarios {
+  with_server(() => {
+    team = Team()
+    _ = set_up_three(team, [4, 4, 400])
+    team.force_close("2026-02")
+    expect figures(team, index_path(team)) == "100 100e"
+  })
+}
+
+test "a change by over a factor of three is rechecked, even if the whole group shares it"
+    with scenarios {
+  with_server(() => {
+    team = Team()
+    (cents, is_due) = each((1_200, false), (134, false), (1_201, true), (133, true))
+    products = set_up_three(team, [cents, cents, cents])
+    expect helpers.offered(team.bob) == if is_due { products } else { [] }
+  })
+}
+
 // ## The overall index
 
 // Coffee and tea, with a product each. Its rounds begin in January 2026.
