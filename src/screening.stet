@@ -38,15 +38,14 @@ pub fn norm(movements: [Movement]) -> Norm {
 pub fn is_outlier(movement: Movement, usual: Norm) -> Bool {
   claim result == is_surprising(movement.then, movement.now, usual)
 
-  // The same price for the same package is never an outlier in a steady group, and a slip of a
-  // digit always is, on sale or not.
+  // The same price for the same package is never an outlier in a steady group.
   claim if usual.low == no_change and usual.high == no_change {
     Movement { then, now, .. } = movement
-    if now.size == then.size {
-      (now.cents != then.cents or not result)
-        and (result or (now.cents < 10 * then.cents and then.cents < 10 * now.cents))
-    }
+    if now.size == then.size and now.cents == then.cents { not result }
   }
+
+  // A slip of a digit in the price or the size always is, on sale or not, whatever the group did.
+  claim if has_slip(movement.then, movement.now) or has_slip(movement.now, movement.then) { result }
 
   Movement { then, now, .. } = movement
   change = movement.change()
@@ -67,6 +66,11 @@ spec fn is_surprising(then: Price, now: Price, usual: Norm) -> Bool {
   least = if now.on_sale and not then.on_sale { 50 } else { 80 }
   100 * after * usual.low.before > most * before * usual.low.after
     or 100 * after * usual.high.before < least * before * usual.high.after
+}
+
+spec fn has_slip(cheap: Price, dear: Price) -> Bool {
+  (dear.size == cheap.size and dear.cents >= 10 * cheap.cents)
+    or (dear.cents == cheap.cents and cheap.size.units >= 10 * dear.size.units)
 }
 
 // A group's median unit price, as the two prices in the middle.
