@@ -49,7 +49,8 @@ call $boss /index                   # the same figures, since that's all there i
 - **An outlier** is a change in unit price that differs from its group's median change by a factor of
   more than 1.25, or 2 where a sale beginning or ending explains it. Until the group has three changes,
   the median is taken to be no change. A change across a gap is compared with the medians of all the
-  months that it covers, multiplied together.
+  months that it covers, multiplied together. A change to over three times, or under a third, is always
+  an outlier, whatever its group did, and across any gap.
 - **Screening treats an earlier unconfirmed price as a gap.** A price is compared with its version's latest
   that wasn't unconfirmed, and is screened as a first price if there's none.
 - **A first price** has no change to screen. A replacement's is always an outlier. A product's is one if

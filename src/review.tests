@@ -34,13 +34,15 @@ type Visit = priced | missing | not_collected
 data Step { percent: Percent, beans: Visit }
 type Steps = List<Step> where it.size <= 8
 
+fn is_over_threefold(then: Int, now: Int) -> Bool { now > 3 * then or then > 3 * now }
+
 // The beans cost what every coffee does until the last month, when they're at `percent` of that.
-test "gaps make no difference to whether a price is rechecked" (
+test "gaps make no difference to whether a price is rechecked, within a factor of three" (
   steps: Steps,
   last_move: Percent,
   percent: Percent,
 ) {
-  var state = State {}, cents = 100_000
+  var state = State {}, cents = 100_000, last_confirmed = cents
   all_steps = [Step { percent: 100, beans: :priced }] + steps
   for number, step in all_steps {
     cents = cents * step.percent / 100
@@ -50,7 +52,12 @@ test "gaps make no difference to whether a price is rechecked" (
     }
 
     match step.beans {
-      :priced => expect not report(edit state, number, "coffee", "beans", cents)
+      :priced => {
+        is_due = report(edit state, number, "coffee", "beans", cents)
+        expect is_due == is_over_threefold(last_confirmed, cents)
+        if is_due { confirm(edit state, number, "beans") }
+        last_confirmed = cents
+      }
       :missing => expect not report(edit state, number, "coffee", "beans", none)
       :not_collected => {}
     }
@@ -63,7 +70,8 @@ test "gaps make no difference to whether a price is rechecked" (
 
   beans = cents * percent / 100
   is_rechecked = report(edit state, all_steps.size, "coffee", "beans", beans)
-  expect is_rechecked == (4 * beans > 5 * cents or 5 * beans < 4 * cents)
+  is_unlike_others = 4 * beans > 5 * cents or 5 * beans < 4 * cents
+  expect is_rechecked == (is_unlike_others or is_over_threefold(last_confirmed, beans))
 }
 
 // If they're priced, it may be with a slip that nobody rechecks. They're replaced after the report.

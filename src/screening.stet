@@ -35,6 +35,7 @@ pub fn norm(movements: [Movement]) -> Norm {
 
 // A change is an outlier if it's over 1.25 times the norm, or the norm is over 1.25 times it. The
 // factor is 2 where a sale explains the difference. `usual` covers the same months as `movement`.
+// Slips can set the norm, so a change by over a factor of three is an outlier whatever that is.
 pub fn is_outlier(movement: Movement, usual: Norm) -> Bool {
   claim result == is_surprising(movement.then, movement.now, usual)
 
@@ -49,9 +50,13 @@ pub fn is_outlier(movement: Movement, usual: Norm) -> Bool {
 
   Movement { then, now, .. } = movement
   change = movement.change()
-  is_far_above(change, usual.low, is_explained: then.on_sale and not now.on_sale)
+  is_over_triple(change)
+    or is_over_triple(change.inverse())
+    or is_far_above(change, usual.low, is_explained: then.on_sale and not now.on_sale)
     or is_far_above(usual.high, change, is_explained: now.on_sale and not then.on_sale)
 }
+
+fn is_over_triple(change: Change) -> Bool { Change { after: 3, before: 1 }.is_below(change) }
 
 fn is_far_above(upper: Change, lower: Change, is_explained: Bool) -> Bool {
   quarters: i128 = if is_explained { 8 } else { 5 }
@@ -64,7 +69,9 @@ spec fn is_surprising(then: Price, now: Price, usual: Norm) -> Bool {
   before = then.cents * now.size.units
   most = if then.on_sale and not now.on_sale { 200 } else { 125 }
   least = if now.on_sale and not then.on_sale { 50 } else { 80 }
-  100 * after * usual.low.before > most * before * usual.low.after
+  after > 3 * before
+    or 3 * after < before
+    or 100 * after * usual.low.before > most * before * usual.low.after
     or 100 * after * usual.high.before < least * before * usual.high.after
 }
 
@@ -94,9 +101,8 @@ pub fn is_first_outlier(first: Price, version: Size, usual: MiddlePrices?) -> Bo
 
   if version > 0 { return true }
   MiddlePrices { low, high } = usual else return false
-  triple = Change { after: 3, before: 1 }
-  triple.is_below(prices.unit_price_change(low, first))
-    or triple.is_below(prices.unit_price_change(first, high))
+  is_over_triple(prices.unit_price_change(low, first))
+    or is_over_triple(prices.unit_price_change(first, high))
 }
 
 // The rule as README.md gives it, with each fraction multiplied out.

@@ -1,7 +1,9 @@
 #!/usr/bin/env python3
 """Takes the largest shop and group through four rounds, with the longest descriptions and the most
-extreme prices, sent on eight connections at once. In the third, the whole group is on sale. Then every
-product is moved to another group, which is filled to its limit."""
+extreme prices, sent on eight connections at once. In the second, every price has a recheck due, and
+RECHECKED of them get one. In the third, the whole group is on sale. Then every product is moved to
+another group, which is filled to its limit."""
+import os
 import sys
 import time
 from concurrent.futures import ThreadPoolExecutor
@@ -10,6 +12,7 @@ sys.dont_write_bytecode = True
 from service import Service
 
 MOST_PRODUCTS = 2000
+RECHECKED = int(os.environ.get("RECHECKED", 100))  # slow/largest.sh does them all.
 CHEAPEST = {"price_cents": 1, "size": 1_000_000}
 DEAREST = {"price_cents": 1_000_000_000, "size": 0.001}
 MISSING = {"missing": True}
@@ -21,7 +24,7 @@ ROUNDS = [  # the month, the report on all but one product, and the report on th
 ]
 
 with Service() as service, ThreadPoolExecutor(8) as pool:
-    boss, ann = service.boss, service.hire("ann")
+    boss, ann, bob = service.boss, service.hire("ann"), service.hire("bob")
     shop = service.add("shops", name="n" * 200, address="a" * 200)
     group = service.add("groups", name="n" * 200, unit="g")
     product = {"shop": shop, "group": group, "description": "d" * 200}
@@ -41,11 +44,21 @@ with Service() as service, ThreadPoolExecutor(8) as pool:
         assert len(service.call(ann, "GET", f"{path}/lists/{shop}")["items"]) == MOST_PRODUCTS
         list(pool.map(lambda id: service.call(ann, "POST", f"{path}/reports/{id}", price), products[:-1]))
         service.call(ann, "POST", f"{path}/reports/{products[-1]}", last_report)
-        service.call(boss, "POST", f"{path}/close")
+
+        def recheck(id):
+            service.call(bob, "POST", f"{path}/rechecks/{id}/claim")
+            service.call(bob, "POST", f"{path}/rechecks/{id}/report", price)
+
+        if month == "2026-02":
+            assert len(service.items(bob, f"{path}/rechecks")) == MOST_PRODUCTS - 1
+            list(pool.map(recheck, products[:RECHECKED]))
+        due = {item["product"] for item in service.items(bob, f"{path}/rechecks")}
+        assert due == set(products[RECHECKED:-1] if month > "2026-01" else [])
+        service.call(boss, "POST", f"{path}/close?force=true" if due else f"{path}/close")
         print(f"{month} took {time.monotonic() - began:.1f} s")
 
     assert len(service.items(boss, "/products")) == MOST_PRODUCTS
-    for id, estimated_from in [(products[0], [None] * 3), (products[-1], [MOST_PRODUCTS - 1, 0, MOST_PRODUCTS - 1])]:
+    for id, estimated_from in [(products[0], [None] * 3), (products[-1], [RECHECKED, 0, RECHECKED])]:
         points = service.call(boss, "GET", f"/products/{id}/series")["points"][1:]
         assert [point["index"] for point in points] == [1e20] * 3, points
         assert [point.get("estimated_from") for point in points] == estimated_from, points

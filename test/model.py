@@ -13,7 +13,8 @@ from service import Service
 
 MONTHS = [f"{year}-{month:02}" for year in (2023, 2024, 2025) for month in range(1, 13)]
 MISSING = {"missing": True}
-dice = random.Random(5)
+SHOCKS = {"2024-06": 3, "2025-04": 1 / 3}  # Prices land on both sides of the limit for any change.
+dice = random.Random(2)
 cases_met = Counter()
 closed_middles = {}  # each group's two middle changes, by the group and the month's number
 closed_means = {}  # and its mean, by the same
@@ -107,6 +108,8 @@ def is_outlier(product, products, number):
         return False
     if not product.last_confirmed:
         return is_first_outlier(product, products)
+    if not Fraction(1, 3) <= product.screened_change() <= 3:
+        return True
     then = product.last_confirmed[0]
     months = [closed_middles[product.bridge(then, away), away] for away in range(then + 1, number)]
     months.append(middle_changes(product.group, products, number))
@@ -131,7 +134,7 @@ def maybe_move(service, product, products):
 
 
 def collect(service, collector, products, month):
-    inflation = dice.choice([1, 1.01, 1.02, 0.98, 1.3])
+    inflation = SHOCKS.get(month) or dice.choice([1, 1.01, 1.02, 0.98, 1.3])
     for product in dice.sample(products, len(products)):
         if product.absences >= 3 and dice.random() < 0.7:
             path = f"/rounds/{month}/replacements/{product.id}"
