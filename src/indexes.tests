@@ -713,7 +713,45 @@ test "a move in a gap changes no closed month, and the estimate doesn't jump" wi
     expect paths.map(path => cafe.team.boss.get(path).body) == published
 
     for tea in [440, 484] { cafe.run(missing, tea) }
-    expect figures(cafe.team, cafe.series_path()) == "100 100e 100e 110e"
+    expect figures(cafe.team, cafe.series_path()) == "100 100e 100e 100e"
+  })
+}
+
+test "a move in a gap doesn't count a rise twice, or lose a fall" with scenarios {
+  with_server(() => {
+    var cafe = Cafe(coffees: 1, teas: 1)
+    cafe.run_each([priced(480), missing, missing])
+    cafe.move_chai()
+    (cents, series) =
+      each((480, "100 120e 120e 120e 120e 120"), (400, "100 120e 100e 100e 100e 100"))
+    for _ in 0..2 { cafe.run_each([priced(cents), priced(cents), missing]) }
+
+    (team, reports) = (cafe.team, List.filled(3, priced(cents)))
+    team.begin("2026-05")
+    expect team.replace("2026-05", cafe.chai, "Spiced").status() == 201
+    for product in cafe.products() {
+      expect team.report("2026-05", product, priced(cents)).status() == 201
+    }
+
+    confirm_and_close(team, "2026-05", cafe.products(), reports)
+    team.run_round("2026-06", cafe.products(), reports)
+    expect figures(team, cafe.series_path()) == series
+  })
+}
+
+test "an estimate follows the old group until the product has a regular price in the new"
+    with scenarios {
+  with_server(() => {
+    var cafe = Cafe(coffees: 1, teas: 2)
+    cafe.run_each([priced(440), priced(400), priced(400), missing])
+    cafe.move_chai()
+    for (tea, chai) in [(420, missing), (420, priced(440)), (462, missing)] {
+      cafe.run_each([priced(440), priced(tea), priced(tea), chai])
+    }
+
+    expect figures(cafe.team, cafe.series_path()) == "100 110e 110e 110 121e"
+    series = cafe.team.boss.get(cafe.series_path())
+    expect [1, 2, 4].map(at => series.int_at("points.{at}.estimated_from")) == [1, 1, 2]
   })
 }
 
