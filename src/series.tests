@@ -424,6 +424,42 @@ test "while no regular price moves, each reads 100, and so does every estimate" 
   }
 }
 
+// What's found of the beans in a month without a regular price, and of one coffee and one tea. The
+// beans may be moved to the other group afterward.
+type Gap = Shelf where it is not :regular
+data GapStep { percent: Percent, beans: Gap, coffee: Shelf, tea: Shelf, is_moved: Bool }
+type GapSteps = List<GapStep> where 1 <= it.size <= 8
+
+// Returns the beans' series through a gap, and the first two prices of their replacement.
+fn series_across(steps: [GapStep], with_moves: Bool) -> Text {
+  var state = first_month(), cents = 100_000
+  state.groups.put("tea", Group { name: "Tea", unit: :g })
+  expect state.products.update("1", product => product.move_to("tea", nth_month(0)))
+  for at, step in steps {
+    month = nth_month(at + 1)
+    cents = cents * step.percent / 100
+    state.rounds.put(month, :open)
+    for (id, shelf) in [("0", step.coffee), ("1", step.tea), ("beans", step.beans)] {
+      visit(edit state, month, id, shelf, cents)
+    }
+
+    state.rounds.put(month, :closed)
+    if with_moves and step.is_moved {
+      expect state.products.update("beans", beans => {
+        beans.move_to(if beans.group == "tea" { "coffee" } else { "tea" }, month)
+      })
+    }
+  }
+
+  replace_beans(edit state)
+  for _ in 0..2 { add_month(edit state, :regular) }
+  json.encode(series_of(state, "beans"))
+}
+
+test "moving a product during a gap makes no difference to its series" (steps: GapSteps) {
+  expect series_across(steps, with_moves: true) == series_across(steps, with_moves: false)
+}
+
 // ## Months that an earlier release closed
 
 // Closes another month, in which the other coffees cost 400.
