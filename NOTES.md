@@ -1,10 +1,12 @@
 # Notes
 
 ## Open questions about the spec
-- **If a product is moved during a gap, whose means carry its estimate over the months before the move?**
-  The old group's do, so its estimates go on from those that were published. Its next price is compared
-  by the new group's for the whole gap. Doing that for an estimate too would make it jump at the move,
-  against rule 12.
+- **Should an estimate follow a group that's still catching up, just after a move?** Every price rises once,
+  from 400 to 480, in February. Chai is seen at 480, but Tea's only product is missing. Chai is then moved to
+  Tea, and is missing in March, when the tea is 480. Its estimate follows Tea, as the ticket says, so it's 144,
+  and stays there if Chai is replaced. Without the move it's 120, so this strains rule 12. Following the group
+  that had the product's last regular price would give 120, but a moved product would then never be estimated
+  from its new group until it had a regular price there.
 
 ## Rules that must always hold
 1. A price that a collector reported is kept to the cent, and nothing changes or removes it.

@@ -70,8 +70,8 @@ call $boss /index                   # the same figures, since that's all there i
   unconfirmed prices. Each point has a `basis`. If that's `missing`, `not_collected` or `replacement`,
   the point is `estimated`. Only the index is ever estimated, and never a price.
 - **An estimate** is the index at the series' latest regular price, or at its first point if it has
-  none, times the group's mean for each month since. `estimated_from` counts the products in this
-  month's mean.
+  none, times one group's mean for each month since. That's the group that the product was in during the
+  month after that point. `estimated_from` counts the products in that group's mean for this month.
 - **A replacement's first price** has the basis `replacement`, and so does its first regular price. But
   if that has the same cents as its previous price, it's an observed change, so a smaller package is
   still a rise.
@@ -80,9 +80,10 @@ call $boss /index                   # the same figures, since that's all there i
 An analyst can move a product to another group with the same unit, any number of times, during a round
 or between rounds. It keeps its id, shop, description, reports and absences, and baskets stay as they are.
 
-- **In every month that isn't closed,** it's screened with its new group, counts in that group's mean and
-  index, and is estimated from it. Closed months read as they did, so an estimate goes on by the mean of
-  whichever group the product was in each month.
+- **In every month that isn't closed,** it's screened with its new group, and counts in that group's mean and
+  index. Closed months read as they did.
+- **Its estimates** follow the new group if it had a regular price, or its first point, in the latest closed
+  month. Otherwise they stay with the group that they were following, until its next regular price.
 - **Its next price** isn't a first price, but is compared with its earlier ones. Months in between use the
   new group's medians and means if they're after that group's first point. The others use those of the
   group in which it had the earlier price.

@@ -126,8 +126,7 @@ fn parts_of(state: State, month: YearMonth, basket: Basket, kind: Kind) -> List<
 }
 
 fn move_of(state: State, month: YearMonth, group: Str, kind: Kind) -> Move {
-  // There's no row for a group that had no reports that month.
-  saved = state.group_changes.get((month, group)) else GroupChange {}
+  saved = state.group_change(month, group)
   (shown, products) = if kind.regular {
     (saved.mean, saved.products)
   } else {

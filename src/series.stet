@@ -35,7 +35,7 @@ fn show(_: Staff<Text>, request: Request, id: Str) -> Series {
   database.read(request, state => series_of(state, id))
 }
 
-// All that's stored about a product's month.
+// All that's stored about a product's month. An estimate in it follows `group`.
 data Month { month: YearMonth, entry: Entry?, group: GroupChange, method: Method }
 
 fn Month.sighting(self) -> Sighting? {
@@ -55,14 +55,14 @@ fn series_of(state: State, id: Str) -> Series {
 
   // The points are the closed months from the first price on, each with its own level.
   claim if succeeds and state.products.row(id) is some(product) {
-    months = from_first_price(closed_months(state, id, product))
+    months = follow_one_group(state, product, from_first_price(closed_months(state, id, product)))
     result.points.size == months.size and every at in 0..months.size {
       identical(result.points[at], point(product, months[at], link(months)[at]))
     }
   }
 
   product = error.found(state.products.get(id))
-  months = from_first_price(closed_months(state, id, product))
+  months = follow_one_group(state, product, from_first_price(closed_months(state, id, product)))
   chains = link(months)
   points = List.filled_by(months.size, at => point(product, months[at], chains[at]))
   Series { product: id, unit: state.unit_of(product), points }
@@ -90,8 +90,7 @@ fn closed_months(state: State, id: Str, product: Product) -> List<Month> {
   rounds.first_items(end else rounds.size).map(((month, _)) => Month {
     month,
     entry: state.entries.get((month, id)),
-    // There's no row for a group that had no reports that month.
-    group: state.group_changes.get((month, product.group_in(month))) else GroupChange {},
+    group: state.group_change(month, product.group_in(month)),
     method: state.linking_in(month),
   })
 }
@@ -103,6 +102,44 @@ fn from_first_price(months: [Month]) -> List<Month> {
 
   start = months.find_where(month => month.sighting() is not none) else months.size
   copy months[start..]
+}
+
+// Gives each month the figures of the group that its estimate follows. Two groups can see one rise
+// in different months, so an estimate that changed groups could count it twice.
+fn follow_one_group(state: State, product: Product, months: [Month]) -> List<Month> {
+  claim result.size == months.size
+  claim every at, found in result { found == Month { ..months[at], group: found.group } }
+  claim every at, found in result {
+    if state.has_old_move_rules(found.month) {
+      found.group == months[at].group
+    } else {
+      group = product.group_in(months[gap_start(months, at)].month)
+      found.group == (state.group_changes.row((found.month, group)) else GroupChange {})
+    }
+  }
+
+  var followed = List<Month>(), start = 0
+  for at, stored in months {
+    invariant start == gap_start(months, at)
+
+    if state.has_old_move_rules(stored.month) {
+      followed.push(stored)
+    } else {
+      group = state.group_change(stored.month, product.group_in(months[start].month))
+      followed.push(Month { ..stored, group })
+    }
+
+    if at == 0 or stored.sighting()?.is_regular == true { start = at + 1 }
+  }
+
+  followed
+}
+
+// The month after the point that an estimate at `at` goes on from, which is the latest regular
+// price, or else the first point.
+spec fn gap_start(months: [Month], at: Int) -> Int {
+  if not 1 < at <= months.size or months[at - 1].sighting()?.is_regular == true { return at }
+  gap_start(months, at - 1)
 }
 
 // Returns the series as it stood in each month.

@@ -430,16 +430,22 @@ type Gap = Shelf where it is not :regular
 data GapStep { percent: Percent, beans: Gap, coffee: Shelf, tea: Shelf, is_moved: Bool }
 type GapSteps = List<GapStep> where 1 <= it.size <= 8
 
+// Adds Tea, whose one product cost `cents` in the first month.
+fn add_tea(edit state: State, cents: Int) {
+  state.groups.put("tea", Group { name: "Tea", unit: :g })
+  state.products.put("leaves", Product { shop: "shop", group: "tea", descriptions: ["Tea"] })
+  visit(edit state, nth_month(0), "leaves", :regular, cents)
+}
+
 // Returns the beans' series through a gap, and the first two prices of their replacement.
 fn series_across(steps: [GapStep], with_moves: Bool) -> Text {
   var state = first_month(), cents = 100_000
-  state.groups.put("tea", Group { name: "Tea", unit: :g })
-  expect state.products.update("1", product => product.move_to("tea", nth_month(0)))
+  add_tea(edit state, cents)
   for at, step in steps {
     month = nth_month(at + 1)
     cents = cents * step.percent / 100
     state.rounds.put(month, :open)
-    for (id, shelf) in [("0", step.coffee), ("1", step.tea), ("beans", step.beans)] {
+    for (id, shelf) in [("0", step.coffee), ("leaves", step.tea), ("beans", step.beans)] {
       visit(edit state, month, id, shelf, cents)
     }
 
@@ -521,4 +527,31 @@ test "a disputed sale that an earlier release confirmed stays confirmed" {
   expect state.entries.get((nth_month(1), "beans"))?.is_outlier == true
   expect series_of(state, "beans").points[1].unconfirmed == false
   expect written(series_of(state, "beans")) == "100 40 40e 40e 40e 40e 40"
+}
+
+test "estimates from before the upgrade keep the groups that they followed" {
+  (upgrade, series) = each(
+    (none, "100 120e 144e 144e 144e 144"),
+    (some(nth_month(6)), "100 120e 144e 144e 144e 144"),
+    (some(nth_month(3)), "100 120e 144e 144e 144e 144"),
+    (some(nth_month(2)), "100 120e 120e 120e 120e 120"),
+  )
+  var state = State { ..first_month(400), move_rules_from: upgrade }
+  add_tea(edit state, 400)
+
+  // The tea is missing in February, and the beans are moved to Tea after that.
+  for number in 1..6 {
+    month = nth_month(number)
+    if number == 4 { replace_beans(edit state) }
+    state.rounds.put(month, :open)
+    visit(edit state, month, "0", :regular, 480)
+    visit(edit state, month, "leaves", if number == 1 { :missing } else { :regular }, 480)
+    visit(edit state, month, "beans", if number < 4 { :missing } else { :regular }, 480)
+    state.rounds.put(month, :closed)
+    if number == 1 {
+      expect state.products.update("beans", beans => beans.move_to("tea", month))
+    }
+  }
+
+  expect written(series_of(state, "beans")) == series
 }

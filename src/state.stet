@@ -127,6 +127,11 @@ pub fn State.is_reported_in_open_round(self, product: Str) -> Bool {
   @rounds.all().to_list().any(((month, round)) => round is :open and @entries.has((month, product)))
 }
 
+// There's no row for a group that had no reports that month.
+pub fn State.group_change(self, month: YearMonth, group: Str) -> GroupChange {
+  @group_changes.get((month, group)) else GroupChange {}
+}
+
 pub fn State.linking_in(self, month: YearMonth) -> Method {
   claim (result is :regular_prices) == (@regular_linking_from is some(first) and first <= month)
 
@@ -135,7 +140,7 @@ pub fn State.linking_in(self, month: YearMonth) -> Method {
 }
 
 // Whether a closed month was closed by an earlier release, in which a group's index started at its
-// first price.
+// first price, and an estimate changed groups along with its product.
 pub fn State.has_old_move_rules(self, month: YearMonth) -> Bool {
   claim result == not (@move_rules_from is some(first) and first <= month)
 

@@ -214,9 +214,10 @@ def publish(groups, products, month, number):
             product.index = product.last[2] * product.change()
         else:
             then, index = product.anchor
-            product.index = index * math.prod(closed_means[product.groups[away], away] for away in range(then + 1, number + 1))
+            followed = product.groups[then + 1]
+            product.index = index * math.prod(closed_means[followed, away] for away in range(then + 1, number + 1))
             basis = "replacement" if is_priced else "missing" if product.report else "not_collected"
-            point.update(basis=basis, estimated=True, estimated_from=len(peers[product.group]))
+            point.update(basis=basis, estimated=True, estimated_from=len(peers[followed]))
         if product.report:
             point.update(description=product.description)
         if is_priced:
