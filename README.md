@@ -63,7 +63,7 @@ call $boss /index                   # the same figures, since that's all there i
   `on_sale` means that it isn't. A price is **regular** if it's neither unconfirmed nor on sale.
 - **A group's mean** for a month is geometric. It uses each product that has a regular price then, and
   an earlier one of the same version. It counts the change in unit price since the latest of those,
-  divided by the group's means for the months in between. With no such product, it's no change.
+  divided by the group's means for the months in between (see Moving a product). With no such product, it's no change.
 - **Three absences in a row** put `needs_replacement` on the shop's list. The list's holder names a
   replacement, and the product's next report is about that.
 - **A series** starts at 100 and follows the unit price through the closed months, including sale and
@@ -121,30 +121,44 @@ and `?regular=true` gives the **regular index**, which doesn't.
   and worked out from unrounded ones.
 
 ### Limits
-- A smaller slip in a product's first price, within the factor of three, is rechecked only on request.
+- A slip in a first price stays in the series unless a recheck puts it right, and in the indexes too if it
+  passed as regular. One that's within the factor of three, or in a group with under three prices, is
+  rechecked only on request. So 4000 and then 400 reads 100, 10.
+- An emptied group counts as no change, in a basket and in the estimates that follow it.
+- After a month with no mean, a group's next mean has the change for both. If a product already showed that
+  change, and is then moved into the group and goes missing, its estimate counts it again (see NOTES.md).
 - A change in regular price during a product's final sale, or during a replacement's opening sale, is
   only estimated.
 - A replacement's first regular price is an observed change if it has the cents of the price before,
   even where that wasn't its first. So 300 on sale, then 600 whose recheck finds nothing, then 600 again,
   leaves its series at 200 for good.
 - Only a replacement joins again at its first regular price. So an original that opens at half off reads
-  200 from then on. A tenfold slip in its first price reads 10, if the recheck is skipped or its group
-  has under three prices.
+  200 from then on.
 - One basket covers the past, and it's final. The first basket from a closed month gives the overall
   index its points at once, and then no closed month takes another, even to put a wrong weight right.
 
-### Upgrading from a release without moves
-Everything reads as before. Once a product has been moved, that release may refuse to start on the data,
-so take a backup first.
+### Upgrading from any earlier release
+Take a backup first, since no earlier release will start on data that this one has written.
+
+Months that it closed read as before. A group with a price in one of them keeps its start, and no index
+counts a mean from that group's first month. Their estimates follow whichever group the product was in each
+month, and a disagreement about a sale leaves none of their prices unconfirmed.
+
+- **A round that's open at the upgrade** closes by today's rules for a group's start and for estimates.
+  A report that's already in keeps the earlier price, means and medians that it was compared with, and a
+  recheck that's already done isn't held to agree on a sale. The factor of three applies to a group from
+  its next report, or from when one of its rechecks is asked for, claimed, released or done.
+- **A gap that's open at the upgrade** keeps the means that its estimate has counted so far. Later months
+  follow the one group that today's rule gives. So a rise can still count twice in that gap, if the product
+  was moved during it and a month was then closed before the upgrade.
 
 ### Upgrading from a release without indexes
-Months that it closed have their points at once, and the first basket may cover them. That release won't
-start on data that has a basket, so take a backup first.
+Months that it closed have their points at once, and the first basket may cover them.
 
 ### Upgrading from the release that linked through sales
 Months that it closed read exactly as before. In those, an estimate goes on from the month before, and
 only a replacement's very first price is estimated. Later months go on from them, and use their saved
-means as they are. That release won't start on data that this one has written, so take a backup first.
+means as they are.
 
 A round that's open at the upgrade is linked by the new rules. Each group keeps the outliers and the
 mean that it had until its next report, or until one of its rechecks is asked for, claimed, released or
@@ -212,7 +226,8 @@ Two gaps apply throughout:
 - A month's reports are about the version of the product that was on the list when the first was made.
 - A round opens only after the latest has closed. A closed round is never reopened, and its reports and
   its groups' means and medians never change.
-- The first month that's linked by today's rules (see Upgrading) is recorded once, while it's open.
+- The first month that's linked through regular prices (see Upgrading) is recorded once, while it's open.
+  So is the first that has today's rules for a group's start and for a moved product's estimates.
 - A product keeps its shop and its earlier descriptions, and a group keeps its unit. A product is retired
   only once, and never from a month that's closed.
 - A product keeps the group that it had in each closed month. It's moved only within its unit, and not
@@ -231,6 +246,8 @@ Two gaps apply throughout:
 - The step that saves it accepts every report that's due, from whoever holds the work.
 - A first report adds one to the count of absences, or clears it if it has a price. What a recheck does
   to the count is only tested.
+- A second report is saved so that, if it's an outlier, its price is confirmed exactly when both collectors
+  gave the same cents, size and sale.
 
 **Proved of the step that saves a move:**
 - It's accepted exactly when "Moving a product" allows it. Which refusal comes first is only tested.
@@ -238,7 +255,8 @@ Two gaps apply throughout:
   groups. That the new group applies from the first month that isn't closed is only tested.
 
 That a move is never a price change is proved only of the step from one observed price to the next in
-a series, below. Estimates and indexes rest on the groups' means, so for those it's only tested.
+a series, below. Estimates and indexes rest on the groups' means, so for those it's only tested. So is
+the rule that the overall index follows prices that all move alike, if no index has an estimate.
 
 **Proved of a series,** for any stored rows, up to the point where it's written as JSON:
 - It has a point for each round from the first price on, until one is open or the product is retired.
@@ -250,13 +268,14 @@ a series, below. Estimates and indexes rest on the groups' means, so for those i
 - Any other price moves the index by exactly the change in unit price since the last, across any gap. So
   a smaller package at the same price raises it, though a tiny rise may not show in four places.
 - An estimate is exactly the index at the latest regular price, or else at the first point, times the
-  stored mean of its group in each month since, whatever a replacement costs.
-- Months that were closed by the release that linked through sales follow its rules instead, as given
-  under Upgrading. That closing a round records where those end is only tested.
+  stored mean for each month since, whatever a replacement costs. Those means are all of one group, which
+  is the one that the product was in during the month after that point.
+- Months that were closed by an earlier release follow its rules instead, as given under Upgrading. That
+  closing a round records where those end is only tested.
 - While a product's regular unit price is steady and its groups' means show no change, each regular price
   and each estimate reads exactly 100, whatever its sales, unconfirmed prices, gaps, switches and moves.
-  The series has to begin with a regular price, and have no months from that earlier release. It may not
-  read 100 once a replacement's first regular price has the same cents as its price before (see Limits).
+  The series has to begin with a regular price, and have no months that were linked through sales. It may
+  not read 100 once a replacement's first regular price has the same cents as its price before (see Limits).
 - An index is rounded to the nearest ten-thousandth. Writing its digits is only tested.
 
 **Proved of the indexes,** before their figures are rounded and written:
@@ -285,12 +304,14 @@ tested by playing two scenes with different prices, and comparing every reply th
 gets.
 
 **Also proved:** a change is an outlier by just the factors above, given the group's median and the
-product's last price. So is a first price, given its median. Finding the last price, carrying medians
-across a gap and telling that a price is a first one are only tested.
+product's earlier price. So a tenfold slip in its cents or size is one, whatever the median. A first price
+is an outlier by just its own rule, given its median. Finding the earlier price, skipping unconfirmed ones,
+carrying medians across a gap and telling that a price is a first one are only tested.
 
-**Only tested,** besides the above: reading and writing JSON, when a recheck is due, which prices are
+**Only tested,** besides the above: reading and writing JSON, when a recheck is due, which other prices are
 `unconfirmed` and so aren't regular, who may read what, that the other routes accept valid requests,
-races and crashes. The tests of the upgrade build its rows by hand, and don't run the earlier release.
+races and crashes. The tests of the upgrades build their rows by hand, and don't run an earlier release.
 test/model.py compares three made-up years with a plain model. test/largest.py runs the largest shop and
-group and then moves all of it, test/largest_basket.py runs the largest basket, and test/overall.py reads
-the overall index of 5,000 products over 24 months in under a second.
+group and then moves all of it, and slow/largest.sh does that with every price rechecked.
+test/largest_basket.py runs the largest basket, and test/overall.py reads the overall index of 5,000
+products over 24 months in under a second.
