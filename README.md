@@ -63,7 +63,8 @@ call $boss /index                   # the same figures, since that's all there i
   `on_sale` means that it isn't. A price is **regular** if it's neither unconfirmed nor on sale.
 - **A group's mean** for a month is geometric. It uses each product that has a regular price then, and
   an earlier one of the same version. It counts the change in unit price since the latest of those,
-  divided by the group's means for the months in between (see Moving a product). With no such product, it's no change.
+  divided by the group's means for the months in between (see Moving a product). With no such product,
+  it's no change.
 - **Three absences in a row** put `needs_replacement` on the shop's list. The list's holder names a
   replacement, and the product's next report is about that.
 - **A series** starts at 100 and follows the unit price through the closed months, including sale and
@@ -84,7 +85,7 @@ or between rounds. It keeps its id, shop, description, reports and absences, and
   index. Closed months read as they did.
 - **Its estimates** follow the new group if it had a regular price, or its first point, in the latest closed
   month. Otherwise they stay with the group that they were following, until its next regular price.
-- **Its next price** isn't a first price, but is compared with its earlier ones. Months in between use the
+- **Its next price** is compared with its earlier ones as usual. Months in between use the
   new group's medians and means if they're after that group's first point. The others use those of the
   group in which it had the earlier price.
 - **A group that had no price before** can have a mean in its first month, and then starts a month earlier
@@ -304,9 +305,9 @@ tested by playing two scenes with different prices, and comparing every reply th
 gets.
 
 **Also proved:** a change is an outlier by just the factors above, given the group's median and the
-product's earlier price. So a tenfold slip in its cents or size is one, whatever the median. A first price
-is an outlier by just its own rule, given its median. Finding the earlier price, skipping unconfirmed ones,
-carrying medians across a gap and telling that a price is a first one are only tested.
+product's earlier price. So a tenfold change in just its cents or its size is one, whatever the median.
+A first price is an outlier by just its own rule, given its median. Finding the earlier price, skipping
+unconfirmed ones, carrying medians across a gap and telling that a price is a first one are only tested.
 
 **Only tested,** besides the above: reading and writing JSON, when a recheck is due, which other prices are
 `unconfirmed` and so aren't regular, who may read what, that the other routes accept valid requests,

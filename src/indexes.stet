@@ -9,7 +9,7 @@ import ./prices
 import ./ratios { Ratio }
 import ./review
 import ./starts
-import ./state { Basket, database, GroupChange, State }
+import ./state { Basket, database, State }
 
 pub fn add_routes(edit router: http.Router<Text>) {
   router.read("GET /groups/:id/index", show_group)

@@ -5,7 +5,7 @@ import ./fieldwork { nth_month, Shelf, visit }
 import ./helpers { Market, Team, missing, priced, with_server }
 import ./prices { Change }
 import ./products { Product }
-import ./state { Basket, Group, Weight }
+import ./state { Basket, Group, GroupChange, Weight }
 
 // Each point's index, with an "e" if it's an estimate.
 fn figures(team: Team, path: Str) -> Text { figures_in(team.boss.get(path).body) }
