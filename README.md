@@ -126,8 +126,13 @@ and `?regular=true` gives the **regular index**, which doesn't.
   passed as regular. One that's within the factor of three, or in a group with under three prices, is
   rechecked only on request. So 4000 and then 400 reads 100, 10.
 - An emptied group counts as no change, in a basket and in the estimates that follow it.
-- After a month with no mean, a group's next mean has the change for both. If a product already showed that
-  change, and is then moved into the group and goes missing, its estimate counts it again (see NOTES.md).
+- After a month with no mean, a group is catching up: its next mean has the change for both months, since
+  nobody knows in which of them an unseen price rose. A product that's moved or newly added to that group
+  may have shown the change already. If it goes missing, its estimate counts the change again, and if it's
+  priced, it holds the mean back. So both its series and the group's index can be off. Say that every price
+  goes from 400 to 480 in February, when Tea's only product is missing, and that Chai is then moved to Tea.
+  If Chai is missing in March, its series reads 100, 120, 144 (an estimate), 120. Tea's index ends at
+  109.5445 either way, and not at 120.
 - A change in regular price during a product's final sale, or during a replacement's opening sale, is
   only estimated.
 - A replacement's first regular price is an observed change if it has the cents of the price before,
