@@ -2,6 +2,7 @@
 // clock, which starts on 2027-03-01.
 import json
 import server/scenarios { Reply, TestClient, anonymous, as_user }
+import ./figures { figures }
 import ./main
 
 pub fn with_server(scene: fn()) {
@@ -133,6 +134,17 @@ pub fn offered(to: TestClient, month: Str = "2026-02") -> List<Text> {
   var products = List<Text>()
   for at in 0..page.int_at("items.size") { products.push(page.text_at("items.{at}.product")) }
   products
+}
+
+// Reads a series or an index, and writes it in short.
+pub fn Team.figures(self, path: Str) -> Text { figures(@boss.get(path).body) }
+
+// Reads one whole number from each point of a series or an index.
+pub fn Team.column(self, path: Str, field: Str) -> List<Int> {
+  reply = @boss.get(path)
+  var found = List<Int>()
+  for at in 0..reply.int_at("points.size") { found.push(reply.int_at("points.{at}.{field}")) }
+  found
 }
 
 // The beans, beside three other coffees that cost 400 unless a scene says otherwise. Its rounds

@@ -2,31 +2,11 @@ import tasks
 import server/scenarios { Reply }
 import ./entries { Baseline }
 import ./fieldwork { nth_month, Shelf, visit }
+import ./figures { figures }
 import ./helpers { Market, Team, missing, priced, with_server }
 import ./prices { Change }
 import ./products { Product }
 import ./state { Basket, Group, GroupChange, Weight }
-
-// Each point's index, with an "e" if it's an estimate.
-fn figures(team: Team, path: Str) -> Text { figures_in(team.boss.get(path).body) }
-
-fn figures_in(body: Str) -> Text {
-  reply = json.parse(body)
-  var written = List<Text>()
-  for point in reply.at("points").items() {
-    written.push("{point.at("index").float()}{if point.at("estimated").bool() { "e" } else { "" }}")
-  }
-
-  written.join(" ")
-}
-
-// One whole number from each point.
-fn column(team: Team, path: Str, field: Str) -> List<Int> {
-  reply = team.boss.get(path)
-  var found = List<Int>()
-  for at in 0..reply.int_at("points.size") { found.push(reply.int_at("points.{at}.{field}")) }
-  found
-}
 
 fn index_path(team: Team) -> Text { "/groups/{team.group}/index" }
 
@@ -58,10 +38,10 @@ test "a group's index counts a sale, and its regular index doesn't" with scenari
     run_confirmed(team, "2026-03", others + [beans], List.filled(4, priced(440)))
 
     path = index_path(team)
-    expect figures(team, path) == "100 84.0896 110"
-    expect column(team, path, "products") == [0, 4, 4]
-    expect figures(team, "{path}?regular=true") == "100 100 110"
-    expect column(team, "{path}?regular=true", "products") == [0, 3, 4]
+    expect team.figures(path) == "100 84.0896 110"
+    expect team.column(path, "products") == [0, 4, 4]
+    expect team.figures("{path}?regular=true") == "100 100 110"
+    expect team.column("{path}?regular=true", "products") == [0, 3, 4]
     expect team.boss.get(path).json_at("points.0")
       == `{"month":"2026-01","index":100.0000,"products":0,"estimated":false}`
   })
@@ -72,7 +52,7 @@ test "a retired product's last sale doesn't stay in its group's index" with scen
     Market { team, beans, others, rounds: _ } = set_up_sale()
     expect team.boss.post("/products/{beans}/retire", "").status() == 200
     team.run_round("2026-03", others, List.filled(3, priced(400)))
-    expect figures(team, index_path(team)) == "100 84.0896 100"
+    expect team.figures(index_path(team)) == "100 84.0896 100"
   })
 }
 
@@ -85,10 +65,10 @@ test "a group's index counts a smaller package, and a rise across an empty month
     team.begin("2026-03")
     team.force_close("2026-03")
     team.collect("2026-04", products, [priced(440, size: 450), priced(440)])
-    expect figures(team, index_path(team)) == "100 105.4093 105.4093e"
+    expect team.figures(index_path(team)) == "100 105.4093 105.4093e"
 
     expect team.close("2026-04").status() == 200
-    expect figures(team, index_path(team)) == "100 105.4093 105.4093e 115.9502"
+    expect team.figures(index_path(team)) == "100 105.4093 105.4093e 115.9502"
   })
 }
 
@@ -117,8 +97,8 @@ test "a slip, a switch and an opening sale don't move a group's index" with scen
     }
 
     for path in [index_path(team), "{index_path(team)}?regular=true"] {
-      expect figures(team, path) == "100 100 100 100 100 100"
-      expect column(team, path, "products") == [0, 1, 2, 3, 3, 3]
+      expect team.figures(path) == "100 100 100 100 100 100"
+      expect team.column(path, "products") == [0, 1, 2, 3, 3, 3]
     }
   })
 }
@@ -128,8 +108,8 @@ test "a sale price stays out of a group's index if it's unconfirmed" with scenar
     var market = Market()
     market.run(priced(400))
     market.run_rechecked(priced(40, on_sale: true), missing)
-    expect figures(market.team, index_path(market.team)) == "100 100"
-    expect column(market.team, index_path(market.team), "products") == [0, 3]
+    expect market.team.figures(index_path(market.team)) == "100 100"
+    expect market.team.column(index_path(market.team), "products") == [0, 3]
   })
 }
 
@@ -144,7 +124,7 @@ test "a group's index starts at its first price, and is for analysts" with scena
     team.run_round("2026-02", [beans], [priced(200, on_sale: true)])
     run_confirmed(team, "2026-03", [beans], [priced(400)])
     expect team.boss.get(path).text_at("points.0.month") == "2026-02"
-    expect figures(team, path) == "100 100e"
+    expect team.figures(path) == "100 100e"
 
     expect team.ann.get(path).status() == 403
     expect team.boss.get("/groups/nothing/index").status() == 404
@@ -170,8 +150,8 @@ test "a slip that's repeated is rechecked again" with scenarios {
     (second, series, index) =
       each((400, "100 1000 100", "100 100 100"), (4_000, "100 1000 1000", "100 100 177.8279"))
     market.run_rechecked(priced(4_000), priced(second))
-    expect figures(market.team, series_path(market)) == series
-    expect figures(market.team, index_path(market.team)) == index
+    expect market.team.figures(series_path(market)) == series
+    expect market.team.figures(index_path(market.team)) == index
   })
 }
 
@@ -181,7 +161,7 @@ test "a repeated slip stays unconfirmed if its round is closed by force" with sc
     market.collect(priced(4_000))
     market.team.force_close("2026-03")
     expect market.team.boss.get(series_path(market)).json_at("points.2.unconfirmed") == "true"
-    expect figures(market.team, index_path(market.team)) == "100 100 100"
+    expect market.team.figures(index_path(market.team)) == "100 100 100"
   })
 }
 
@@ -189,7 +169,7 @@ test "the right price after a slip needs no recheck" with scenarios {
   with_server(() => {
     var market = set_up_slip()
     market.run(priced(400))
-    expect figures(market.team, series_path(market)) == "100 1000 100"
+    expect market.team.figures(series_path(market)) == "100 1000 100"
   })
 }
 
@@ -202,9 +182,9 @@ test "a repeated slip in a first price stays out of the index" with scenarios {
     expect helpers.offered(team.bob) == [market.beans]
     team.force_close("2026-02")
     market.run(priced(400))
-    expect figures(team, index_path(team)) == "100 100 100"
-    expect column(team, index_path(team), "products") == [0, 3, 3]
-    expect figures(team, series_path(market)) == "100 100 10"
+    expect team.figures(index_path(team)) == "100 100 100"
+    expect team.column(index_path(team), "products") == [0, 3, 3]
+    expect team.figures(series_path(market)) == "100 100 10"
   })
 }
 
@@ -218,10 +198,10 @@ test "a sale that the second collector doesn't mention isn't a regular price" wi
     market.run_rechecked(priced(600), priced(600))
     market.run(priced(600))
 
-    expect figures(team, series_path(market)) == "100 40 100e 100e 100e 100e 100"
+    expect team.figures(series_path(market)) == "100 40 100e 100e 100e 100e 100"
     expect team.boss.get(series_path(market)).json_at("points.1.unconfirmed") == "true"
     for query in ["", "?regular=true"] {
-      expect figures(team, "{index_path(team)}{query}") == "100 100 100 100 100 100 100"
+      expect team.figures("{index_path(team)}{query}") == "100 100 100 100 100 100 100"
     }
   })
 }
@@ -233,7 +213,7 @@ test "a sale that only the second collector mentions counts, if it explains the 
     market.run(priced(400))
     market.run_rechecked(`{"price_cents":200,"size":500}`, priced(200, on_sale: true))
     expect market.team.boss.get(series_path(market)).json_at("points.1.unconfirmed") == "false"
-    expect figures(market.team, index_path(market.team)) == "100 84.0896"
+    expect market.team.figures(index_path(market.team)) == "100 84.0896"
   })
 }
 
@@ -255,7 +235,7 @@ test "two slips don't outvote the right price" with scenarios {
     expect helpers.offered(team.bob) == [products[1]]
     team.recheck("2026-02", products[1], priced(400))
     expect team.close("2026-02").status() == 200
-    expect figures(team, index_path(team)) == "100 100"
+    expect team.figures(index_path(team)) == "100 100"
   })
 }
 
@@ -264,7 +244,7 @@ test "nor do they reach the index if nobody rechecks them" with scenarios {
     team = Team()
     _ = set_up_three(team, [4, 4, 400])
     team.force_close("2026-02")
-    expect figures(team, index_path(team)) == "100 100e"
+    expect team.figures(index_path(team)) == "100 100e"
   })
 }
 
@@ -315,7 +295,7 @@ test "the overall index is a weighted mean, and a new basket is linked to it" wi
     if basket == "2026-03" { expect drinks.weigh(basket, 200, 800).status() == 201 }
     drinks.run_coffee([484])
 
-    expect figures(drinks.team, each("/index", "/index?regular=true")) == "100 106 {march}"
+    expect drinks.team.figures(each("/index", "/index?regular=true")) == "100 106 {march}"
     reply = drinks.team.boss.get("/index")
     expect reply.text_at("points.2.basket") == basket
     expect reply.json_at("points.1")
@@ -333,9 +313,9 @@ test "a sale in a link month doesn't stay in the overall index" with scenarios {
       drinks.run([coffee, priced(400)])
     }
 
-    expect figures(drinks.team, "/index") == "100 70 100"
-    expect figures(drinks.team, "/index?regular=true") == "100 100e 100"
-    expect column(drinks.team, "/index?regular=true", "estimated_weight") == [0, 600, 0]
+    expect drinks.team.figures("/index") == "100 70 100"
+    expect drinks.team.figures("/index?regular=true") == "100 100e 100"
+    expect drinks.team.column("/index?regular=true", "estimated_weight") == [0, 600, 0]
   })
 }
 
@@ -346,8 +326,8 @@ test "a sale in the first month shows in its point, which is never an estimate" 
     drinks.run_coffee([400])
     drinks.run([priced(200, on_sale: true), priced(440)])
     drinks.run([priced(400), priced(440)])
-    expect figures(drinks.team, "/index") == "70 100"
-    expect figures(drinks.team, "/index?regular=true") == "100 100"
+    expect drinks.team.figures("/index") == "70 100"
+    expect drinks.team.figures("/index?regular=true") == "100 100"
   })
 }
 
@@ -356,12 +336,12 @@ test "a group counts as 100 before its start, and its weight as estimated" with 
     var drinks = Drinks()
     expect drinks.weigh("2026-01", 600, 400).status() == 201
     for cents in [400, 440] { drinks.run([priced(cents)]) }
-    expect figures(drinks.team, index_path(drinks.tea())) == ""
+    expect drinks.team.figures(index_path(drinks.tea())) == ""
     for cents in [400, 480] { drinks.run([priced(440), priced(cents)]) }
 
-    expect figures(drinks.team, "/index") == "100 106e 106e 114"
-    expect column(drinks.team, "/index", "estimated_weight") == [0, 400, 400, 0]
-    expect figures(drinks.team, index_path(drinks.tea())) == "100 120"
+    expect drinks.team.figures("/index") == "100 106e 106e 114"
+    expect drinks.team.column("/index", "estimated_weight") == [0, 400, 400, 0]
+    expect drinks.team.figures(index_path(drinks.tea())) == "100 120"
   })
 }
 
@@ -369,8 +349,8 @@ test "a first basket may cover the past, which is then fixed" with scenarios {
   with_server(() => {
     var drinks = Drinks()
     drinks.run_coffee([400, 440, 484])
-    expect figures(drinks.team, index_path(drinks.team)) == "100 110 121"
-    expect figures(drinks.team, "/index") == ""
+    expect drinks.team.figures(index_path(drinks.team)) == "100 110 121"
+    expect drinks.team.figures("/index") == ""
 
     expect drinks.weigh("2026-02", 600, 400).status() == 201
     for month in ["2026-01", "2026-02", "2026-03"] {
@@ -381,7 +361,7 @@ test "a first basket may cover the past, which is then fixed" with scenarios {
     listed = drinks.team.boss.get("/baskets")
     expect listed.int_at("items.size") == 2
     expect listed.int_at("items.0.weights.{drinks.team.group}") == 300
-    expect figures(drinks.team, "/index") == "100 106"
+    expect drinks.team.figures("/index") == "100 106"
   })
 }
 
@@ -391,7 +371,7 @@ test "of the baskets from before the first round, only the last applies" with sc
     expect drinks.weigh("2025-07", 600, 400).status() == 201
     expect drinks.weigh("2025-01", 200, 800).status() == 201
     drinks.run_coffee([400, 440])
-    expect figures(drinks.team, "/index") == "100 106"
+    expect drinks.team.figures("/index") == "100 106"
     expect drinks.team.boss.get("/index").text_at("points.0.basket") == "2025-07"
   })
 }
@@ -433,7 +413,7 @@ test "a basket that races its round's close is in the index exactly if it was ac
     expect replies[1].status() == 200
     was_accepted = replies[0].status() == 201
     expect was_accepted or helpers.is_refused(replies[0], 409, "month_closed")
-    expect figures(drinks.team, "/index") == if was_accepted { "100 102" } else { "100 106" }
+    expect drinks.team.figures("/index") == if was_accepted { "100 102" } else { "100 106" }
   })
 }
 
@@ -488,12 +468,12 @@ test "a moved product counts in its new group alone, and its series goes on" wit
     cafe.run(priced(440), tea: 440)
 
     team = cafe.team
-    expect figures(team, index_path(team)) == "100 100"
-    expect column(team, index_path(team), "products") == [0, 1]
-    expect figures(team, index_path(cafe.tea)) == "100 110"
-    expect column(team, index_path(cafe.tea), "products") == [0, 3]
-    expect figures(team, "/index") == "100 104"
-    expect figures(team, cafe.series_path()) == "100 110"
+    expect team.figures(index_path(team)) == "100 100"
+    expect team.column(index_path(team), "products") == [0, 1]
+    expect team.figures(index_path(cafe.tea)) == "100 110"
+    expect team.column(index_path(cafe.tea), "products") == [0, 3]
+    expect team.figures("/index") == "100 104"
+    expect team.figures(cafe.series_path()) == "100 110"
   })
 }
 
@@ -502,7 +482,7 @@ test "a moved product is estimated from its new group" with scenarios {
     var cafe = Cafe(coffees: 1, teas: 2)
     cafe.move_chai()
     cafe.run(missing, tea: 440)
-    expect figures(cafe.team, cafe.series_path()) == "100 110e"
+    expect cafe.team.figures(cafe.series_path()) == "100 110e"
     expect cafe.team.boss.get(cafe.series_path()).int_at("points.1.estimated_from") == 2
   })
 }
@@ -521,8 +501,8 @@ test "a product that's moved during a round is screened with its new group" with
     if is_moved {
       expect helpers.offered(team.bob).is_empty()
       expect team.close("2026-02").status() == 200
-      expect figures(team, index_path(team)) == "100 100"
-      expect figures(team, index_path(cafe.tea)) == "100 140"
+      expect team.figures(index_path(team)) == "100 100"
+      expect team.figures(index_path(cafe.tea)) == "100 140"
     } else {
       expect helpers.offered(team.bob) == [cafe.chai]
     }
@@ -537,12 +517,12 @@ test "a group that starts with a moved product starts a month earlier, in the ov
     for cents in [440, 484] { cafe.run(priced(cents)) }
 
     team = cafe.team
-    expect figures(team, cafe.series_path()) == "100 110 121"
+    expect team.figures(cafe.series_path()) == "100 110 121"
     for query in ["", "?regular=true"] {
       expect team.boss.get("{index_path(cafe.tea)}{query}").text_at("points.0.month") == "2026-01"
-      expect figures(team, "{index_path(cafe.tea)}{query}") == "100 110 121"
-      expect figures(team, "/index{query}") == "100 104 108.4"
-      expect column(team, "/index{query}", "estimated_weight") == [0, 0, 0]
+      expect team.figures("{index_path(cafe.tea)}{query}") == "100 110 121"
+      expect team.figures("/index{query}") == "100 104 108.4"
+      expect team.column("/index{query}", "estimated_weight") == [0, 0, 0]
     }
   })
 }
@@ -554,8 +534,8 @@ test "a group also starts a month earlier if its moved product is on sale, or af
     cafe.move_chai()
     for chai in [missing, priced(200, on_sale: true), priced(400)] { cafe.run(chai) }
     expect cafe.team.boss.get(index_path(cafe.tea)).text_at("points.0.month") == "2026-02"
-    expect figures(cafe.team, index_path(cafe.tea)) == "100 50 100"
-    expect figures(cafe.team, "/index") == "100 100e 80 100"
+    expect cafe.team.figures(index_path(cafe.tea)) == "100 50 100"
+    expect cafe.team.figures("/index") == "100 100e 80 100"
   })
 }
 
@@ -566,7 +546,7 @@ test "a group starts no earlier if its moved product's price is unconfirmed" wit
     cafe.team.collect("2026-02", cafe.products(), [priced(440), priced(4_000)])
     cafe.team.force_close("2026-02")
     expect cafe.team.boss.get(index_path(cafe.tea)).text_at("points.0.month") == "2026-02"
-    expect figures(cafe.team, index_path(cafe.tea)) == "100"
+    expect cafe.team.figures(index_path(cafe.tea)) == "100"
   })
 }
 
@@ -578,9 +558,9 @@ test "a new group's first mean carries an estimate, and a rise in it counts just
     for product in products { expect team.move(product, cafe.tea.group).status() == 200 }
     team.run_round("2026-02", products, [priced(440), missing])
     team.run_round("2026-03", products, [priced(440), priced(440)])
-    expect figures(team, cafe.series_path()) == "100 110e 110"
-    expect figures(team, index_path(cafe.tea)) == "100 110 110"
-    expect figures(team, index_path(team)) == "100 100e 100e"
+    expect team.figures(cafe.series_path()) == "100 110e 110"
+    expect team.figures(index_path(cafe.tea)) == "100 110 110"
+    expect team.figures(index_path(team)) == "100 100e 100e"
   })
 }
 
@@ -598,15 +578,15 @@ test "a rise in the month of a split counts, and so does its fall" with scenario
     (team, path) = (cafe.team, index_path(cafe.tea))
     reports = [priced(400), priced(480), priced(480)]
     team.collect("2026-02", cafe.products(), reports)
-    expect figures(team, path) == ""
+    expect team.figures(path) == ""
 
     confirm_and_close(team, "2026-02", cafe.products(), reports)
-    expect figures(team, path) == "100 120"
+    expect team.figures(path) == "100 120"
     run_confirmed(team, "2026-03", cafe.products(), List.filled(3, priced(400)))
     expect team.boss.get(path).text_at("points.0.month") == "2026-01"
-    expect figures(team, path) == "100 120 100"
-    expect column(team, path, "products") == [0, 2, 2]
-    expect figures(team, "/index") == "100 108 100"
+    expect team.figures(path) == "100 120 100"
+    expect team.column(path, "products") == [0, 2, 2]
+    expect team.figures("/index") == "100 108 100"
   })
 }
 
@@ -615,8 +595,8 @@ test "a product that's missing in the month of a split is compared by that month
   with_server(() => {
     var cafe = set_up_split()
     for chai in [missing, priced(400)] { cafe.run_each([priced(400), priced(480), chai]) }
-    expect figures(cafe.team, index_path(cafe.tea)) == "100 120 109.5445"
-    expect figures(cafe.team, "/index") == "100 108 103.8178"
+    expect cafe.team.figures(index_path(cafe.tea)) == "100 120 109.5445"
+    expect cafe.team.figures("/index") == "100 108 103.8178"
   })
 }
 
@@ -627,10 +607,10 @@ test "a sale in the month of a split starts both indexes, and is in just one" wi
       cafe.run_each([priced(400), moved, moved])
     }
 
-    expect figures(cafe.team, index_path(cafe.tea)) == "100 50 100"
-    expect figures(cafe.team, "/index") == "100 80 100"
+    expect cafe.team.figures(index_path(cafe.tea)) == "100 50 100"
+    expect cafe.team.figures("/index") == "100 80 100"
     for path in [index_path(cafe.tea), "/index"] {
-      expect figures(cafe.team, "{path}?regular=true") == "100 100e 100"
+      expect cafe.team.figures("{path}?regular=true") == "100 100e 100"
     }
   })
 }
@@ -649,9 +629,9 @@ test "a rise before a split isn't counted again when a missing product returns" 
     team.run_round("2026-04", products, List.filled(3, priced(480)))
 
     expect team.boss.get(index_path(tea)).text_at("points.0.month") == "2026-02"
-    expect figures(team, index_path(tea)) == "100 100 100"
-    expect column(team, index_path(tea), "products") == [0, 1, 2]
-    expect figures(team, "/index") == "100 120 120 120"
+    expect team.figures(index_path(tea)) == "100 100 100"
+    expect team.column(index_path(tea), "products") == [0, 1, 2]
+    expect team.figures("/index") == "100 120 120 120"
   })
 }
 
@@ -673,7 +653,7 @@ test "a group that has started keeps its own means across a gap" with scenarios 
     cafe.run_each([priced(480), missing, missing])
     cafe.move_chai()
     cafe.run_each(List.filled(3, priced(480)))
-    expect figures(cafe.team, index_path(cafe.tea)) == "100 100e 120"
+    expect cafe.team.figures(index_path(cafe.tea)) == "100 100e 120"
   })
 }
 
@@ -683,9 +663,9 @@ test "a sale that ends after a move is no rise in the new group" with scenarios 
     cafe.run(priced(200, on_sale: true))
     cafe.move_chai()
     cafe.run(priced(400))
-    expect figures(cafe.team, cafe.series_path()) == "100 50 100"
-    expect figures(cafe.team, index_path(cafe.tea)) == "100 100 100"
-    expect column(cafe.team, index_path(cafe.tea), "products") == [0, 2, 3]
+    expect cafe.team.figures(cafe.series_path()) == "100 50 100"
+    expect cafe.team.figures(index_path(cafe.tea)) == "100 100 100"
+    expect cafe.team.column(index_path(cafe.tea), "products") == [0, 2, 3]
   })
 }
 
@@ -695,10 +675,10 @@ test "a price after a gap is compared by the new group's medians and means" with
     cafe.run(missing, tea: 560)
     cafe.move_chai()
     cafe.team.run_round("2026-03", cafe.products(), cafe.reports(priced(560), tea: 560))
-    expect figures(cafe.team, cafe.series_path()) == "100 100e 140"
+    expect cafe.team.figures(cafe.series_path()) == "100 100e 140"
     for path in [index_path(cafe.tea), "{index_path(cafe.tea)}?regular=true"] {
-      expect figures(cafe.team, path) == "100 140 140"
-      expect column(cafe.team, path, "products") == [0, 3, 4]
+      expect cafe.team.figures(path) == "100 140 140"
+      expect cafe.team.column(path, "products") == [0, 3, 4]
     }
   })
 }
@@ -713,7 +693,7 @@ test "a move in a gap changes no closed month, and the estimate doesn't jump" wi
     expect paths.map(path => cafe.team.boss.get(path).body) == published
 
     for tea in [440, 484] { cafe.run(missing, tea) }
-    expect figures(cafe.team, cafe.series_path()) == "100 100e 100e 100e"
+    expect cafe.team.figures(cafe.series_path()) == "100 100e 100e 100e"
   })
 }
 
@@ -735,7 +715,7 @@ test "a move in a gap doesn't count a rise twice, or lose a fall" with scenarios
 
     confirm_and_close(team, "2026-05", cafe.products(), reports)
     team.run_round("2026-06", cafe.products(), reports)
-    expect figures(team, cafe.series_path()) == series
+    expect team.figures(cafe.series_path()) == series
   })
 }
 
@@ -749,7 +729,7 @@ test "an estimate follows the old group until the product has a regular price in
       cafe.run_each([priced(440), priced(tea), priced(tea), chai])
     }
 
-    expect figures(cafe.team, cafe.series_path()) == "100 110e 110e 110 121e"
+    expect cafe.team.figures(cafe.series_path()) == "100 110e 110e 110 121e"
     series = cafe.team.boss.get(cafe.series_path())
     expect [1, 2, 4].map(at => series.int_at("points.{at}.estimated_from")) == [1, 1, 2]
   })
@@ -763,7 +743,7 @@ test "a move before the first round applies to it, however early that is" with s
     expect team.move(chai, tea.group).status() == 200
     team.run_round("2026-01", [chai, leaves], [priced(400), priced(400)])
     team.run_round("2026-02", [chai, leaves], [missing, priced(440)])
-    expect figures(team, "/products/{chai}/series") == "100 110e"
+    expect team.figures("/products/{chai}/series") == "100 110e"
   })
 }
 
@@ -786,7 +766,7 @@ test "a move that races a report leaves the product counted in just one group" w
     expect was_moved or helpers.is_refused(replies[0], 409, "already_reported")
     expect replies[1].status() == 201
     expect team.close("2026-02").status() == 200
-    counts = [team, cafe.tea].map(group => column(team, index_path(group), "products")[1])
+    counts = [team, cafe.tea].map(group => team.column(index_path(group), "products")[1])
     expect counts == if was_moved { [1, 2] } else { [2, 1] }
   })
 }
@@ -824,8 +804,7 @@ test "a month from before regular prices were saved still goes by the last of th
   // The upgrade is still to come, or came in the last of those months, or came after them.
   state.regular_linking_from = each(none, some(nth_month(3)), some(nth_month(4)))
   for regular in [false, true] {
-    expect figures_in(json.encode(group_index(state, "coffee", Kind { regular })))
-      == "100 50 50 100"
+    expect figures(json.encode(group_index(state, "coffee", Kind { regular }))) == "100 50 50 100"
   }
 }
 
@@ -856,8 +835,8 @@ test "a group with a price from before the upgrade keeps its start, and any othe
   state.move_rules_from = upgrade
   for cents in [480, 400, 440] { add_split_month(edit state, cents) }
   for regular in [false, true] {
-    expect figures_in(json.encode(group_index(state, "tea", Kind { regular }))) == tea
-    expect figures_in(json.encode(overall_index(state, Kind { regular }))) == overall
+    expect figures(json.encode(group_index(state, "tea", Kind { regular }))) == tea
+    expect figures(json.encode(overall_index(state, Kind { regular }))) == overall
   }
 }
 

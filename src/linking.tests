@@ -1,3 +1,4 @@
+import ./figures { figure }
 import ./prices { Cents, no_change, PackageSize, Term }
 
 fn sighting(cents: Cents, size: PackageSize = 500, version: Size = 0) -> Sighting {
@@ -5,13 +6,12 @@ fn sighting(cents: Cents, size: PackageSize = 500, version: Size = 0) -> Sightin
 }
 
 // Starts at 400 cents for 500 units, while the group goes to `percent` of itself every month.
-// Estimates have a star.
 fn series(percent: Term, months: [Sighting?]) -> Text {
   var chain = Chain.start(sighting(400))
   var levels = List<Text>()
   for month in months {
     chain = chain.next(month, Change { after: percent, before: 100 }, :regular_prices)
-    levels.push(chain.level.rounded() + if chain.is_estimate { "*" } else { "" })
+    levels.push(figure(chain.level.rounded(), chain.is_estimate))
   }
 
   levels.join(" ")
@@ -19,11 +19,11 @@ fn series(percent: Term, months: [Sighting?]) -> Text {
 
 test "the index follows the unit price, whatever the group does" {
   months: List<Sighting?> = [sighting(400, 400), sighting(800, 1_000), sighting(400, 300)]
-  expect series(each(90, 110), months) == "125.0000 100.0000 166.6667"
+  expect series(each(90, 110), months) == "125 100 166.6667"
 }
 
 test "a gap moves with the group, and leaves no trace once the product is back" {
-  expect series(110, [none, none, sighting(404)]) == "110.0000* 121.0000* 101.0000"
+  expect series(110, [none, none, sighting(404)]) == "110e 121e 101"
 }
 
 test "a replacement joins where the estimates left off, and then moves by its own price" {
@@ -33,8 +33,8 @@ test "a replacement joins where the estimates left off, and then moves by its ow
     sighting(9_000, 20, 1),
     sighting(4_500, 20, 1),
   ]
-  expect series(100, months) == "100.0000* 100.0000* 100.0000 50.0000"
-  expect series(110, months) == "110.0000* 121.0000* 121.0000 60.5000"
+  expect series(100, months) == "100e 100e 100 50"
+  expect series(110, months) == "110e 121e 121 60.5"
 }
 
 test "a level is written with four places, and a tie goes to the even one" {
@@ -54,7 +54,7 @@ test "a level is written with four places, and a tie goes to the even one" {
 
 test "a level is never too large or too small to go on from" {
   (cheapest, dearest) = (sighting(1, 1_000_000), sighting(1_000_000_000, 0.001))
-  expect series(100, [cheapest, dearest, sighting(400)]) == "0.0001 125000000000000.0000 100.0000"
+  expect series(100, [cheapest, dearest, sighting(400)]) == "0.0001 125000000000000 100"
 
   var chain = Chain.start(sighting(400))
   for _ in 0..20 {

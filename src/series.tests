@@ -1,6 +1,7 @@
 import tasks
 import server/scenarios { power_loss, Reply, start }
 import ./fieldwork { nth_month, Shelf, visit }
+import ./figures { figures }
 import ./helpers { Market, Team, missing, priced, with_server }
 import ./state { Group }
 
@@ -18,16 +19,9 @@ fn outline(team: Team, product: Str) -> Text {
   points.join(", ")
 }
 
-// Each point's index, with an "e" if it's an estimate. They're the beans', unless a product is
-// given.
+// The beans' series, unless a product is given.
 fn indexes(market: Market, product: Text? = none) -> Text {
-  written(json.decode<Series>(fetch(market.team, product else market.beans).body))
-}
-
-fn written(series: Series) -> Text {
-  series.points
-    .map(found => "{found.index.decode<F64>()}{if found.estimated { "e" } else { "" }}")
-    .join(" ")
+  market.team.figures("/products/{product else market.beans}/series")
 }
 
 test "a smaller package at the same price is a rise" with scenarios {
@@ -495,11 +489,11 @@ test "months from before the upgrade read as they did, and later ones go on from
   replace_beans(edit state)
   add_month(edit state, opening, 600)
   add_month(edit state, :regular, 600)
-  expect written(series_of(state, "beans")) == published
+  expect figures(json.encode(series_of(state, "beans"))) == published
 
   state.regular_linking_from = nth_month(7)
   add_month(edit state, :regular, 660)
-  expect written(series_of(state, "beans")) == "{published} {august}"
+  expect figures(json.encode(series_of(state, "beans"))) == "{published} {august}"
 }
 
 test "the first estimate after the upgrade goes back to a regular price, by the saved means" {
@@ -511,7 +505,7 @@ test "the first estimate after the upgrade goes back to a regular price, by the 
 
   state.regular_linking_from = nth_month(6)
   add_month(edit state, :regular, 600)
-  expect written(series_of(state, "beans")) == "100 50 50e 40e 40e 40e 80e"
+  expect figures(json.encode(series_of(state, "beans"))) == "100 50 50e 40e 40e 40e 80e"
 }
 
 test "a disputed sale that an earlier release confirmed stays confirmed" {
@@ -526,7 +520,7 @@ test "a disputed sale that an earlier release confirmed stays confirmed" {
   for _ in 0..2 { add_month(edit state, :regular, 600) }
   expect state.entries.get((nth_month(1), "beans"))?.is_outlier == true
   expect series_of(state, "beans").points[1].unconfirmed == false
-  expect written(series_of(state, "beans")) == "100 40 40e 40e 40e 40e 40"
+  expect figures(json.encode(series_of(state, "beans"))) == "100 40 40e 40e 40e 40e 40"
 }
 
 test "estimates from before the upgrade keep the groups that they followed" {
@@ -553,5 +547,5 @@ test "estimates from before the upgrade keep the groups that they followed" {
     }
   }
 
-  expect written(series_of(state, "beans")) == series
+  expect figures(json.encode(series_of(state, "beans"))) == series
 }
