@@ -136,6 +136,17 @@ pub fn offered(to: TestClient, month: Str = "2026-02") -> List<Text> {
   products
 }
 
+// Bob finds what Ann did in each recheck that's due, and then the round is closed.
+pub fn Team.confirm_and_close(self, month: Str, products: [Text], reports: [Text]) {
+  for at, product in products {
+    if offered(@bob, month).has(product) { @recheck(month, product, reports[at]) }
+  }
+
+  expect @close(month).status() == 200
+}
+
+pub fn Team.index_path(self) -> Text { "/groups/{@group}/index" }
+
 // Reads a series or an index, and writes it in short.
 pub fn Team.figures(self, path: Str) -> Text { figures(@boss.get(path).body) }
 
@@ -145,49 +156,4 @@ pub fn Team.column(self, path: Str, field: Str) -> List<Int> {
   var found = List<Int>()
   for at in 0..reply.int_at("points.size") { found.push(reply.int_at("points.{at}.{field}")) }
   found
-}
-
-// The beans, beside three other coffees that cost 400 unless a scene says otherwise. Its rounds
-// begin in January 2026.
-pub data Market { team: Team, beans: Text, others: List<Text>, rounds: Int = 0 }
-
-pub fn Market.new() -> Market {
-  team = Team()
-  Market { team, beans: team.track("Beans"), others: ["A", "B", "C"].map(name => team.track(name)) }
-}
-
-// The month of the latest round.
-pub fn Market.month(self) -> Text { "2026-{@rounds.zero_pad(2)}" }
-
-// Opens the next round, and has Ann report on the beans and on each other coffee.
-pub fn Market.collect(edit self, beans: Str, others: [Text] = []) {
-  @rounds += 1
-  reports = List.filled_by(3, at => others.get(at) else priced(400))
-  @team.collect(@month(), @others, reports)
-  expect @team.report(@month(), @beans, beans).status() == 201
-}
-
-pub fn Market.close(self) { expect @team.close(@month()).status() == 200 }
-
-// A round in which no recheck is due.
-pub fn Market.run(edit self, beans: Str, others: [Text] = []) {
-  @collect(beans, others)
-  @close()
-}
-
-// A round in which the beans are the only recheck, and Bob finds `second`.
-pub fn Market.run_rechecked(edit self, first: Str, second: Str, others: [Text] = []) {
-  @collect(first, others)
-  expect offered(@team.bob, @month()) == [@beans]
-  expect is_refused(@team.close(@month()), 409, "rechecks_due")
-  @team.recheck(@month(), @beans, second)
-  @close()
-}
-
-// Three rounds without the beans, in the last of which Ann names a replacement.
-pub fn Market.lose_and_replace(edit self) {
-  for _ in 0..2 { @run(missing) }
-  @collect(missing)
-  expect @team.replace(@month(), @beans, "Decaf").status() == 201
-  @close()
 }

@@ -1,28 +1,13 @@
 import tasks
-import server/scenarios { Reply }
+import server/scenarios
 import ./entries { Baseline }
 import ./fieldwork { nth_month, Shelf, visit }
 import ./figures { figures }
-import ./helpers { Market, Team, missing, priced, with_server }
+import ./helpers { Team, missing, priced, with_server }
+import ./market { Market }
 import ./prices { Change }
 import ./products { Product }
 import ./state { Basket, Group, GroupChange, Weight }
-
-fn index_path(team: Team) -> Text { "/groups/{team.group}/index" }
-
-// Runs a round in which each recheck finds what Ann did.
-fn run_confirmed(team: Team, month: Str, products: [Text], reports: [Text]) {
-  team.collect(month, products, reports)
-  confirm_and_close(team, month, products, reports)
-}
-
-fn confirm_and_close(team: Team, month: Str, products: [Text], reports: [Text]) {
-  for at, product in products {
-    if helpers.offered(team.bob, month).has(product) { team.recheck(month, product, reports[at]) }
-  }
-
-  expect team.close(month).status() == 200
-}
 
 // Four coffees are 400, and in February the beans are 200 on sale.
 fn set_up_sale() -> Market {
@@ -34,10 +19,10 @@ fn set_up_sale() -> Market {
 
 test "a group's index counts a sale, and its regular index doesn't" with scenarios {
   with_server(() => {
-    Market { team, beans, others, rounds: _ } = set_up_sale()
-    run_confirmed(team, "2026-03", others + [beans], List.filled(4, priced(440)))
+    var market = set_up_sale()
+    market.run_confirmed(priced(440), coffees: List.filled(3, priced(440)))
 
-    path = index_path(team)
+    (team, path) = (market.team, market.coffee_path())
     expect team.figures(path) == "100 84.0896 110"
     expect team.column(path, "products") == [0, 4, 4]
     expect team.figures("{path}?regular=true") == "100 100 110"
@@ -49,10 +34,10 @@ test "a group's index counts a sale, and its regular index doesn't" with scenari
 
 test "a retired product's last sale doesn't stay in its group's index" with scenarios {
   with_server(() => {
-    Market { team, beans, others, rounds: _ } = set_up_sale()
+    Market { team, beans, coffees, .. } = set_up_sale()
     expect team.boss.post("/products/{beans}/retire", "").status() == 200
-    team.run_round("2026-03", others, List.filled(3, priced(400)))
-    expect team.figures(index_path(team)) == "100 84.0896 100"
+    team.run_round("2026-03", coffees, List.filled(3, priced(400)))
+    expect team.figures(team.index_path()) == "100 84.0896 100"
   })
 }
 
@@ -65,10 +50,10 @@ test "a group's index counts a smaller package, and a rise across an empty month
     team.begin("2026-03")
     team.force_close("2026-03")
     team.collect("2026-04", products, [priced(440, size: 450), priced(440)])
-    expect team.figures(index_path(team)) == "100 105.4093 105.4093e"
+    expect team.figures(team.index_path()) == "100 105.4093 105.4093e"
 
     expect team.close("2026-04").status() == 200
-    expect team.figures(index_path(team)) == "100 105.4093 105.4093e 115.9502"
+    expect team.figures(team.index_path()) == "100 105.4093 105.4093e 115.9502"
   })
 }
 
@@ -82,7 +67,7 @@ test "a slip, a switch and an opening sale don't move a group's index" with scen
     february = [priced(400), priced(4_000), missing, priced(200, on_sale: true)]
     team.collect("2026-02", products, february)
     team.recheck("2026-02", slipped, missing)
-    confirm_and_close(team, "2026-02", products, february)
+    team.confirm_and_close("2026-02", products, february)
 
     for (month, report) in [
       ("2026-03", missing),
@@ -93,10 +78,10 @@ test "a slip, a switch and an opening sale don't move a group's index" with scen
       reports = [priced(400), priced(400), report, priced(400)]
       team.collect(month, products, reports)
       if month == "2026-04" { expect team.replace(month, lost, "Decaf").status() == 201 }
-      confirm_and_close(team, month, products, reports)
+      team.confirm_and_close(month, products, reports)
     }
 
-    for path in [index_path(team), "{index_path(team)}?regular=true"] {
+    for path in [team.index_path(), "{team.index_path()}?regular=true"] {
       expect team.figures(path) == "100 100 100 100 100 100"
       expect team.column(path, "products") == [0, 1, 2, 3, 3, 3]
     }
@@ -108,21 +93,22 @@ test "a sale price stays out of a group's index if it's unconfirmed" with scenar
     var market = Market()
     market.run(priced(400))
     market.run_rechecked(priced(40, on_sale: true), missing)
-    expect market.team.figures(index_path(market.team)) == "100 100"
-    expect market.team.column(index_path(market.team), "products") == [0, 3]
+    expect market.figures(market.coffee_path()) == "100 100"
+    expect market.column(market.coffee_path(), "products") == [0, 3]
   })
 }
 
 test "a group's index starts at its first price, and is for analysts" with scenarios {
   with_server(() => {
     team = Team()
-    path = index_path(team)
+    path = team.index_path()
     beans = team.track("Beans")
     team.run_round("2026-01", [beans], [missing])
     expect team.boss.get(path).body == `{"points":[]}`
 
     team.run_round("2026-02", [beans], [priced(200, on_sale: true)])
-    run_confirmed(team, "2026-03", [beans], [priced(400)])
+    team.collect("2026-03", [beans], [priced(400)])
+    team.confirm_and_close("2026-03", [beans], [priced(400)])
     expect team.boss.get(path).text_at("points.0.month") == "2026-02"
     expect team.figures(path) == "100 100e"
 
@@ -133,8 +119,6 @@ test "a group's index starts at its first price, and is for analysts" with scena
 }
 
 // ## Doubtful prices
-
-fn series_path(market: Market) -> Text { "/products/{market.beans}/series" }
 
 // The beans are 400, and then 4,000 in February, when their recheck finds nothing.
 fn set_up_slip() -> Market {
@@ -150,8 +134,8 @@ test "a slip that's repeated is rechecked again" with scenarios {
     (second, series, index) =
       each((400, "100 1000 100", "100 100 100"), (4_000, "100 1000 1000", "100 100 177.8279"))
     market.run_rechecked(priced(4_000), priced(second))
-    expect market.team.figures(series_path(market)) == series
-    expect market.team.figures(index_path(market.team)) == index
+    expect market.figures(market.series_path()) == series
+    expect market.figures(market.coffee_path()) == index
   })
 }
 
@@ -159,9 +143,9 @@ test "a repeated slip stays unconfirmed if its round is closed by force" with sc
   with_server(() => {
     var market = set_up_slip()
     market.collect(priced(4_000))
-    market.team.force_close("2026-03")
-    expect market.team.boss.get(series_path(market)).json_at("points.2.unconfirmed") == "true"
-    expect market.team.figures(index_path(market.team)) == "100 100 100"
+    market.force_close()
+    expect market.read(market.series_path()).json_at("points.2.unconfirmed") == "true"
+    expect market.figures(market.coffee_path()) == "100 100 100"
   })
 }
 
@@ -169,7 +153,7 @@ test "the right price after a slip needs no recheck" with scenarios {
   with_server(() => {
     var market = set_up_slip()
     market.run(priced(400))
-    expect market.team.figures(series_path(market)) == "100 1000 100"
+    expect market.figures(market.series_path()) == "100 1000 100"
   })
 }
 
@@ -182,9 +166,9 @@ test "a repeated slip in a first price stays out of the index" with scenarios {
     expect helpers.offered(team.bob) == [market.beans]
     team.force_close("2026-02")
     market.run(priced(400))
-    expect team.figures(index_path(team)) == "100 100 100"
-    expect team.column(index_path(team), "products") == [0, 3, 3]
-    expect team.figures(series_path(market)) == "100 100 10"
+    expect team.figures(team.index_path()) == "100 100 100"
+    expect team.column(team.index_path(), "products") == [0, 3, 3]
+    expect team.figures(market.series_path()) == "100 100 10"
   })
 }
 
@@ -198,10 +182,10 @@ test "a sale that the second collector doesn't mention isn't a regular price" wi
     market.run_rechecked(priced(600), priced(600))
     market.run(priced(600))
 
-    expect team.figures(series_path(market)) == "100 40 100e 100e 100e 100e 100"
-    expect team.boss.get(series_path(market)).json_at("points.1.unconfirmed") == "true"
+    expect team.figures(market.series_path()) == "100 40 100e 100e 100e 100e 100"
+    expect team.boss.get(market.series_path()).json_at("points.1.unconfirmed") == "true"
     for query in ["", "?regular=true"] {
-      expect team.figures("{index_path(team)}{query}") == "100 100 100 100 100 100 100"
+      expect team.figures("{team.index_path()}{query}") == "100 100 100 100 100 100 100"
     }
   })
 }
@@ -212,8 +196,8 @@ test "a sale that only the second collector mentions counts, if it explains the 
     var market = Market()
     market.run(priced(400))
     market.run_rechecked(`{"price_cents":200,"size":500}`, priced(200, on_sale: true))
-    expect market.team.boss.get(series_path(market)).json_at("points.1.unconfirmed") == "false"
-    expect market.team.figures(index_path(market.team)) == "100 84.0896"
+    expect market.read(market.series_path()).json_at("points.1.unconfirmed") == "false"
+    expect market.figures(market.coffee_path()) == "100 84.0896"
   })
 }
 
@@ -235,7 +219,7 @@ test "two slips don't outvote the right price" with scenarios {
     expect helpers.offered(team.bob) == [products[1]]
     team.recheck("2026-02", products[1], priced(400))
     expect team.close("2026-02").status() == 200
-    expect team.figures(index_path(team)) == "100 100"
+    expect team.figures(team.index_path()) == "100 100"
   })
 }
 
@@ -244,7 +228,7 @@ test "nor do they reach the index if nobody rechecks them" with scenarios {
     team = Team()
     _ = set_up_three(team, [4, 4, 400])
     team.force_close("2026-02")
-    expect team.figures(index_path(team)) == "100 100e"
+    expect team.figures(team.index_path()) == "100 100e"
   })
 }
 
@@ -260,135 +244,110 @@ test "a change by over a factor of three is rechecked, even if the whole group s
 
 // ## The overall index
 
-// Coffee and tea, with a product each. Its rounds begin in January 2026.
-data Drinks { team: Team, tea_group: Text, products: List<Text>, rounds: Int = 0 }
-
-fn Drinks.new() -> Drinks {
-  team = Team()
-  Drinks { team, tea_group: team.add_group("Tea"), products: [team.track("Beans")] }
-}
-
-fn Drinks.tea(self) -> Team { Team { ..@team, group: @tea_group } }
-
-fn Drinks.weigh(self, from: Str, coffee: Int, tea: Int) -> Reply {
-  @team.weigh(from, [(@team.group, coffee), (@tea_group, tea)])
-}
-
-// Runs the next round. The tea's product is added in the first that has a report on it.
-fn Drinks.run(edit self, reports: [Text]) {
-  if reports.size > @products.size { @products.push(@tea().track("Leaves")) }
-  run_confirmed(@team, "{nth_month(@rounds)}", @products, reports)
-  @rounds += 1
-}
-
-// The tea stays at 400.
-fn Drinks.run_coffee(edit self, cents: [Int]) {
-  for price in cents { @run([priced(price), priced(400)]) }
-}
+// Coffee has only the beans, and Tea has one product.
+fn set_up_drinks() -> Market { Market(coffees: 0, teas: 1) }
 
 test "the overall index is a weighted mean, and a new basket is linked to it" with scenarios {
   with_server(() => {
-    var drinks = Drinks()
-    expect drinks.weigh("2026-01", 600, 400).status() == 201
-    drinks.run_coffee([400, 440])
+    var market = set_up_drinks()
+    expect market.weigh("2026-01", 600, 400).status() == 201
+    for cents in [400, 440] { market.run(priced(cents)) }
     (basket, march) = each(("2026-01", "112.6"), ("2026-03", "108.12"))
-    if basket == "2026-03" { expect drinks.weigh(basket, 200, 800).status() == 201 }
-    drinks.run_coffee([484])
+    if basket == "2026-03" { expect market.weigh(basket, 200, 800).status() == 201 }
+    market.run(priced(484))
 
-    expect drinks.team.figures(each("/index", "/index?regular=true")) == "100 106 {march}"
-    reply = drinks.team.boss.get("/index")
+    expect market.figures(each("/index", "/index?regular=true")) == "100 106 {march}"
+    reply = market.read("/index")
     expect reply.text_at("points.2.basket") == basket
     expect reply.json_at("points.1")
       == `{"month":"2026-02","index":106.0000,"basket":"2026-01","estimated_weight":0,"estimated":false}`
-    expect drinks.team.ann.get("/index").status() == 403
+    expect market.team.ann.get("/index").status() == 403
   })
 }
 
 test "a sale in a link month doesn't stay in the overall index" with scenarios {
   with_server(() => {
-    var drinks = Drinks()
-    expect drinks.weigh("2026-01", 600, 400).status() == 201
-    expect drinks.weigh("2026-03", 200, 800).status() == 201
-    for coffee in [priced(400), priced(200, on_sale: true), priced(400)] {
-      drinks.run([coffee, priced(400)])
-    }
-
-    expect drinks.team.figures("/index") == "100 70 100"
-    expect drinks.team.figures("/index?regular=true") == "100 100e 100"
-    expect drinks.team.column("/index?regular=true", "estimated_weight") == [0, 600, 0]
+    var market = set_up_drinks()
+    expect market.weigh("2026-01", 600, 400).status() == 201
+    expect market.weigh("2026-03", 200, 800).status() == 201
+    for beans in [priced(400), priced(200, on_sale: true), priced(400)] { market.run(beans) }
+    expect market.figures("/index") == "100 70 100"
+    expect market.figures("/index?regular=true") == "100 100e 100"
+    expect market.column("/index?regular=true", "estimated_weight") == [0, 600, 0]
   })
 }
 
 test "a sale in the first month shows in its point, which is never an estimate" with scenarios {
   with_server(() => {
-    var drinks = Drinks()
-    expect drinks.weigh("2026-02", 600, 400).status() == 201
-    drinks.run_coffee([400])
-    drinks.run([priced(200, on_sale: true), priced(440)])
-    drinks.run([priced(400), priced(440)])
-    expect drinks.team.figures("/index") == "70 100"
-    expect drinks.team.figures("/index?regular=true") == "100 100"
+    var market = set_up_drinks()
+    expect market.weigh("2026-02", 600, 400).status() == 201
+    market.run(priced(400))
+    market.run(priced(200, on_sale: true), teas: [priced(440)])
+    market.run(priced(400), teas: [priced(440)])
+    expect market.figures("/index") == "70 100"
+    expect market.figures("/index?regular=true") == "100 100"
   })
 }
 
 test "a group counts as 100 before its start, and its weight as estimated" with scenarios {
   with_server(() => {
-    var drinks = Drinks()
-    expect drinks.weigh("2026-01", 600, 400).status() == 201
-    for cents in [400, 440] { drinks.run([priced(cents)]) }
-    expect drinks.team.figures(index_path(drinks.tea())) == ""
-    for cents in [400, 480] { drinks.run([priced(440), priced(cents)]) }
+    var market = Market(coffees: 0)
+    expect market.weigh("2026-01", 600, 400).status() == 201
+    for cents in [400, 440] { market.run(priced(cents)) }
+    expect market.figures(market.tea_path()) == ""
+    market.add_tea()
+    for cents in [400, 480] { market.run(priced(440), teas: [priced(cents)]) }
 
-    expect drinks.team.figures("/index") == "100 106e 106e 114"
-    expect drinks.team.column("/index", "estimated_weight") == [0, 400, 400, 0]
-    expect drinks.team.figures(index_path(drinks.tea())) == "100 120"
+    expect market.figures("/index") == "100 106e 106e 114"
+    expect market.column("/index", "estimated_weight") == [0, 400, 400, 0]
+    expect market.figures(market.tea_path()) == "100 120"
   })
 }
 
 test "a first basket may cover the past, which is then fixed" with scenarios {
   with_server(() => {
-    var drinks = Drinks()
-    drinks.run_coffee([400, 440, 484])
-    expect drinks.team.figures(index_path(drinks.team)) == "100 110 121"
-    expect drinks.team.figures("/index") == ""
+    var market = set_up_drinks()
+    for cents in [400, 440, 484] { market.run(priced(cents)) }
+    expect market.figures(market.coffee_path()) == "100 110 121"
+    expect market.figures("/index") == ""
 
-    expect drinks.weigh("2026-02", 600, 400).status() == 201
+    expect market.weigh("2026-02", 600, 400).status() == 201
     for month in ["2026-01", "2026-02", "2026-03"] {
-      expect helpers.is_refused(drinks.weigh(month, 200, 800), 409, "month_closed")
+      expect helpers.is_refused(market.weigh(month, 200, 800), 409, "month_closed")
     }
 
-    for coffee in [200, 300] { expect drinks.weigh("2026-04", coffee, 800).status() == 201 }
-    listed = drinks.team.boss.get("/baskets")
+    for coffee in [200, 300] { expect market.weigh("2026-04", coffee, 800).status() == 201 }
+    listed = market.read("/baskets")
     expect listed.int_at("items.size") == 2
-    expect listed.int_at("items.0.weights.{drinks.team.group}") == 300
-    expect drinks.team.figures("/index") == "100 106"
+    expect listed.int_at("items.0.weights.{market.team.group}") == 300
+    expect market.figures("/index") == "100 106"
   })
 }
 
 test "of the baskets from before the first round, only the last applies" with scenarios {
   with_server(() => {
-    var drinks = Drinks()
-    expect drinks.weigh("2025-07", 600, 400).status() == 201
-    expect drinks.weigh("2025-01", 200, 800).status() == 201
-    drinks.run_coffee([400, 440])
-    expect drinks.team.figures("/index") == "100 106"
-    expect drinks.team.boss.get("/index").text_at("points.0.basket") == "2025-07"
+    var market = set_up_drinks()
+    expect market.weigh("2025-07", 600, 400).status() == 201
+    expect market.weigh("2025-01", 200, 800).status() == 201
+    for cents in [400, 440] { market.run(priced(cents)) }
+    expect market.figures("/index") == "100 106"
+    expect market.read("/index").text_at("points.0.basket") == "2025-07"
   })
 }
 
 test "a point has the change since the one twelve months before it" with scenarios {
   with_server(() => {
-    var drinks = Drinks()
-    expect drinks.weigh("2026-01", 600, 400).status() == 201
-    drinks.run_coffee(List.filled(12, 400))
-    expect not drinks.team.boss.get(each("/index", index_path(drinks.team))).contains("year_change")
+    var market = set_up_drinks()
+    expect market.weigh("2026-01", 600, 400).status() == 201
+    for _ in 0..12 { market.run(priced(400)) }
+    expect not market.read(each("/index", market.coffee_path())).contains("year_change")
 
-    drinks.run_coffee([380])
+    market.run(priced(380))
     for (path, index, change) in [
       ("/index", "97.0000", "-3.0000"),
-      (index_path(drinks.team), "95.0000", "-5.0000"),
+      (market.coffee_path(), "95.0000", "-5.0000"),
     ] {
-      reply = drinks.team.boss.get(path)
+      reply = market.read(path)
       expect reply.json_at("points.12.index") == index
       expect reply.json_at("points.12.year_change") == change
       expect reply.body.count("year_change") == 1
@@ -399,112 +358,76 @@ test "a point has the change since the one twelve months before it" with scenari
 test "a basket that races its round's close is in the index exactly if it was accepted"
     with scenarios {
   with_server(() => {
-    var drinks = Drinks()
-    expect drinks.weigh("2026-01", 600, 400).status() == 201
-    drinks.run_coffee([400])
-    drinks.team.collect("2026-02", drinks.products, [priced(440), priced(400)])
+    var market = set_up_drinks()
+    expect market.weigh("2026-01", 600, 400).status() == 201
+    market.run(priced(400))
+    market.collect(priced(440))
 
     replies = simulate(only: [], () => {
       tasks.map([true, false], is_basket => {
-        if is_basket { drinks.weigh("2026-02", 200, 800) } else { drinks.team.close("2026-02") }
+        if is_basket { market.weigh("2026-02", 200, 800) } else { market.team.close("2026-02") }
       })
     })
 
     expect replies[1].status() == 200
     was_accepted = replies[0].status() == 201
     expect was_accepted or helpers.is_refused(replies[0], 409, "month_closed")
-    expect drinks.team.figures("/index") == if was_accepted { "100 102" } else { "100 106" }
+    expect market.figures("/index") == if was_accepted { "100 102" } else { "100 106" }
   })
 }
 
 // ## Moved products
 
-// Chai starts among the coffees. Everything costs 400 in January 2026, whose round is closed, and
-// the basket is 600 for coffee and 400 for tea.
-data Cafe { team: Team, tea: Team, chai: Text, coffees: List<Text>, teas: List<Text>, rounds: Int }
-
-fn Cafe.new(coffees: Size, teas: Size) -> Cafe {
-  team = Team()
-  tea = Team { ..team, group: team.add_group("Tea") }
-  var cafe = Cafe {
-    team,
-    tea,
-    chai: team.track("Chai"),
-    coffees: List.filled_by(coffees, _ => team.track("Beans")),
-    teas: List.filled_by(teas, _ => tea.track("Leaves")),
-    rounds: 0,
-  }
-
-  expect team.weigh("2026-01", [(team.group, 600), (tea.group, 400)]).status() == 201
-  cafe.run(priced(400))
-  cafe
+// Everything costs 400 in January, whose round is closed, and the basket is Coffee 600 and Tea 400.
+fn after_january(coffees: Size, teas: Size) -> Market {
+  var market = Market(coffees, teas)
+  expect market.weigh("2026-01", 600, 400).status() == 201
+  market.run(priced(400))
+  market
 }
 
-fn Cafe.products(self) -> List<Text> { @coffees + @teas + [@chai] }
-
-// The other coffees stay at 400.
-fn Cafe.reports(self, chai: Str, tea: Int) -> List<Text> {
-  @coffees.map(_ => priced(400)) + @teas.map(_ => priced(tea)) + [chai]
-}
-
-fn Cafe.run(edit self, chai: Str, tea: Int = 400) { @run_each(@reports(chai, tea)) }
-
-// The reports are on the other coffees, then the teas, and then Chai.
-fn Cafe.run_each(edit self, reports: [Text]) {
-  run_confirmed(@team, "{nth_month(@rounds)}", @products(), reports)
-  @rounds += 1
-}
-
-fn Cafe.move_chai(self) {
-  expect @team.move(@chai, @tea.group).text_at("group") == @tea.group
-}
-
-fn Cafe.series_path(self) -> Text { "/products/{@chai}/series" }
+fn priced_alike(count: Size, cents: Int) -> List<Text> { List.filled(count, priced(cents)) }
 
 test "a moved product counts in its new group alone, and its series goes on" with scenarios {
   with_server(() => {
-    var cafe = Cafe(coffees: 1, teas: 2)
-    cafe.move_chai()
-    cafe.run(priced(440), tea: 440)
+    var market = after_january(coffees: 1, teas: 2)
+    market.move_to_tea(market.beans)
+    market.run(priced(440), teas: priced_alike(2, 440))
 
-    team = cafe.team
-    expect team.figures(index_path(team)) == "100 100"
-    expect team.column(index_path(team), "products") == [0, 1]
-    expect team.figures(index_path(cafe.tea)) == "100 110"
-    expect team.column(index_path(cafe.tea), "products") == [0, 3]
-    expect team.figures("/index") == "100 104"
-    expect team.figures(cafe.series_path()) == "100 110"
+    expect market.figures(market.coffee_path()) == "100 100"
+    expect market.column(market.coffee_path(), "products") == [0, 1]
+    expect market.figures(market.tea_path()) == "100 110"
+    expect market.column(market.tea_path(), "products") == [0, 3]
+    expect market.figures("/index") == "100 104"
+    expect market.figures(market.series_path()) == "100 110"
   })
 }
 
 test "a moved product is estimated from its new group" with scenarios {
   with_server(() => {
-    var cafe = Cafe(coffees: 1, teas: 2)
-    cafe.move_chai()
-    cafe.run(missing, tea: 440)
-    expect cafe.team.figures(cafe.series_path()) == "100 110e"
-    expect cafe.team.boss.get(cafe.series_path()).int_at("points.1.estimated_from") == 2
+    var market = after_january(coffees: 1, teas: 2)
+    market.move_to_tea(market.beans)
+    market.run(missing, teas: priced_alike(2, 440))
+    expect market.figures(market.series_path()) == "100 110e"
+    expect market.read(market.series_path()).int_at("points.1.estimated_from") == 2
   })
 }
 
 test "a product that's moved during a round is screened with its new group" with scenarios {
   with_server(() => {
-    cafe = Cafe(coffees: 3, teas: 3)
-    (team, is_moved) = (cafe.team, each(true, false))
-    team.begin("2026-02")
-    if is_moved { cafe.move_chai() }
-    reports = cafe.reports(priced(560), tea: 560)
-    for at, product in cafe.products() {
-      expect team.report("2026-02", product, reports[at]).status() == 201
-    }
+    var market = after_january(coffees: 3, teas: 3)
+    is_moved = each(true, false)
+    market.begin()
+    if is_moved { market.move_to_tea(market.beans) }
+    market.report(priced(560), teas: priced_alike(3, 560))
 
     if is_moved {
-      expect helpers.offered(team.bob).is_empty()
-      expect team.close("2026-02").status() == 200
-      expect team.figures(index_path(team)) == "100 100"
-      expect team.figures(index_path(cafe.tea)) == "100 140"
+      expect market.rechecks_due().is_empty()
+      market.close()
+      expect market.figures(market.coffee_path()) == "100 100"
+      expect market.figures(market.tea_path()) == "100 140"
     } else {
-      expect helpers.offered(team.bob) == [cafe.chai]
+      expect market.rechecks_due() == [market.beans]
     }
   })
 }
@@ -512,17 +435,16 @@ test "a product that's moved during a round is screened with its new group" with
 test "a group that starts with a moved product starts a month earlier, in the overall index too"
     with scenarios {
   with_server(() => {
-    var cafe = Cafe(coffees: 1, teas: 0)
-    cafe.move_chai()
-    for cents in [440, 484] { cafe.run(priced(cents)) }
+    var market = after_january(coffees: 1, teas: 0)
+    market.move_to_tea(market.beans)
+    for cents in [440, 484] { market.run(priced(cents)) }
 
-    team = cafe.team
-    expect team.figures(cafe.series_path()) == "100 110 121"
+    expect market.figures(market.series_path()) == "100 110 121"
     for query in ["", "?regular=true"] {
-      expect team.boss.get("{index_path(cafe.tea)}{query}").text_at("points.0.month") == "2026-01"
-      expect team.figures("{index_path(cafe.tea)}{query}") == "100 110 121"
-      expect team.figures("/index{query}") == "100 104 108.4"
-      expect team.column("/index{query}", "estimated_weight") == [0, 0, 0]
+      expect market.read("{market.tea_path()}{query}").text_at("points.0.month") == "2026-01"
+      expect market.figures("{market.tea_path()}{query}") == "100 110 121"
+      expect market.figures("/index{query}") == "100 104 108.4"
+      expect market.column("/index{query}", "estimated_weight") == [0, 0, 0]
     }
   })
 }
@@ -530,234 +452,223 @@ test "a group that starts with a moved product starts a month earlier, in the ov
 test "a group also starts a month earlier if its moved product is on sale, or after an absence"
     with scenarios {
   with_server(() => {
-    var cafe = Cafe(coffees: 1, teas: 0)
-    cafe.move_chai()
-    for chai in [missing, priced(200, on_sale: true), priced(400)] { cafe.run(chai) }
-    expect cafe.team.boss.get(index_path(cafe.tea)).text_at("points.0.month") == "2026-02"
-    expect cafe.team.figures(index_path(cafe.tea)) == "100 50 100"
-    expect cafe.team.figures("/index") == "100 100e 80 100"
+    var market = after_january(coffees: 1, teas: 0)
+    market.move_to_tea(market.beans)
+    for beans in [missing, priced(200, on_sale: true), priced(400)] { market.run(beans) }
+    expect market.read(market.tea_path()).text_at("points.0.month") == "2026-02"
+    expect market.figures(market.tea_path()) == "100 50 100"
+    expect market.figures("/index") == "100 100e 80 100"
   })
 }
 
 test "a group starts no earlier if its moved product's price is unconfirmed" with scenarios {
   with_server(() => {
-    var cafe = Cafe(coffees: 1, teas: 0)
-    cafe.move_chai()
-    cafe.team.collect("2026-02", cafe.products(), [priced(440), priced(4_000)])
-    cafe.team.force_close("2026-02")
-    expect cafe.team.boss.get(index_path(cafe.tea)).text_at("points.0.month") == "2026-02"
-    expect cafe.team.figures(index_path(cafe.tea)) == "100"
+    var market = after_january(coffees: 1, teas: 0)
+    market.move_to_tea(market.beans)
+    market.collect(priced(4_000), coffees: [priced(440)])
+    market.force_close()
+    expect market.read(market.tea_path()).text_at("points.0.month") == "2026-02"
+    expect market.figures(market.tea_path()) == "100"
   })
 }
 
 test "a new group's first mean carries an estimate, and a rise in it counts just once"
     with scenarios {
   with_server(() => {
-    cafe = Cafe(coffees: 1, teas: 0)
-    (team, products) = (cafe.team, cafe.products())
-    for product in products { expect team.move(product, cafe.tea.group).status() == 200 }
-    team.run_round("2026-02", products, [priced(440), missing])
-    team.run_round("2026-03", products, [priced(440), priced(440)])
-    expect team.figures(cafe.series_path()) == "100 110e 110"
-    expect team.figures(index_path(cafe.tea)) == "100 110 110"
-    expect team.figures(index_path(team)) == "100 100e 100e"
+    var market = after_january(coffees: 1, teas: 0)
+    for product in market.products() { market.move_to_tea(product) }
+    for beans in [missing, priced(440)] { market.run(beans, coffees: [priced(440)]) }
+    expect market.figures(market.series_path()) == "100 110e 110"
+    expect market.figures(market.tea_path()) == "100 110 110"
+    expect market.figures(market.coffee_path()) == "100 100e 100e"
   })
 }
 
-// After January, Chai and the second of two other coffees are moved to Tea, which was empty.
-fn set_up_split() -> Cafe {
-  cafe = Cafe(coffees: 2, teas: 0)
-  cafe.move_chai()
-  expect cafe.team.move(cafe.coffees[1], cafe.tea.group).status() == 200
-  cafe
+// After January, the beans and the second of two other coffees are moved to Tea, which was empty.
+fn set_up_split() -> Market {
+  market = after_january(coffees: 2, teas: 0)
+  market.move_to_tea(market.beans)
+  market.move_to_tea(market.coffees[1])
+  market
 }
 
 test "a rise in the month of a split counts, and so does its fall" with scenarios {
   with_server(() => {
-    var cafe = set_up_split()
-    (team, path) = (cafe.team, index_path(cafe.tea))
-    reports = [priced(400), priced(480), priced(480)]
-    team.collect("2026-02", cafe.products(), reports)
-    expect team.figures(path) == ""
+    var market = set_up_split()
+    path = market.tea_path()
+    market.collect(priced(480), coffees: [priced(400), priced(480)])
+    expect market.figures(path) == ""
 
-    confirm_and_close(team, "2026-02", cafe.products(), reports)
-    expect team.figures(path) == "100 120"
-    run_confirmed(team, "2026-03", cafe.products(), List.filled(3, priced(400)))
-    expect team.boss.get(path).text_at("points.0.month") == "2026-01"
-    expect team.figures(path) == "100 120 100"
-    expect team.column(path, "products") == [0, 2, 2]
-    expect team.figures("/index") == "100 108 100"
+    market.confirm_and_close()
+    expect market.figures(path) == "100 120"
+    market.run(priced(400))
+    expect market.read(path).text_at("points.0.month") == "2026-01"
+    expect market.figures(path) == "100 120 100"
+    expect market.column(path, "products") == [0, 2, 2]
+    expect market.figures("/index") == "100 108 100"
   })
 }
 
 test "a product that's missing in the month of a split is compared by that month's mean"
     with scenarios {
   with_server(() => {
-    var cafe = set_up_split()
-    for chai in [missing, priced(400)] { cafe.run_each([priced(400), priced(480), chai]) }
-    expect cafe.team.figures(index_path(cafe.tea)) == "100 120 109.5445"
-    expect cafe.team.figures("/index") == "100 108 103.8178"
+    var market = set_up_split()
+    for beans in [missing, priced(400)] { market.run(beans, coffees: [priced(400), priced(480)]) }
+    expect market.figures(market.tea_path()) == "100 120 109.5445"
+    expect market.figures("/index") == "100 108 103.8178"
   })
 }
 
 test "a sale in the month of a split starts both indexes, and is in just one" with scenarios {
   with_server(() => {
-    var cafe = set_up_split()
+    var market = set_up_split()
     for moved in [priced(200, on_sale: true), priced(400)] {
-      cafe.run_each([priced(400), moved, moved])
+      market.run(moved, coffees: [priced(400), moved])
     }
 
-    expect cafe.team.figures(index_path(cafe.tea)) == "100 50 100"
-    expect cafe.team.figures("/index") == "100 80 100"
-    for path in [index_path(cafe.tea), "/index"] {
-      expect cafe.team.figures("{path}?regular=true") == "100 100e 100"
+    expect market.figures(market.tea_path()) == "100 50 100"
+    expect market.figures("/index") == "100 80 100"
+    for path in [market.tea_path(), "/index"] {
+      expect market.figures("{path}?regular=true") == "100 100e 100"
     }
   })
 }
 
 test "a rise before a split isn't counted again when a missing product returns" with scenarios {
   with_server(() => {
-    team = Team()
-    tea = Team { ..team, group: team.add_group("Tea") }
-    products = List.filled_by(3, _ => team.track("Beans"))
-    expect team.weigh("2026-01", [(team.group, 600)]).status() == 201
-    team.run_round("2026-01", products, List.filled(3, priced(400)))
-    team.run_round("2026-02", products, [priced(480), priced(480), missing])
-    for product in products[1..] { expect team.move(product, tea.group).status() == 200 }
-    expect team.weigh("2026-03", [(team.group, 600), (tea.group, 400)]).status() == 201
-    team.run_round("2026-03", products, [priced(480), priced(480), missing])
-    team.run_round("2026-04", products, List.filled(3, priced(480)))
+    var market = Market(coffees: 2)
+    expect market.team.weigh("2026-01", [(market.team.group, 600)]).status() == 201
+    market.run(priced(400))
+    market.run(missing, coffees: priced_alike(2, 480))
+    for product in [market.coffees[1], market.beans] { market.move_to_tea(product) }
+    expect market.weigh("2026-03", 600, 400).status() == 201
+    for beans in [missing, priced(480)] { market.run(beans, coffees: priced_alike(2, 480)) }
 
-    expect team.boss.get(index_path(tea)).text_at("points.0.month") == "2026-02"
-    expect team.figures(index_path(tea)) == "100 100 100"
-    expect team.column(index_path(tea), "products") == [0, 1, 2]
-    expect team.figures("/index") == "100 120 120 120"
+    expect market.read(market.tea_path()).text_at("points.0.month") == "2026-02"
+    expect market.figures(market.tea_path()) == "100 100 100"
+    expect market.column(market.tea_path(), "products") == [0, 1, 2]
+    expect market.figures("/index") == "100 120 120 120"
   })
 }
 
 test "a gap before a new group's start is screened by the old group's medians" with scenarios {
   with_server(() => {
-    var cafe = Cafe(coffees: 3, teas: 0)
-    risen = List.filled(3, priced(600))
-    cafe.run_each(risen + [missing])
-    cafe.move_chai()
+    var market = after_january(coffees: 3, teas: 0)
+    risen = priced_alike(3, 600)
+    market.run(missing, coffees: risen)
+    market.move_to_tea(market.beans)
     (cents, is_due) = each((600, false), (400, true))
-    cafe.team.collect("2026-03", cafe.products(), risen + [priced(cents)])
-    expect helpers.offered(cafe.team.bob, "2026-03") == if is_due { [cafe.chai] } else { [] }
+    market.collect(priced(cents), coffees: risen)
+    expect market.rechecks_due() == if is_due { [market.beans] } else { [] }
   })
 }
 
 test "a group that has started keeps its own means across a gap" with scenarios {
   with_server(() => {
-    var cafe = Cafe(coffees: 1, teas: 1)
-    cafe.run_each([priced(480), missing, missing])
-    cafe.move_chai()
-    cafe.run_each(List.filled(3, priced(480)))
-    expect cafe.team.figures(index_path(cafe.tea)) == "100 100e 120"
+    var market = after_january(coffees: 1, teas: 1)
+    market.run(missing, coffees: [priced(480)], teas: [missing])
+    market.move_to_tea(market.beans)
+    market.run(priced(480), coffees: [priced(480)], teas: [priced(480)])
+    expect market.figures(market.tea_path()) == "100 100e 120"
   })
 }
 
 test "a sale that ends after a move is no rise in the new group" with scenarios {
   with_server(() => {
-    var cafe = Cafe(coffees: 1, teas: 2)
-    cafe.run(priced(200, on_sale: true))
-    cafe.move_chai()
-    cafe.run(priced(400))
-    expect cafe.team.figures(cafe.series_path()) == "100 50 100"
-    expect cafe.team.figures(index_path(cafe.tea)) == "100 100 100"
-    expect cafe.team.column(index_path(cafe.tea), "products") == [0, 2, 3]
+    var market = after_january(coffees: 1, teas: 2)
+    market.run(priced(200, on_sale: true))
+    market.move_to_tea(market.beans)
+    market.run(priced(400))
+    expect market.figures(market.series_path()) == "100 50 100"
+    expect market.figures(market.tea_path()) == "100 100 100"
+    expect market.column(market.tea_path(), "products") == [0, 2, 3]
   })
 }
 
 test "a price after a gap is compared by the new group's medians and means" with scenarios {
   with_server(() => {
-    var cafe = Cafe(coffees: 3, teas: 3)
-    cafe.run(missing, tea: 560)
-    cafe.move_chai()
-    cafe.team.run_round("2026-03", cafe.products(), cafe.reports(priced(560), tea: 560))
-    expect cafe.team.figures(cafe.series_path()) == "100 100e 140"
-    for path in [index_path(cafe.tea), "{index_path(cafe.tea)}?regular=true"] {
-      expect cafe.team.figures(path) == "100 140 140"
-      expect cafe.team.column(path, "products") == [0, 3, 4]
+    var market = after_january(coffees: 3, teas: 3)
+    market.run(missing, teas: priced_alike(3, 560))
+    market.move_to_tea(market.beans)
+    market.run(priced(560), teas: priced_alike(3, 560))
+    expect market.figures(market.series_path()) == "100 100e 140"
+    for path in [market.tea_path(), "{market.tea_path()}?regular=true"] {
+      expect market.figures(path) == "100 140 140"
+      expect market.column(path, "products") == [0, 3, 4]
     }
   })
 }
 
 test "a move in a gap changes no closed month, and the estimate doesn't jump" with scenarios {
   with_server(() => {
-    var cafe = Cafe(coffees: 1, teas: 2)
-    cafe.run(missing, tea: 440)
-    paths = [cafe.series_path(), index_path(cafe.team), index_path(cafe.tea), "/index"]
-    published = paths.map(path => cafe.team.boss.get(path).body)
-    cafe.move_chai()
-    expect paths.map(path => cafe.team.boss.get(path).body) == published
+    var market = after_january(coffees: 1, teas: 2)
+    market.run(missing, teas: priced_alike(2, 440))
+    paths = [market.series_path(), market.coffee_path(), market.tea_path(), "/index"]
+    published = paths.map(path => market.read(path).body)
+    market.move_to_tea(market.beans)
+    expect paths.map(path => market.read(path).body) == published
 
-    for tea in [440, 484] { cafe.run(missing, tea) }
-    expect cafe.team.figures(cafe.series_path()) == "100 100e 100e 100e"
+    for tea in [440, 484] { market.run(missing, teas: priced_alike(2, tea)) }
+    expect market.figures(market.series_path()) == "100 100e 100e 100e"
   })
 }
 
 test "a move in a gap doesn't count a rise twice, or lose a fall" with scenarios {
   with_server(() => {
-    var cafe = Cafe(coffees: 1, teas: 1)
-    cafe.run_each([priced(480), missing, missing])
-    cafe.move_chai()
+    var market = after_january(coffees: 1, teas: 1)
+    market.run(missing, coffees: [priced(480)], teas: [missing])
+    market.move_to_tea(market.beans)
     (cents, series) =
       each((480, "100 120e 120e 120e 120e 120"), (400, "100 120e 100e 100e 100e 100"))
-    for _ in 0..2 { cafe.run_each([priced(cents), priced(cents), missing]) }
+    others = [priced(cents)]
+    for _ in 0..2 { market.run(missing, coffees: others, teas: others) }
 
-    (team, reports) = (cafe.team, List.filled(3, priced(cents)))
-    team.begin("2026-05")
-    expect team.replace("2026-05", cafe.chai, "Spiced").status() == 201
-    for product in cafe.products() {
-      expect team.report("2026-05", product, priced(cents)).status() == 201
-    }
-
-    confirm_and_close(team, "2026-05", cafe.products(), reports)
-    team.run_round("2026-06", cafe.products(), reports)
-    expect team.figures(cafe.series_path()) == series
+    market.begin()
+    expect market.team.replace("2026-05", market.beans, "Decaf").status() == 201
+    market.report(priced(cents), coffees: others, teas: others)
+    market.confirm_and_close()
+    market.run(priced(cents), coffees: others, teas: others)
+    expect market.figures(market.series_path()) == series
   })
 }
 
 test "an estimate follows the old group until the product has a regular price in the new"
     with scenarios {
   with_server(() => {
-    var cafe = Cafe(coffees: 1, teas: 2)
-    cafe.run_each([priced(440), priced(400), priced(400), missing])
-    cafe.move_chai()
-    for (tea, chai) in [(420, missing), (420, priced(440)), (462, missing)] {
-      cafe.run_each([priced(440), priced(tea), priced(tea), chai])
+    var market = after_january(coffees: 1, teas: 2)
+    market.run(missing, coffees: [priced(440)])
+    market.move_to_tea(market.beans)
+    for (tea, beans) in [(420, missing), (420, priced(440)), (462, missing)] {
+      market.run(beans, coffees: [priced(440)], teas: priced_alike(2, tea))
     }
 
-    expect cafe.team.figures(cafe.series_path()) == "100 110e 110e 110 121e"
-    series = cafe.team.boss.get(cafe.series_path())
+    expect market.figures(market.series_path()) == "100 110e 110e 110 121e"
+    series = market.read(market.series_path())
     expect [1, 2, 4].map(at => series.int_at("points.{at}.estimated_from")) == [1, 1, 2]
   })
 }
 
 test "a move before the first round applies to it, however early that is" with scenarios {
   with_server(() => {
-    team = Team()
-    tea = Team { ..team, group: team.add_group("Tea") }
-    (chai, leaves) = (team.track("Chai"), tea.track("Leaves"))
-    expect team.move(chai, tea.group).status() == 200
-    team.run_round("2026-01", [chai, leaves], [priced(400), priced(400)])
-    team.run_round("2026-02", [chai, leaves], [missing, priced(440)])
-    expect team.figures("/products/{chai}/series") == "100 110e"
+    var market = Market(coffees: 0, teas: 1)
+    market.move_to_tea(market.beans)
+    market.run(priced(400))
+    market.run(missing, teas: [priced(440)])
+    expect market.figures(market.series_path()) == "100 110e"
   })
 }
 
 test "a move that races a report leaves the product counted in just one group" with scenarios {
   with_server(() => {
-    cafe = Cafe(coffees: 1, teas: 1)
-    team = cafe.team
-    team.collect("2026-02", cafe.coffees + cafe.teas, [priced(400), priced(400)])
+    market = after_january(coffees: 1, teas: 1)
+    team = market.team
+    team.collect("2026-02", market.coffees + market.teas, [priced(400), priced(400)])
     replies = simulate(only: [], () => {
       tasks.map([true, false], is_move => {
         if is_move {
-          team.move(cafe.chai, cafe.tea.group)
+          team.move(market.beans, market.tea_group)
         } else {
-          team.report("2026-02", cafe.chai, priced(400))
+          team.report("2026-02", market.beans, priced(400))
         }
       })
     })
@@ -766,7 +677,8 @@ test "a move that races a report leaves the product counted in just one group" w
     expect was_moved or helpers.is_refused(replies[0], 409, "already_reported")
     expect replies[1].status() == 201
     expect team.close("2026-02").status() == 200
-    counts = [team, cafe.tea].map(group => team.column(index_path(group), "products")[1])
+    counts =
+      [market.coffee_path(), market.tea_path()].map(path => market.column(path, "products")[1])
     expect counts == if was_moved { [1, 2] } else { [2, 1] }
   })
 }

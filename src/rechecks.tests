@@ -1,6 +1,7 @@
 import tasks
 import server/scenarios { move_clock }
-import ./helpers { Market, Team, is_refused, missing, offered, priced, with_server }
+import ./helpers { Team, is_refused, missing, offered, priced, with_server }
+import ./market { Market }
 
 test "an outlier is offered to another collector, without its price" with scenarios {
   with_server(() => {
@@ -82,7 +83,7 @@ test "a product's first price is rechecked if it's over a factor of three from i
     var market = Market()
     (cents, is_due) = each((1_200, false), (134, false), (1_201, true), (133, true))
     market.collect(priced(cents))
-    expect offered(market.team.bob, "2026-01") == if is_due { [market.beans] } else { [] }
+    expect market.rechecks_due() == if is_due { [market.beans] } else { [] }
   })
 }
 

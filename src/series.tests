@@ -2,7 +2,8 @@ import tasks
 import server/scenarios { power_loss, Reply, start }
 import ./fieldwork { nth_month, Shelf, visit }
 import ./figures { figures }
-import ./helpers { Market, Team, missing, priced, with_server }
+import ./helpers { Team, missing, priced, with_server }
+import ./market { Market }
 import ./state { Group }
 
 fn fetch(team: Team, product: Str) -> Reply { team.boss.get("/products/{product}/series") }
@@ -148,7 +149,7 @@ test "an unchecked slip in a replacement's first price is no fall" with scenario
     market.run(priced(400))
     market.lose_and_replace()
     market.collect(priced(6_000))
-    market.team.force_close("2026-05")
+    market.force_close()
     market.run_rechecked(priced(600), priced(600))
     expect indexes(market) == "100 100e 100e 100e 100e 100e"
     expect outline(market.team, market.beans).ends_with("replacement, 100.0000 replacement")
@@ -161,11 +162,11 @@ test "another product's sale in the month of a switch stays out of the series" w
     var market = Market()
     market.run(priced(400))
     market.lose_and_replace()
-    market.run_rechecked(priced(600), priced(600), others: [priced(200, on_sale: true)])
+    market.run_rechecked(priced(600), priced(600), coffees: [priced(200, on_sale: true)])
     market.run(priced(600))
     expect indexes(market) == "100 100e 100e 100e 100e 100"
     expect fetch(market.team, market.beans).int_at("points.4.estimated_from") == 2
-    expect indexes(market, market.others[0]) == "100 100 100 100 50 100"
+    expect indexes(market, market.coffees[0]) == "100 100 100 100 50 100"
   })
 }
 
@@ -173,9 +174,9 @@ test "a product counts for its group from one regular price to the next" with sc
   with_server(() => {
     var market = Market()
     market.run(priced(400))
-    market.run(missing, others: [priced(200, on_sale: true)])
-    market.collect(missing, others: [priced(440)])
-    market.team.recheck("2026-03", market.others[0], priced(440))
+    market.run(missing, coffees: [priced(200, on_sale: true)])
+    market.collect(missing, coffees: [priced(440)])
+    market.team.recheck("2026-03", market.coffees[0], priced(440))
     market.close()
     expect indexes(market) == "100 100e 103.228e"
     expect fetch(market.team, market.beans).int_at("points.1.estimated_from") == 2
@@ -187,10 +188,9 @@ test "a rise across a month with nothing collected reaches the estimates" with s
   with_server(() => {
     var market = Market()
     market.run(priced(400))
-    market.rounds += 1
-    market.team.begin("2026-02")
-    market.team.force_close("2026-02")
-    market.run(missing, others: [priced(480), priced(480), priced(480)])
+    market.begin()
+    market.force_close()
+    market.run(missing, coffees: [priced(480), priced(480), priced(480)])
     expect indexes(market) == "100 100e 120e"
     expect fetch(market.team, market.beans).int_at("points.1.estimated_from") == 0
     expect fetch(market.team, market.beans).int_at("points.2.estimated_from") == 3
