@@ -1,13 +1,15 @@
 import tasks
 import server/scenarios
 import ./entries { Baseline }
-import ./fieldwork { nth_month, Shelf, visit }
+import ./fieldwork {
+  add_group, add_product, move_product, nth_month, Percent, replace_product, run_round, Shelf,
+  visit,
+}
 import ./figures { figures }
 import ./helpers { Team, missing, priced, with_server }
 import ./market { Market }
 import ./prices { Change }
-import ./products { Product }
-import ./state { Basket, Group, GroupChange, Weight }
+import ./state { Basket, GroupChange, Weight }
 
 // Four coffees are 400, and in February the beans are 200 on sale.
 fn set_up_sale() -> Market {
@@ -685,23 +687,17 @@ test "a move that races a report leaves the product counted in just one group" w
 
 // ## Months that an earlier release closed
 
-fn add_product(edit state: State, id: Str, group: Str) {
-  state.groups.put(group, Group { name: "Drinks", unit: :g })
-  state.products.put(id, Product { shop: "shop", group, descriptions: ["Drink"] })
-}
-
 // Closes a month as the release that linked through sales did. Its entries had no regular price,
 // and its mean was of the change since the month before, whether or not either price was on sale.
 fn add_early_month(edit state: State, beans: Shelf, mean: GroupChange) {
-  month = nth_month(state.rounds.size())
-  state.rounds.put(month, :open)
-  visit(edit state, month, "beans", beans, 400)
-  expect state.entries.update((month, "beans"), entry => {
-    entry.baseline = entry.baseline.map(saved => Baseline { ..saved, regular: none })
-  })
+  run_round(edit state, (open, month) => {
+    visit(edit open, month, "beans", beans, 400)
+    expect open.entries.update((month, "beans"), entry => {
+      entry.baseline = entry.baseline.map(saved => Baseline { ..saved, regular: none })
+    })
 
-  state.group_changes.put((month, "coffee"), mean)
-  state.rounds.put(month, :closed)
+    open.group_changes.put((month, "coffee"), mean)
+  })
 }
 
 test "a month from before regular prices were saved still goes by the last of them" {
@@ -722,17 +718,16 @@ test "a month from before regular prices were saved still goes by the last of th
 
 // Closes a month in which the coffee is 400, and both teas cost `cents`.
 fn add_split_month(edit state: State, cents: Int) {
-  month = nth_month(state.rounds.size())
-  state.rounds.put(month, :open)
-  visit(edit state, month, "beans", :regular, 400)
-  for id in ["chai", "mate"] { visit(edit state, month, id, :regular, cents) }
-  state.rounds.put(month, :closed)
+  run_round(edit state, (open, month) => {
+    visit(edit open, month, "beans", :regular, 400)
+    for id in ["chai", "mate"] { visit(edit open, month, id, :regular, cents) }
+  })
 }
 
 test "a group with a price from before the upgrade keeps its start, and any other needn't" {
   var state = State { regular_linking_from: nth_month(0) }
   for id in ["beans", "chai", "mate"] { add_product(edit state, id, "coffee") }
-  state.groups.put("tea", Group { name: "Tea", unit: :g })
+  add_group(edit state, "tea")
   weights: Map<Text, Weight> = Map.of_pairs([("coffee", 600), ("tea", 400)])
   state.baskets.put(nth_month(0), Basket { weights })
   add_split_month(edit state, 400)
@@ -760,7 +755,6 @@ data Outcome { shelf: Shelf, fate: Fate }
 
 // Each group begins with three products, which start when they're first found. A basket is offered
 // before the month closes, and leaves out a group that has no weight.
-type Percent = Int where 50 <= it <= 200
 type MonthNumber = Int where -1 <= it <= 8
 data Offer { from: MonthNumber, coffee: Weight, tea: Weight? }
 data Step { percent: Percent, outcomes: [Outcome; 6], offer: Offer? }
@@ -778,29 +772,27 @@ fn empty_market() -> State {
 // Closes a month in which each original's regular price is `cents`. Each replacement costs as much
 // again.
 fn play(edit state: State, step: Step, cents: Int) {
-  month = nth_month(state.rounds.size())
-  state.rounds.put(month, :open)
-  for id, Outcome { shelf, fate } in step.outcomes {
-    var product = state.known_product("{id}")
-    if product.retired_from is not none { continue }
-    visit(edit state, month, "{id}", shelf, cents * product.descriptions.size)
-    match fate {
-      :stays => {}
-      :replaced => product.descriptions.push("Other")
-      :retired => product.retired_from = month.plus_months(1)
-      :moved => product.move_to(if product.group == "tea" { "coffee" } else { "tea" }, month)
+  run_round(edit state, (open, month) => {
+    for id, Outcome { shelf, fate } in step.outcomes {
+      var product = open.known_product("{id}")
+      if product.retired_from is not none { continue }
+      visit(edit open, month, "{id}", shelf, cents * product.descriptions.size)
+      match fate {
+        :stays => {}
+        :replaced => product.descriptions.push("Other")
+        :retired => product.retired_from = month.plus_months(1)
+        :moved => product.move_to(if product.group == "tea" { "coffee" } else { "tea" }, month)
+      }
+
+      open.products.put("{id}", product)
     }
 
-    state.products.put("{id}", product)
-  }
-
-  if step.offer is some(offer) and state.accepts_basket_from(nth_month(offer.from)) {
-    var weights: Map<Text, Weight> = Map.of_pairs([("coffee", offer.coffee)])
-    if offer.tea is some(weight) { weights.put("tea", weight) }
-    state.baskets.put(nth_month(offer.from), Basket { weights })
-  }
-
-  state.rounds.put(month, :closed)
+    if step.offer is some(offer) and open.accepts_basket_from(nth_month(offer.from)) {
+      var weights: Map<Text, Weight> = Map.of_pairs([("coffee", offer.coffee)])
+      if offer.tea is some(weight) { weights.put("tea", weight) }
+      open.baskets.put(nth_month(offer.from), Basket { weights })
+    }
+  })
 }
 
 // Returns the points of both groups' indexes and of the overall one, as JSON.
@@ -868,36 +860,27 @@ data Roamer { moved_to: Drink?, shelf: Shelf }
 data SplitStep { percent: Percent, opening: Opening?, roamers: [Roamer; 3] }
 type SplitSteps = List<SplitStep> where it.size <= 8
 
-fn move_product(edit state: State, id: Str, group: Str) {
-  last_closed = state.last_closed_month()
-  expect state.products.update(id, product => product.move_to(group, last_closed))
-}
-
 // The product that opens a group has that group's name.
 fn play_split(edit state: State, edit weights: Map<Text, Weight>, step: SplitStep, cents: Int) {
-  month = nth_month(state.rounds.size())
-  state.rounds.put(month, :open)
-  if step.opening is some(opening) and not weights.has(opening.group.name) {
-    group = opening.group.name
-    move_product(edit state, group, group)
-    if not opening.is_split {
-      expect state.products.update(group, product => product.descriptions.push("New"))
+  run_round(edit state, (open, month) => {
+    if step.opening is some(opening) and not weights.has(opening.group.name) {
+      group = opening.group.name
+      move_product(edit open, group, group)
+      if not opening.is_split { replace_product(edit open, group) }
+
+      // A replacement has no change to show until its second month.
+      weights.put(group, opening.weight)
+      from = nth_month(open.rounds.size() - if opening.is_split { 1 } else { 0 })
+      open.baskets.put(from, Basket { weights })
     }
 
-    // A replacement has no change to show until its second month.
-    weights.put(group, opening.weight)
-    from = nth_month(state.rounds.size() - if opening.is_split { 1 } else { 0 })
-    state.baskets.put(from, Basket { weights })
-  }
-
-  for drink in Drink.all { visit(edit state, month, drink.name, :regular, cents) }
-  for id, Roamer { moved_to, shelf } in step.roamers {
-    if moved_to is some(drink) { move_product(edit state, "{id}", drink.name) }
-    is_open = weights.has(state.known_product("{id}").group)
-    visit(edit state, month, "{id}", if is_open { shelf } else { :missing }, cents)
-  }
-
-  state.rounds.put(month, :closed)
+    for drink in Drink.all { visit(edit open, month, drink.name, :regular, cents) }
+    for id, Roamer { moved_to, shelf } in step.roamers {
+      if moved_to is some(drink) { move_product(edit open, "{id}", drink.name) }
+      is_open = weights.has(open.known_product("{id}").group)
+      visit(edit open, month, "{id}", if is_open { shelf } else { :missing }, cents)
+    }
+  })
 }
 
 fn has_estimate(state: State, group: Str) -> Bool {
@@ -909,10 +892,7 @@ test "if all prices move alike, the overall index moves just as they do, whateve
 ) {
   var state = fieldwork.new_state(), cents = 100_000
   for id in ["coffee", "tea", "cocoa", "0", "1", "2"] { add_product(edit state, id, "coffee") }
-  for drink in Drink.all {
-    state.groups.put(drink.name, Group { name: "Drinks", unit: :g })
-  }
-
+  for drink in Drink.all { add_group(edit state, drink.name) }
   var weights: Map<Text, Weight> = Map.of_pairs([("coffee", 600)])
   state.baskets.put(nth_month(0), Basket { weights })
 

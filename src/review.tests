@@ -1,5 +1,5 @@
 import ./entries { Report }
-import ./fieldwork { nth_month }
+import ./fieldwork { nth_month, Percent }
 import ./prices { Cents, Price }
 
 // Returns whether a recheck is due.
@@ -27,7 +27,6 @@ fn confirm(edit state: State, number: Int, product: Str) {
   save(edit state, nth_month(number), product, entry)
 }
 
-type Percent = Int where 50 <= it <= 200
 type Visit = priced | missing | not_collected
 
 // How far all coffee moves in a month, and what's reported of the beans.

@@ -1,10 +1,12 @@
 import tasks
 import server/scenarios { power_loss, Reply, start }
-import ./fieldwork { nth_month, Shelf, visit }
+import ./fieldwork {
+  add_product, move_product, nth_month, Percent, replace_product, run_round, Shelf, visit,
+  visit_all,
+}
 import ./figures { figures }
 import ./helpers { Team, missing, priced, with_server }
 import ./market { Market }
-import ./state { Group }
 
 fn fetch(team: Team, product: Str) -> Reply { team.boss.get("/products/{product}/series") }
 
@@ -349,8 +351,6 @@ test "a series has the closed months from its first price on, and they outlast a
 // ## Drawn markets
 // Every regular price follows one path here, so it's plain what a series should read.
 
-type Percent = Int where 50 <= it <= 200
-
 // How far regular prices move in a month, and what's found of three coffees.
 data Step { percent: Percent, coffees: [Shelf; 3] }
 type Steps = List<Step> where it.size <= 8
@@ -358,19 +358,18 @@ type Steps = List<Step> where it.size <= 8
 // Returns a market whose first month is closed, in which each product cost `cents`.
 fn first_month(cents: Int = 100_000) -> State {
   var state = fieldwork.new_state()
-  state.groups.put("coffee", Group { name: "Coffee", unit: :g })
-  state.rounds.put(nth_month(0), :open)
-  for id in ["0", "1", "2", "beans"] {
-    state.products.put(id, Product { shop: "shop", group: "coffee", descriptions: ["Coffee"] })
-    visit(edit state, nth_month(0), id, :regular, cents)
-  }
-
-  state.rounds.put(nth_month(0), :closed)
+  products: List<Text> = ["0", "1", "2", "beans"]
+  for id in products { add_product(edit state, id, "coffee") }
+  visit_all(edit state, cents, products.map(id => (id, Shelf.regular)))
   state
 }
 
-fn replace_beans(edit state: State) {
-  expect state.products.update("beans", beans => beans.descriptions.push("Decaf"))
+// Closes another month, in which the other coffees cost 400.
+fn add_month(edit state: State, beans: Shelf, cents: Int = 400) {
+  run_round(edit state, (open, month) => {
+    for id in ["0", "1", "2"] { visit(edit open, month, id, :regular, 400) }
+    visit(edit open, month, "beans", beans, cents)
+  })
 }
 
 fn latest_point(state: State) -> Point {
@@ -379,12 +378,9 @@ fn latest_point(state: State) -> Point {
 
 test "an estimate follows its group's regular prices, whatever else is found" (steps: Steps) {
   var state = first_month(), cents = 100_000, last_seen = cents
-  for at, step in steps {
-    month = nth_month(at + 1)
+  for step in steps {
     cents = cents * step.percent / 100
-    state.rounds.put(month, :open)
-    for id, shelf in step.coffees { visit(edit state, month, "{id}", shelf, cents) }
-    state.rounds.put(month, :closed)
+    visit_all(edit state, cents, List.filled_by(3, id => ("{id}", step.coffees[id])))
 
     regular = step.coffees.count(shelf => shelf is :regular)
     if regular > 0 { last_seen = cents }
@@ -401,19 +397,18 @@ test "while no regular price moves, each reads 100, and so does every estimate" 
   steps: SteadySteps,
 ) {
   var state = first_month(), cents = 100_000
-  for at, step in steps {
-    month = nth_month(at + 1)
-    state.rounds.put(month, :open)
-    for id, shelf in step.coffees { visit(edit state, month, "{id}", shelf, 100_000) }
-    visit(edit state, month, "beans", step.beans, cents)
-    state.rounds.put(month, :closed)
+  for step in steps {
+    run_round(edit state, (open, month) => {
+      for id, shelf in step.coffees { visit(edit open, month, "{id}", shelf, 100_000) }
+      visit(edit open, month, "beans", step.beans, cents)
+    })
 
     latest = latest_point(state)
     if step.beans is :regular or latest.estimated { expect latest.index.decode<F64>() == 100.0 }
 
     if step.replaced_at is some(percent) {
       cents = 1_000 * percent
-      replace_beans(edit state)
+      replace_product(edit state, "beans")
     }
   }
 }
@@ -426,8 +421,7 @@ type GapSteps = List<GapStep> where 1 <= it.size <= 8
 
 // Adds Tea, whose one product cost `cents` in the first month.
 fn add_tea(edit state: State, cents: Int) {
-  state.groups.put("tea", Group { name: "Tea", unit: :g })
-  state.products.put("leaves", Product { shop: "shop", group: "tea", descriptions: ["Tea"] })
+  add_product(edit state, "leaves", "tea")
   visit(edit state, nth_month(0), "leaves", :regular, cents)
 }
 
@@ -435,23 +429,16 @@ fn add_tea(edit state: State, cents: Int) {
 fn series_across(steps: [GapStep], with_moves: Bool) -> Text {
   var state = first_month(), cents = 100_000
   add_tea(edit state, cents)
-  for at, step in steps {
-    month = nth_month(at + 1)
+  for step in steps {
     cents = cents * step.percent / 100
-    state.rounds.put(month, :open)
-    for (id, shelf) in [("0", step.coffee), ("leaves", step.tea), ("beans", step.beans)] {
-      visit(edit state, month, id, shelf, cents)
-    }
-
-    state.rounds.put(month, :closed)
+    visit_all(edit state, cents, [("0", step.coffee), ("leaves", step.tea), ("beans", step.beans)])
     if with_moves and step.is_moved {
-      expect state.products.update("beans", beans => {
-        beans.move_to(if beans.group == "tea" { "coffee" } else { "tea" }, month)
-      })
+      is_tea = state.known_product("beans").group == "tea"
+      move_product(edit state, "beans", if is_tea { "coffee" } else { "tea" })
     }
   }
 
-  replace_beans(edit state)
+  replace_product(edit state, "beans")
   for _ in 0..2 { add_month(edit state, :regular) }
   json.encode(series_of(state, "beans"))
 }
@@ -461,15 +448,6 @@ test "moving a product during a gap makes no difference to its series" (steps: G
 }
 
 // ## Months that an earlier release closed
-
-// Closes another month, in which the other coffees cost 400.
-fn add_month(edit state: State, beans: Shelf, cents: Int = 400) {
-  month = nth_month(state.rounds.all().count())
-  state.rounds.put(month, :open)
-  for id in ["0", "1", "2"] { visit(edit state, month, id, :regular, 400) }
-  visit(edit state, month, "beans", beans, cents)
-  state.rounds.put(month, :closed)
-}
 
 // The beans were 400, then 200 on sale, and then missing.
 fn before_upgrade() -> State {
@@ -486,7 +464,7 @@ test "months from before the upgrade read as they did, and later ones go on from
     (Shelf.on_sale, "100 50 50e 50e 50e 50e 100", "110"),
   )
   var state = before_upgrade()
-  replace_beans(edit state)
+  replace_product(edit state, "beans")
   add_month(edit state, opening, 600)
   add_month(edit state, :regular, 600)
   expect figures(json.encode(series_of(state, "beans"))) == published
@@ -500,7 +478,7 @@ test "the first estimate after the upgrade goes back to a regular price, by the 
   var state = before_upgrade()
   saved = GroupChange { mean: prices.Change { after: 4, before: 5 }, products: 3 }
   state.group_changes.put((nth_month(3), "coffee"), saved)
-  replace_beans(edit state)
+  replace_product(edit state, "beans")
   add_month(edit state, :on_sale, 600)
 
   state.regular_linking_from = nth_month(6)
@@ -516,7 +494,7 @@ test "a disputed sale that an earlier release confirmed stays confirmed" {
   })
 
   for _ in 0..3 { add_month(edit state, :missing) }
-  replace_beans(edit state)
+  replace_product(edit state, "beans")
   for _ in 0..2 { add_month(edit state, :regular, 600) }
   expect state.entries.get((nth_month(1), "beans"))?.is_outlier == true
   expect series_of(state, "beans").points[1].unconfirmed == false
@@ -535,16 +513,11 @@ test "estimates from before the upgrade keep the groups that they followed" {
 
   // The tea is missing in February, and the beans are moved to Tea after that.
   for number in 1..6 {
-    month = nth_month(number)
-    if number == 4 { replace_beans(edit state) }
-    state.rounds.put(month, :open)
-    visit(edit state, month, "0", :regular, 480)
-    visit(edit state, month, "leaves", if number == 1 { :missing } else { :regular }, 480)
-    visit(edit state, month, "beans", if number < 4 { :missing } else { :regular }, 480)
-    state.rounds.put(month, :closed)
-    if number == 1 {
-      expect state.products.update("beans", beans => beans.move_to("tea", month))
-    }
+    if number == 4 { replace_product(edit state, "beans") }
+    tea: Shelf = if number == 1 { :missing } else { :regular }
+    beans: Shelf = if number < 4 { :missing } else { :regular }
+    visit_all(edit state, 480, [("0", :regular), ("leaves", tea), ("beans", beans)])
+    if number == 1 { move_product(edit state, "beans", "tea") }
   }
 
   expect figures(json.encode(series_of(state, "beans"))) == series
