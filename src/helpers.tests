@@ -93,6 +93,8 @@ pub fn priced(cents: Int, size: Int = 500, on_sale: Bool = false) -> Text {
   json.object().put("price_cents", cents).put("size", size).put("on_sale", on_sale).finish()
 }
 
+pub fn priced_alike(count: Size, cents: Int) -> List<Text> { List.filled(count, priced(cents)) }
+
 // Ann reports on a product.
 pub fn Team.report(self, month: Str, product: Str, body: Str) -> Reply {
   @ann.post("/rounds/{month}/reports/{product}", body)

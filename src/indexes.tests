@@ -6,10 +6,12 @@ import ./fieldwork {
   visit,
 }
 import ./figures { figures }
-import ./helpers { Team, missing, priced, with_server }
+import ./helpers { Team, missing, priced, priced_alike, with_server }
 import ./market { Market }
 import ./prices { Change }
 import ./state { Basket, GroupChange, Weight }
+
+// ## A group's index
 
 // Four coffees are 400, and in February the beans are 200 on sale.
 fn set_up_sale() -> Market {
@@ -22,7 +24,7 @@ fn set_up_sale() -> Market {
 test "a group's index counts a sale, and its regular index doesn't" with scenarios {
   with_server(() => {
     var market = set_up_sale()
-    market.run_confirmed(priced(440), coffees: List.filled(3, priced(440)))
+    market.run_confirmed(priced(440), coffees: priced_alike(3, 440))
 
     (team, path) = (market.team, market.coffee_path())
     expect team.figures(path) == "100 84.0896 110"
@@ -38,7 +40,7 @@ test "a retired product's last sale doesn't stay in its group's index" with scen
   with_server(() => {
     Market { team, beans, coffees, .. } = set_up_sale()
     expect team.boss.post("/products/{beans}/retire", "").status() == 200
-    team.run_round("2026-03", coffees, List.filled(3, priced(400)))
+    team.run_round("2026-03", coffees, priced_alike(3, 400))
     expect team.figures(team.index_path()) == "100 84.0896 100"
   })
 }
@@ -63,7 +65,7 @@ test "a slip, a switch and an opening sale don't move a group's index" with scen
   with_server(() => {
     team = Team()
     (steady, slipped, lost) = (team.track("Steady"), team.track("Slipped"), team.track("Lost"))
-    team.run_round("2026-01", [steady, slipped, lost], List.filled(3, priced(400)))
+    team.run_round("2026-01", [steady, slipped, lost], priced_alike(3, 400))
 
     products = [steady, slipped, lost, team.track("Added")]
     february = [priced(400), priced(4_000), missing, priced(200, on_sale: true)]
@@ -117,130 +119,6 @@ test "a group's index starts at its first price, and is for analysts" with scena
     expect team.ann.get(path).status() == 403
     expect team.boss.get("/groups/nothing/index").status() == 404
     expect team.boss.get("{path}?regular=perhaps").status() == 400
-  })
-}
-
-// ## Doubtful prices
-
-// The beans are 400, and then 4,000 in February, when their recheck finds nothing.
-fn set_up_slip() -> Market {
-  var market = Market()
-  market.run(priced(400))
-  market.run_rechecked(priced(4_000), missing)
-  market
-}
-
-test "a slip that's repeated is rechecked again" with scenarios {
-  with_server(() => {
-    var market = set_up_slip()
-    (second, series, index) =
-      each((400, "100 1000 100", "100 100 100"), (4_000, "100 1000 1000", "100 100 177.8279"))
-    market.run_rechecked(priced(4_000), priced(second))
-    expect market.figures(market.series_path()) == series
-    expect market.figures(market.coffee_path()) == index
-  })
-}
-
-test "a repeated slip stays unconfirmed if its round is closed by force" with scenarios {
-  with_server(() => {
-    var market = set_up_slip()
-    market.collect(priced(4_000))
-    market.force_close()
-    expect market.read(market.series_path()).json_at("points.2.unconfirmed") == "true"
-    expect market.figures(market.coffee_path()) == "100 100 100"
-  })
-}
-
-test "the right price after a slip needs no recheck" with scenarios {
-  with_server(() => {
-    var market = set_up_slip()
-    market.run(priced(400))
-    expect market.figures(market.series_path()) == "100 1000 100"
-  })
-}
-
-test "a repeated slip in a first price stays out of the index" with scenarios {
-  with_server(() => {
-    var market = Market()
-    team = market.team
-    market.run_rechecked(priced(4_000), missing)
-    market.collect(priced(4_000))
-    expect helpers.offered(team.bob) == [market.beans]
-    team.force_close("2026-02")
-    market.run(priced(400))
-    expect team.figures(team.index_path()) == "100 100 100"
-    expect team.column(team.index_path(), "products") == [0, 3, 3]
-    expect team.figures(market.series_path()) == "100 100 10"
-  })
-}
-
-test "a sale that the second collector doesn't mention isn't a regular price" with scenarios {
-  with_server(() => {
-    var market = Market()
-    team = market.team
-    market.run(priced(400))
-    market.run_rechecked(priced(160, on_sale: true), `{"price_cents":160,"size":500}`)
-    market.lose_and_replace()
-    market.run_rechecked(priced(600), priced(600))
-    market.run(priced(600))
-
-    expect team.figures(market.series_path()) == "100 40 100e 100e 100e 100e 100"
-    expect team.boss.get(market.series_path()).json_at("points.1.unconfirmed") == "true"
-    for query in ["", "?regular=true"] {
-      expect team.figures("{team.index_path()}{query}") == "100 100 100 100 100 100 100"
-    }
-  })
-}
-
-test "a sale that only the second collector mentions counts, if it explains the fall"
-    with scenarios {
-  with_server(() => {
-    var market = Market()
-    market.run(priced(400))
-    market.run_rechecked(`{"price_cents":200,"size":500}`, priced(200, on_sale: true))
-    expect market.read(market.series_path()).json_at("points.1.unconfirmed") == "false"
-    expect market.figures(market.coffee_path()) == "100 84.0896"
-  })
-}
-
-// Three coffees were 400 in January, and February's reports are in.
-fn set_up_three(team: Team, february: [Int]) -> List<Text> {
-  products = List.filled_by(3, _ => team.track("Beans"))
-  team.run_round("2026-01", products, List.filled(3, priced(400)))
-  team.collect("2026-02", products, february.map(cents => priced(cents)))
-  products
-}
-
-test "two slips don't outvote the right price" with scenarios {
-  with_server(() => {
-    team = Team()
-    products = set_up_three(team, [4, 4, 400])
-    expect helpers.offered(team.bob) == products
-
-    team.recheck("2026-02", products[0], priced(400))
-    expect helpers.offered(team.bob) == [products[1]]
-    team.recheck("2026-02", products[1], priced(400))
-    expect team.close("2026-02").status() == 200
-    expect team.figures(team.index_path()) == "100 100"
-  })
-}
-
-test "nor do they reach the index if nobody rechecks them" with scenarios {
-  with_server(() => {
-    team = Team()
-    _ = set_up_three(team, [4, 4, 400])
-    team.force_close("2026-02")
-    expect team.figures(team.index_path()) == "100 100e"
-  })
-}
-
-test "a change by over a factor of three is rechecked, even if the whole group shares it"
-    with scenarios {
-  with_server(() => {
-    team = Team()
-    (cents, is_due) = each((1_200, false), (134, false), (1_201, true), (133, true))
-    products = set_up_three(team, [cents, cents, cents])
-    expect helpers.offered(team.bob) == if is_due { products } else { [] }
   })
 }
 
@@ -375,313 +253,6 @@ test "a basket that races its round's close is in the index exactly if it was ac
     was_accepted = replies[0].status() == 201
     expect was_accepted or helpers.is_refused(replies[0], 409, "month_closed")
     expect market.figures("/index") == if was_accepted { "100 102" } else { "100 106" }
-  })
-}
-
-// ## Moved products
-
-// Everything costs 400 in January, whose round is closed, and the basket is Coffee 600 and Tea 400.
-fn after_january(coffees: Size, teas: Size) -> Market {
-  var market = Market(coffees, teas)
-  expect market.weigh("2026-01", 600, 400).status() == 201
-  market.run(priced(400))
-  market
-}
-
-fn priced_alike(count: Size, cents: Int) -> List<Text> { List.filled(count, priced(cents)) }
-
-test "a moved product counts in its new group alone, and its series goes on" with scenarios {
-  with_server(() => {
-    var market = after_january(coffees: 1, teas: 2)
-    market.move_to_tea(market.beans)
-    market.run(priced(440), teas: priced_alike(2, 440))
-
-    expect market.figures(market.coffee_path()) == "100 100"
-    expect market.column(market.coffee_path(), "products") == [0, 1]
-    expect market.figures(market.tea_path()) == "100 110"
-    expect market.column(market.tea_path(), "products") == [0, 3]
-    expect market.figures("/index") == "100 104"
-    expect market.figures(market.series_path()) == "100 110"
-  })
-}
-
-test "a moved product is estimated from its new group" with scenarios {
-  with_server(() => {
-    var market = after_january(coffees: 1, teas: 2)
-    market.move_to_tea(market.beans)
-    market.run(missing, teas: priced_alike(2, 440))
-    expect market.figures(market.series_path()) == "100 110e"
-    expect market.read(market.series_path()).int_at("points.1.estimated_from") == 2
-  })
-}
-
-test "a product that's moved during a round is screened with its new group" with scenarios {
-  with_server(() => {
-    var market = after_january(coffees: 3, teas: 3)
-    is_moved = each(true, false)
-    market.begin()
-    if is_moved { market.move_to_tea(market.beans) }
-    market.report(priced(560), teas: priced_alike(3, 560))
-
-    if is_moved {
-      expect market.rechecks_due().is_empty()
-      market.close()
-      expect market.figures(market.coffee_path()) == "100 100"
-      expect market.figures(market.tea_path()) == "100 140"
-    } else {
-      expect market.rechecks_due() == [market.beans]
-    }
-  })
-}
-
-test "a group that starts with a moved product starts a month earlier, in the overall index too"
-    with scenarios {
-  with_server(() => {
-    var market = after_january(coffees: 1, teas: 0)
-    market.move_to_tea(market.beans)
-    for cents in [440, 484] { market.run(priced(cents)) }
-
-    expect market.figures(market.series_path()) == "100 110 121"
-    for query in ["", "?regular=true"] {
-      expect market.read("{market.tea_path()}{query}").text_at("points.0.month") == "2026-01"
-      expect market.figures("{market.tea_path()}{query}") == "100 110 121"
-      expect market.figures("/index{query}") == "100 104 108.4"
-      expect market.column("/index{query}", "estimated_weight") == [0, 0, 0]
-    }
-  })
-}
-
-test "a group also starts a month earlier if its moved product is on sale, or after an absence"
-    with scenarios {
-  with_server(() => {
-    var market = after_january(coffees: 1, teas: 0)
-    market.move_to_tea(market.beans)
-    for beans in [missing, priced(200, on_sale: true), priced(400)] { market.run(beans) }
-    expect market.read(market.tea_path()).text_at("points.0.month") == "2026-02"
-    expect market.figures(market.tea_path()) == "100 50 100"
-    expect market.figures("/index") == "100 100e 80 100"
-  })
-}
-
-test "a group starts no earlier if its moved product's price is unconfirmed" with scenarios {
-  with_server(() => {
-    var market = after_january(coffees: 1, teas: 0)
-    market.move_to_tea(market.beans)
-    market.collect(priced(4_000), coffees: [priced(440)])
-    market.force_close()
-    expect market.read(market.tea_path()).text_at("points.0.month") == "2026-02"
-    expect market.figures(market.tea_path()) == "100"
-  })
-}
-
-test "a new group's first mean carries an estimate, and a rise in it counts just once"
-    with scenarios {
-  with_server(() => {
-    var market = after_january(coffees: 1, teas: 0)
-    for product in market.products() { market.move_to_tea(product) }
-    for beans in [missing, priced(440)] { market.run(beans, coffees: [priced(440)]) }
-    expect market.figures(market.series_path()) == "100 110e 110"
-    expect market.figures(market.tea_path()) == "100 110 110"
-    expect market.figures(market.coffee_path()) == "100 100e 100e"
-  })
-}
-
-// After January, the beans and the second of two other coffees are moved to Tea, which was empty.
-fn set_up_split() -> Market {
-  market = after_january(coffees: 2, teas: 0)
-  market.move_to_tea(market.beans)
-  market.move_to_tea(market.coffees[1])
-  market
-}
-
-test "a rise in the month of a split counts, and so does its fall" with scenarios {
-  with_server(() => {
-    var market = set_up_split()
-    path = market.tea_path()
-    market.collect(priced(480), coffees: [priced(400), priced(480)])
-    expect market.figures(path) == ""
-
-    market.confirm_and_close()
-    expect market.figures(path) == "100 120"
-    market.run(priced(400))
-    expect market.read(path).text_at("points.0.month") == "2026-01"
-    expect market.figures(path) == "100 120 100"
-    expect market.column(path, "products") == [0, 2, 2]
-    expect market.figures("/index") == "100 108 100"
-  })
-}
-
-test "a product that's missing in the month of a split is compared by that month's mean"
-    with scenarios {
-  with_server(() => {
-    var market = set_up_split()
-    for beans in [missing, priced(400)] { market.run(beans, coffees: [priced(400), priced(480)]) }
-    expect market.figures(market.tea_path()) == "100 120 109.5445"
-    expect market.figures("/index") == "100 108 103.8178"
-  })
-}
-
-test "a sale in the month of a split starts both indexes, and is in just one" with scenarios {
-  with_server(() => {
-    var market = set_up_split()
-    for moved in [priced(200, on_sale: true), priced(400)] {
-      market.run(moved, coffees: [priced(400), moved])
-    }
-
-    expect market.figures(market.tea_path()) == "100 50 100"
-    expect market.figures("/index") == "100 80 100"
-    for path in [market.tea_path(), "/index"] {
-      expect market.figures("{path}?regular=true") == "100 100e 100"
-    }
-  })
-}
-
-test "a rise before a split isn't counted again when a missing product returns" with scenarios {
-  with_server(() => {
-    var market = Market(coffees: 2)
-    expect market.team.weigh("2026-01", [(market.team.group, 600)]).status() == 201
-    market.run(priced(400))
-    market.run(missing, coffees: priced_alike(2, 480))
-    for product in [market.coffees[1], market.beans] { market.move_to_tea(product) }
-    expect market.weigh("2026-03", 600, 400).status() == 201
-    for beans in [missing, priced(480)] { market.run(beans, coffees: priced_alike(2, 480)) }
-
-    expect market.read(market.tea_path()).text_at("points.0.month") == "2026-02"
-    expect market.figures(market.tea_path()) == "100 100 100"
-    expect market.column(market.tea_path(), "products") == [0, 1, 2]
-    expect market.figures("/index") == "100 120 120 120"
-  })
-}
-
-test "a gap before a new group's start is screened by the old group's medians" with scenarios {
-  with_server(() => {
-    var market = after_january(coffees: 3, teas: 0)
-    risen = priced_alike(3, 600)
-    market.run(missing, coffees: risen)
-    market.move_to_tea(market.beans)
-    (cents, is_due) = each((600, false), (400, true))
-    market.collect(priced(cents), coffees: risen)
-    expect market.rechecks_due() == if is_due { [market.beans] } else { [] }
-  })
-}
-
-test "a group that has started keeps its own means across a gap" with scenarios {
-  with_server(() => {
-    var market = after_january(coffees: 1, teas: 1)
-    market.run(missing, coffees: [priced(480)], teas: [missing])
-    market.move_to_tea(market.beans)
-    market.run(priced(480), coffees: [priced(480)], teas: [priced(480)])
-    expect market.figures(market.tea_path()) == "100 100e 120"
-  })
-}
-
-test "a sale that ends after a move is no rise in the new group" with scenarios {
-  with_server(() => {
-    var market = after_january(coffees: 1, teas: 2)
-    market.run(priced(200, on_sale: true))
-    market.move_to_tea(market.beans)
-    market.run(priced(400))
-    expect market.figures(market.series_path()) == "100 50 100"
-    expect market.figures(market.tea_path()) == "100 100 100"
-    expect market.column(market.tea_path(), "products") == [0, 2, 3]
-  })
-}
-
-test "a price after a gap is compared by the new group's medians and means" with scenarios {
-  with_server(() => {
-    var market = after_january(coffees: 3, teas: 3)
-    market.run(missing, teas: priced_alike(3, 560))
-    market.move_to_tea(market.beans)
-    market.run(priced(560), teas: priced_alike(3, 560))
-    expect market.figures(market.series_path()) == "100 100e 140"
-    for path in [market.tea_path(), "{market.tea_path()}?regular=true"] {
-      expect market.figures(path) == "100 140 140"
-      expect market.column(path, "products") == [0, 3, 4]
-    }
-  })
-}
-
-test "a move in a gap changes no closed month, and the estimate doesn't jump" with scenarios {
-  with_server(() => {
-    var market = after_january(coffees: 1, teas: 2)
-    market.run(missing, teas: priced_alike(2, 440))
-    paths = [market.series_path(), market.coffee_path(), market.tea_path(), "/index"]
-    published = paths.map(path => market.read(path).body)
-    market.move_to_tea(market.beans)
-    expect paths.map(path => market.read(path).body) == published
-
-    for tea in [440, 484] { market.run(missing, teas: priced_alike(2, tea)) }
-    expect market.figures(market.series_path()) == "100 100e 100e 100e"
-  })
-}
-
-test "a move in a gap doesn't count a rise twice, or lose a fall" with scenarios {
-  with_server(() => {
-    var market = after_january(coffees: 1, teas: 1)
-    market.run(missing, coffees: [priced(480)], teas: [missing])
-    market.move_to_tea(market.beans)
-    (cents, series) =
-      each((480, "100 120e 120e 120e 120e 120"), (400, "100 120e 100e 100e 100e 100"))
-    others = [priced(cents)]
-    for _ in 0..2 { market.run(missing, coffees: others, teas: others) }
-
-    market.begin()
-    expect market.team.replace("2026-05", market.beans, "Decaf").status() == 201
-    market.report(priced(cents), coffees: others, teas: others)
-    market.confirm_and_close()
-    market.run(priced(cents), coffees: others, teas: others)
-    expect market.figures(market.series_path()) == series
-  })
-}
-
-test "an estimate follows the old group until the product has a regular price in the new"
-    with scenarios {
-  with_server(() => {
-    var market = after_january(coffees: 1, teas: 2)
-    market.run(missing, coffees: [priced(440)])
-    market.move_to_tea(market.beans)
-    for (tea, beans) in [(420, missing), (420, priced(440)), (462, missing)] {
-      market.run(beans, coffees: [priced(440)], teas: priced_alike(2, tea))
-    }
-
-    expect market.figures(market.series_path()) == "100 110e 110e 110 121e"
-    series = market.read(market.series_path())
-    expect [1, 2, 4].map(at => series.int_at("points.{at}.estimated_from")) == [1, 1, 2]
-  })
-}
-
-test "a move before the first round applies to it, however early that is" with scenarios {
-  with_server(() => {
-    var market = Market(coffees: 0, teas: 1)
-    market.move_to_tea(market.beans)
-    market.run(priced(400))
-    market.run(missing, teas: [priced(440)])
-    expect market.figures(market.series_path()) == "100 110e"
-  })
-}
-
-test "a move that races a report leaves the product counted in just one group" with scenarios {
-  with_server(() => {
-    market = after_january(coffees: 1, teas: 1)
-    team = market.team
-    team.collect("2026-02", market.coffees + market.teas, [priced(400), priced(400)])
-    replies = simulate(only: [], () => {
-      tasks.map([true, false], is_move => {
-        if is_move {
-          team.move(market.beans, market.tea_group)
-        } else {
-          team.report("2026-02", market.beans, priced(400))
-        }
-      })
-    })
-
-    was_moved = replies[0].status() == 200
-    expect was_moved or helpers.is_refused(replies[0], 409, "already_reported")
-    expect replies[1].status() == 201
-    expect team.close("2026-02").status() == 200
-    counts =
-      [market.coffee_path(), market.tea_path()].map(path => market.column(path, "products")[1])
-    expect counts == if was_moved { [1, 2] } else { [2, 1] }
   })
 }
 

@@ -28,6 +28,14 @@ pub fn Market.new(coffees: Size = 3, teas: Size = 0) -> Market {
   market
 }
 
+// Everything costs 400 in January, whose round is closed, and the basket is Coffee 600 and Tea 400.
+pub fn Market.after_january(coffees: Size, teas: Size) -> Market {
+  var market = Market(coffees, teas)
+  expect market.weigh("2026-01", 600, 400).status() == 201
+  market.run(priced(400))
+  market
+}
+
 pub fn Market.add_tea(edit self) {
   @teas.push(Team { ..@team, group: @tea_group }.track("Leaves"))
 }
