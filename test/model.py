@@ -18,7 +18,8 @@ dice = random.Random(2)
 cases_met = Counter()
 closed_middles = {}  # each group's two middle changes, by the group and the month's number
 closed_means = {}  # and its mean, by the same
-group_points = {}  # its index and how many products are in that, by the same and whether it's regular
+closed_counts = {}  # and how many products are in that mean
+group_points = {}  # its index and how many products are in that, by group, number and whether it's regular
 baskets = {}  # their weights, by the month's number
 
 
@@ -174,63 +175,84 @@ def recheck(service, collector, products, month, number):
         cases_met["recheck"] += 1
 
 
-def publish(groups, products, month, number):
-    doubted = {
+def find_doubted(products, number):
+    return {
         each
         for each in products
         if each.second == MISSING or (is_outlier(each, products, number) and each.second != each.first)
     }
-    regular = [each for each in products if each.is_priced() and not each.report["on_sale"] and each not in doubted]
-    peers = {}
+
+
+def changes_in_mean(confirmed, number, is_regular):
+    counted = [each for each in confirmed if each.last_regular and not (is_regular and each.report["on_sale"])]
+    return [each.regular_change(number) for each in counted]
+
+
+def mean_of(changes):
+    return statistics.geometric_mean(changes) if changes else 1
+
+
+def extend_group_index(group, number, has_price, regular_changes, changes_with_sales):
+    if changes_with_sales and (group, number - 1, True) not in group_points:
+        group_points[group, number - 1, True] = group_points[group, number - 1, False] = (100, 0)
+    if (group, number - 1, True) in group_points:
+        before, _ = group_points[group, number - 1, True]
+        for is_regular, changes in [(True, regular_changes), (False, changes_with_sales)]:
+            group_points[group, number, is_regular] = (before * mean_of(changes), len(changes))
+    elif has_price:
+        group_points[group, number, True] = group_points[group, number, False] = (100, 0)
+
+
+def extend_series(product, number, is_doubted):
+    is_priced = product.is_priced()
+    if product.index is None and not is_priced:
+        return
+    point = {"month": MONTHS[number], "basis": "observed", "estimated": False}
+    is_regular = is_priced and not is_doubted and not product.report["on_sale"]
+    is_first_regular = is_regular and product.is_replacement and product.last and not product.last_regular
+    is_joining = is_first_regular and product.report["price_cents"] != product.last[1]["price_cents"]
+    if is_first_regular:
+        cases_met["first regular price" if is_joining else "opening price kept"] += 1
+    if product.index is None:
+        product.index = 100
+        product.anchor = (number, 100)
+    elif product.change() and not is_joining:
+        product.index = product.last[2] * product.change()
+    else:
+        then, index = product.anchor
+        followed = product.groups[then + 1]
+        product.index = index * math.prod(closed_means[followed, away] for away in range(then + 1, number + 1))
+        basis = "replacement" if is_priced else "missing" if product.report else "not_collected"
+        point.update(basis=basis, estimated=True, estimated_from=closed_counts[followed, number])
+    if product.report:
+        point.update(description=product.description)
+    if is_priced:
+        point.update(product.report, unconfirmed=is_doubted)
+        product.last = (number, product.report, product.index)
+    if is_priced and not is_doubted:
+        product.last_confirmed = (number, product.report)
+    if is_regular:
+        product.last_regular = (number, product.report)
+        product.anchor = (number, product.index)
+    product.points.append((product.index, point))
+    cases_met[point["basis"]] += 1
+
+
+def close_month(groups, products, number):
+    doubted = find_doubted(products, number)
+    cases_met["unconfirmed"] += len(doubted)
     for group in groups:
+        priced = [each for each in products if each.group == group and each.is_priced()]
+        confirmed = [each for each in priced if each not in doubted]
+        regular_changes = changes_in_mean(confirmed, number, is_regular=True)
+        changes_with_sales = changes_in_mean(confirmed, number, is_regular=False)
         closed_middles[group, number] = middle_changes(group, products, number)
-        peers[group] = [each.regular_change(number) for each in regular if each.group == group and each.last_regular]
-        closed_means[group, number] = statistics.geometric_mean(peers[group]) if peers[group] else 1
-        confirmed = [each for each in products if each.group == group and each.is_priced() and each not in doubted]
-        with_sales = [each.regular_change(number) for each in confirmed if each.last_regular]
-        if with_sales and (group, number - 1, True) not in group_points:
-            group_points[group, number - 1, True] = group_points[group, number - 1, False] = (100, 0)
-        if (group, number - 1, True) in group_points:
-            before, _ = group_points[group, number - 1, True]
-            for is_regular, changes in [(True, peers[group]), (False, with_sales)]:
-                mean = statistics.geometric_mean(changes) if changes else 1
-                group_points[group, number, is_regular] = (before * mean, len(changes))
-        elif any(each.group == group and each.is_priced() for each in products):
-            group_points[group, number, True] = group_points[group, number, False] = (100, 0)
+        closed_means[group, number] = mean_of(regular_changes)
+        closed_counts[group, number] = len(regular_changes)
+        extend_group_index(group, number, bool(priced), regular_changes, changes_with_sales)
     for product in products:
         product.groups[number] = product.group
-        is_priced = product.is_priced()
-        if product.index is None and not is_priced:
-            continue
-        point = {"month": month, "basis": "observed", "estimated": False}
-        is_first_regular = product in regular and product.is_replacement and product.last and not product.last_regular
-        is_joining = is_first_regular and product.report["price_cents"] != product.last[1]["price_cents"]
-        if is_first_regular:
-            cases_met["first regular price" if is_joining else "opening price kept"] += 1
-        if product.index is None:
-            product.index = 100
-            product.anchor = (number, 100)
-        elif product.change() and not is_joining:
-            product.index = product.last[2] * product.change()
-        else:
-            then, index = product.anchor
-            followed = product.groups[then + 1]
-            product.index = index * math.prod(closed_means[followed, away] for away in range(then + 1, number + 1))
-            basis = "replacement" if is_priced else "missing" if product.report else "not_collected"
-            point.update(basis=basis, estimated=True, estimated_from=len(peers[followed]))
-        if product.report:
-            point.update(description=product.description)
-        if is_priced:
-            point.update(product.report, unconfirmed=product in doubted)
-            product.last = (number, product.report, product.index)
-        if is_priced and product not in doubted:
-            product.last_confirmed = (number, product.report)
-        if product in regular:
-            product.last_regular = (number, product.report)
-            product.anchor = (number, product.index)
-        product.points.append((product.index, point))
-        cases_met[point["basis"]] += 1
-    cases_met["unconfirmed"] += len(doubted)
+        extend_series(product, number, is_doubted=product in doubted)
 
 
 def group_index(group, is_regular):
@@ -320,7 +342,7 @@ with Service() as service:
         check_closed_months_stay(service, products, new_months=0)
         service.call(service.boss, "POST", f"/rounds/{month}/close?force=true")
         check_closed_months_stay(service, products, new_months=1)
-        publish(groups, products, month, number)
+        close_month(groups, products, number)
         requested = {item["id"] for item in service.items(service.boss, "/replacements")}
         assert requested == {each.id for each in products if each.absences >= 3}, month
 
