@@ -16,6 +16,21 @@ test "a shop is saved, and survives a crash" with scenarios {
   })
 }
 
+test "a shop's name takes up to 200 bytes" with scenarios {
+  with_server(() => {
+    boss = log_in("boss")
+    for (letter, count, status) in [
+      ("a", 200, 201),
+      ("a", 201, 400),
+      ("é", 100, 201),
+      ("é", 101, 400),
+    ] {
+      shop = json.object().put("name", letter.repeat(count)).put("address", "1 High Street")
+      expect boss.post("/shops", shop.finish()).status() == status
+    }
+  })
+}
+
 test "a product needs a shop and a group" with scenarios {
   with_server(() => {
     team = Team()
@@ -54,6 +69,36 @@ test "a retired product leaves the lists, and its series ends" with scenarios {
     sizes =
       products.map(product => team.boss.get("/products/{product}/series").int_at("points.size"))
     expect sizes == [1, 1, 2]
+  })
+}
+
+test "a product that's retired before the first round isn't in it, however early that is"
+    with scenarios {
+  with_server(() => {
+    team = Team()
+    (beans, gone) = (team.track("Beans"), team.track("Gone"))
+    expect team.boss.post("/products/{gone}/retire", "").text_at("retired_from") == "2027-03"
+
+    team.collect("2026-01", [beans], [priced(400)])
+    list = team.ann.get(team.list_path("2026-01"))
+    expect list.int_at("items.size") == 1 and list.text_at("items.0.product") == beans
+    expect team.close("2026-01").status() == 200
+    expect team.figures("/products/{gone}/series") == ""
+  })
+}
+
+test "a product that's added during a round is due in it, even if another was retired"
+    with scenarios {
+  with_server(() => {
+    team = Team()
+    (beans, gone) = (team.track("Beans"), team.track("Gone"))
+    expect team.boss.post("/products/{gone}/retire", "").status() == 200
+    team.collect("2026-01", [beans], [priced(400)])
+
+    added = team.track("Decaf")
+    expect is_refused(team.close("2026-01"), 409, "reports_due")
+    expect team.report("2026-01", added, priced(400)).status() == 201
+    expect team.close("2026-01").status() == 200
   })
 }
 

@@ -171,3 +171,61 @@ test "an estimate follows the old group until the product has a regular price in
     expect [1, 2, 4].map(at => series.int_at("points.{at}.estimated_from")) == [1, 1, 2]
   })
 }
+
+test "estimates that follow an emptied group stay where they were" with scenarios {
+  with_server(() => {
+    var market = Market.after_january(coffees: 1, teas: 1)
+    market.run(missing, coffees: [priced(440)], teas: [priced(440)])
+    for product in [market.coffees[0], market.beans] { market.move_to_tea(product) }
+    for _ in 0..2 {
+      market.run(missing, coffees: [priced(484)], teas: [priced(484)])
+    }
+
+    expect market.figures(market.series_path()) == "100 110e 110e 110e"
+    expect market.figures(market.coffee_path()) == "100 110 110e 110e"
+    expect market.figures(market.tea_path()) == "100 110 121 121"
+    expect market.figures("/index") == "100 110 114.4e 114.4e"
+  })
+}
+
+// ## A group that's still catching up
+// Every price goes from 400 to 480 in February, when the only tea is missing. README.md gives what
+// follows as a limit.
+
+fn set_up_unseen_rise() -> Market {
+  var market = Market.after_january(coffees: 1, teas: 1)
+  market.run(priced(480), coffees: [priced(480)], teas: [missing])
+  market.move_to_tea(market.beans)
+  market
+}
+
+test "a moved product's estimate counts the rise again, until it's back" with scenarios {
+  with_server(() => {
+    var market = set_up_unseen_rise()
+    for beans in [missing, priced(480)] {
+      market.run_confirmed(beans, coffees: [priced(480)], teas: [priced(480)])
+    }
+
+    expect market.figures(market.series_path()) == "100 120 144e 120"
+    expect market.figures(market.tea_path()) == "100 100e 120 109.5445"
+  })
+}
+
+test "a moved product's price holds the group's mean back" with scenarios {
+  with_server(() => {
+    var market = set_up_unseen_rise()
+    market.run(priced(480), coffees: [priced(480)], teas: [priced(480)])
+    expect market.figures(market.series_path()) == "100 120 120"
+    expect market.figures(market.tea_path()) == "100 100e 109.5445"
+  })
+}
+
+test "so does the price of a product that's newly added" with scenarios {
+  with_server(() => {
+    var market = Market.after_january(coffees: 0, teas: 1)
+    market.add_tea()
+    market.run(priced(480), teas: [missing, priced(480)])
+    market.run(priced(480), teas: priced_alike(2, 480))
+    expect market.figures(market.tea_path()) == "100 100e 109.5445"
+  })
+}

@@ -145,6 +145,41 @@ test "a smaller package at a replacement's opening price is still a rise" with s
   })
 }
 
+test "a replacement's first regular price is a change if it repeats an unconfirmed one"
+    with scenarios {
+  with_server(() => {
+    var market = set_up_opening_sale()
+    for second in [missing, priced(660)] { market.run_rechecked(priced(660), second) }
+    expect indexes(market) == "100 100e 100e 100e 100e 220 220"
+    expect market.figures(market.coffee_path()) == "100 100 100 100 100 100 100"
+
+    points = json.decode<Series>(fetch(market.team, market.beans).body).points
+    expect points.filter(found => found.unconfirmed == true).map(found => found.month)
+      == [nth_month(5)]
+  })
+}
+
+test "an original that opens on sale doesn't join again at its regular price" with scenarios {
+  with_server(() => {
+    var market = Market()
+    for beans in [priced(200, on_sale: true), priced(400), priced(400)] { market.run(beans) }
+    expect indexes(market) == "100 200 200"
+    expect market.figures(market.coffee_path()) == "100 100 100"
+  })
+}
+
+test "a replacement starts the series if the original was never priced" with scenarios {
+  with_server(() => {
+    var market = Market()
+    market.lose_and_replace()
+    market.run_rechecked(priced(600), priced(600))
+    market.run(priced(660))
+    expect indexes(market) == "100 110"
+    expect fetch(market.team, market.beans).text_at("points.0.month") == "2026-04"
+    expect market.figures(market.coffee_path()) == "100 100 100 100 102.4114"
+  })
+}
+
 test "an unchecked slip in a replacement's first price is no fall" with scenarios {
   with_server(() => {
     var market = Market()
