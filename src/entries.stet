@@ -1,6 +1,7 @@
 // What collectors saw of one product in one month. There's no place for an estimate in here: those
 // are worked out when a series is read.
 import ./holds { Hold }
+import ./legacy
 import ./prices { Change, Price }
 import ./products { Product }
 import ./screening { Movement, Norm }
@@ -25,11 +26,8 @@ pub data Baseline {
   regular: LastRegular? = none,
 }
 
-// A round may have been open since before `regular` was saved. Last month's price then stands in.
 pub fn Baseline.last_regular(self) -> LastRegular? {
-  if @regular is some(saved) { return saved }
-  if not @is_monthly or @price.on_sale { return none }
-  LastRegular { price: @price, during_gap: prices.no_change }
+  @regular else legacy.stand_in_for_regular(self)
 }
 
 pub data Entry {
@@ -44,8 +42,8 @@ pub data Entry {
   recheck_hold: Hold? = none,
   second: Report? = none,
 
-  // Whether the collectors disagree on a sale. It's saved with the second report, because an
-  // earlier release overlooked that, and the prices that it confirmed have to stay confirmed.
+  // Whether the collectors disagree on a sale. The two reports would tell, and it's saved only so
+  // that the prices which releases 1 to 5 confirmed stay confirmed (see legacy.stet).
   is_sale_disputed: Bool = false,
 } where second?.collector != first.collector
 
@@ -103,6 +101,12 @@ pub fn Entry.regular_price(self) -> Price? {
 pub fn Entry.regular_change(self) -> Change? {
   last = try @baseline?.last_regular()
   last.change_to(try @regular_price())
+}
+
+// What it adds to its group's mean with sales.
+pub fn Entry.change_with_sales(self) -> Change? {
+  last = try @baseline?.last_regular()
+  last.change_to(try @confirmed_price())
 }
 
 pub fn Entry.keeps_reports_of(self, earlier: Entry) -> Bool {

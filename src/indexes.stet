@@ -5,6 +5,7 @@ import time { YearMonth }
 import server/http { Request, Staff }
 import server/verbs { Verbs }
 import ./chaining { Move, Overall, Part }
+import ./legacy
 import ./prices
 import ./ratios { Ratio }
 import ./review
@@ -133,7 +134,7 @@ fn move_of(state: State, month: YearMonth, group: Str, kind: Kind) -> Move {
     review.mean_with_sales(state, month, group)
   }
 
-  if products > 0 and starts.skips_mean(state, month, group) {
+  if products > 0 and legacy.skips_mean(state, month, group) {
     return Move { regular: prices.no_change, shown: prices.no_change, products: 0 }
   }
 

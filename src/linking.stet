@@ -38,10 +38,6 @@ pub fn four_places(ten_thousandths: Integer) -> Text {
 // unconfirmed.
 pub data Sighting { version: Size, price: Price, is_regular: Bool }
 
-// Which prices an estimate can go on from, and a replacement can join at. An earlier release used
-// them all, and the months that it closed still do.
-pub type Method = regular_prices | all_prices
-
 // A series, as far as some month.
 pub type Chain {
   pub readonly level: Level,
@@ -79,20 +75,16 @@ fn Chain.joins_again_at(self, now: Sighting) -> Bool {
     and now.price.cents != @last_seen.price.cents
 }
 
-// Adds a month, in which similar products moved by `group`.
-pub fn Chain.next(self, seen: Sighting?, group: Change, method: Method) -> Chain {
+// Adds a month, in which similar products moved by `group`. `through_sales` is only for the months
+// that releases 1 and 2 closed (see `legacy.links_through_sales`).
+pub fn Chain.next(self, seen: Sighting?, group: Change, through_sales: Bool = false) -> Chain {
   claim result.is_estimate
     == not (seen is some(now)
       and now.version == @last_seen.version
-      and not (method is :regular_prices and @joins_again_at(now)))
+      and (through_sales or not @joins_again_at(now)))
 
   claim if result.is_estimate {
-    has_moved(
-      if method is :regular_prices { @trend } else { @level },
-      result.level,
-      group.after,
-      group.before,
-    )
+    has_moved(if through_sales { @level } else { @trend }, result.level, group.after, group.before)
   }
 
   claim if seen is some(now) {
@@ -120,14 +112,13 @@ pub fn Chain.next(self, seen: Sighting?, group: Change, method: Method) -> Chain
   }
 
   trend = @trend.times(group)
-  estimate = if method is :regular_prices { trend } else { @level.times(group) }
+  estimate = if through_sales { @level.times(group) } else { trend }
   now = seen else return Chain { ..self, level: estimate, is_estimate: true, trend }
 
   // A replacement has no earlier price, so it joins at the level that a gap would have had, and
   // joins again if it opened with a sale or a slip. Any other price is compared with the last real
   // one, so no estimate in between has a lasting effect.
-  is_joining =
-    now.version != @last_seen.version or (method is :regular_prices and @joins_again_at(now))
+  is_joining = now.version != @last_seen.version or (not through_sales and @joins_again_at(now))
   level = if is_joining {
     estimate
   } else {
@@ -168,8 +159,8 @@ pub proof fn index_follows_unit_price(
   now: Sighting,
   group: Change,
   later_group: Change,
-  method: Method,
-  later_method: Method,
+  through_sales: Bool,
+  later_through_sales: Bool,
 ) {
   require now.version == then.version
 
@@ -179,11 +170,11 @@ pub proof fn index_follows_unit_price(
     or then.is_regular
     or chain.last_regular?.version == now.version
     or now.price.cents == then.price.cents
-    or later_method is :all_prices
+    or later_through_sales
 
   claim has_moved(
-    chain.next(then, group, method).level,
-    chain.next(then, group, method).next(now, later_group, later_method).level,
+    chain.next(then, group, through_sales).level,
+    chain.next(then, group, through_sales).next(now, later_group, later_through_sales).level,
     now.price.cents * then.price.size.units,
     then.price.cents * now.price.size.units,
   )
@@ -195,19 +186,19 @@ pub proof fn smaller_package_is_a_rise(
   now: Sighting,
   group: Change,
   later_group: Change,
-  method: Method,
-  later_method: Method,
+  through_sales: Bool,
+  later_through_sales: Bool,
 ) {
   require now.version == then.version
   require now.price.cents == then.price.cents and now.price.size < then.price.size
   claim is_above(
-    chain.next(then, group, method).next(now, later_group, later_method).level,
-    chain.next(then, group, method).level,
+    chain.next(then, group, through_sales).next(now, later_group, later_through_sales).level,
+    chain.next(then, group, through_sales).level,
   )
 
   a_larger_term_raises(
-    chain.next(then, group, method).level,
-    chain.next(then, group, method).next(now, later_group, later_method).level,
+    chain.next(then, group, through_sales).level,
+    chain.next(then, group, through_sales).next(now, later_group, later_through_sales).level,
     now.price.cents * then.price.size.units,
     then.price.cents * now.price.size.units,
   )
@@ -223,21 +214,26 @@ pub proof fn a_switch_is_no_change(
   replacement: Sighting,
   group: Change,
   later_group: Change,
-  method: Method,
-  later_method: Method,
+  through_sales: Bool,
+  later_through_sales: Bool,
 ) {
   require replacement.version != chain.last_seen.version
 
-  spec joined = chain.next(replacement, group, method)
+  spec joined = chain.next(replacement, group, through_sales)
 
   // Whatever it costs, the index is where it would have been with no replacement at all.
-  claim has_moved(chain.next(none, group, method).level, joined.level, 1, 1)
+  claim has_moved(chain.next(none, group, through_sales).level, joined.level, 1, 1)
   claim if group.after == group.before {
-    has_moved(if method is :regular_prices { chain.trend } else { chain.level }, joined.level, 1, 1)
+    has_moved(if through_sales { chain.level } else { chain.trend }, joined.level, 1, 1)
   }
 
   // Nor does its price catch up with the index a month later.
-  claim has_moved(joined.level, joined.next(replacement, later_group, later_method).level, 1, 1)
+  claim has_moved(
+    joined.level,
+    joined.next(replacement, later_group, later_through_sales).level,
+    1,
+    1,
+  )
 }
 
 // ## While no regular price moves
@@ -275,7 +271,7 @@ pub proof fn stays_steady(chain: Chain, seen: Sighting?, group: Change) {
   require is_steady(chain) and group.after == group.before
   require is_quiet(chain.last_seen, chain.last_regular, seen)
 
-  spec next = chain.next(seen, group, :regular_prices)
+  spec next = chain.next(seen, group)
   claim is_steady(next)
   claim if next.is_estimate or seen?.is_regular == true { is_100(next.level) }
 

@@ -10,7 +10,7 @@ fn series(percent: Term, months: [Sighting?]) -> Text {
   var chain = Chain.start(sighting(400))
   var levels = List<Text>()
   for month in months {
-    chain = chain.next(month, Change { after: percent, before: 100 }, :regular_prices)
+    chain = chain.next(month, Change { after: percent, before: 100 })
     levels.push(figure(chain.level.rounded(), chain.is_estimate))
   }
 
@@ -46,10 +46,7 @@ test "a level is written with four places, and a tie goes to the even one" {
     (3, 2_000_000, "0.0002"),
     (1_999_999, 2_000_000, "100.0000"),
   )
-  expect Chain.start(sighting(400))
-      .next(none, Change { after, before }, :regular_prices).level
-      .rounded()
-    == written
+  expect Chain.start(sighting(400)).next(none, Change { after, before }).level.rounded() == written
 }
 
 test "a level is never too large or too small to go on from" {
@@ -58,8 +55,8 @@ test "a level is never too large or too small to go on from" {
 
   var chain = Chain.start(sighting(400))
   for _ in 0..20 {
-    chain = chain.next(none, Change { after: prices.max_term, before: 1 }, :regular_prices)
+    chain = chain.next(none, Change { after: prices.max_term, before: 1 })
   }
 
-  expect chain.next(none, no_change, :regular_prices).level.rounded() == "1{"0".repeat(362)}.0000"
+  expect chain.next(none, no_change).level.rounded() == "1{"0".repeat(362)}.0000"
 }

@@ -3,6 +3,7 @@
 // round has nothing left to work out.
 import time { YearMonth }
 import ./entries { Baseline, Entry, LastRegular }
+import ./legacy
 import ./prices { Change }
 import ./screening { Norm }
 import ./starts
@@ -29,7 +30,7 @@ pub fn find_baseline(
   none
 }
 
-fn find_last_regular(
+pub fn find_last_regular(
   state: State,
   month: YearMonth,
   product: Str,
@@ -135,19 +136,11 @@ fn group_change(state: State, month: YearMonth, group: Str, median: Norm) -> Gro
 // Returns the group's mean as it would be if this month's sale prices counted, and how many
 // products are in it. It isn't saved, so it costs a report nothing, and every closed month has one.
 pub fn mean_with_sales(state: State, month: YearMonth, group: Str) -> (Change, Size) {
-  // Entries didn't always save their last regular price. Some in the month of that upgrade may not.
-  may_be_unsaved = month <= (state.regular_linking_from else month)
-
   var changes = List<Change>()
   for row in state.entries.all_with_key(it => it.group, (month, group)) {
     ((_, product), entry) = (row.key(), row.value())
-    price = entry.confirmed_price() else continue
-    var last = entry.baseline?.last_regular()
-    if last is none and may_be_unsaved {
-      last = find_last_regular(state, month, product, entry.version, group)
-    }
-
-    changes.push((last else continue).change_to(price))
+    change = entry.change_with_sales() else legacy.look_up_change(state, month, product, entry)
+    changes.push(change else continue)
   }
 
   (prices.mean_change(changes), changes.size)

@@ -4,6 +4,7 @@ import json { Json }
 import time { YearMonth }
 import server/http { Created, Reply, Request, Response, SignedIn, Staff }
 import server/verbs { Verbs }
+import ./legacy
 import ./paging { Page, Wanted }
 import ./state { database, Round, State }
 
@@ -69,8 +70,7 @@ fn close(caller: Staff<Text>, request: Request, month: YearMonth, closing: Closi
     state.check_open(month)
     if not closing.force { check_finished(state, month) }
     state.rounds.put(month, :closed)
-    if state.regular_linking_from is none { state.regular_linking_from = month }
-    if state.move_rules_from is none { state.move_rules_from = month }
+    legacy.record_first_months(edit state, month)
     http.json_of(200, RoundView { month, status: :closed })
   })
 }

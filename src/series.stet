@@ -5,7 +5,8 @@ import time { YearMonth }
 import server/http { Request, Staff }
 import server/verbs { Verbs }
 import ./entries { Entry }
-import ./linking { Chain, Method, Sighting }
+import ./legacy
+import ./linking { Chain, Sighting }
 import ./prices { Cents, PackageSize }
 import ./products { Product }
 import ./state { database, GroupChange, State, Unit }
@@ -36,7 +37,7 @@ fn show(_: Staff<Text>, request: Request, id: Str) -> Series {
 }
 
 // All that's stored about a product's month. An estimate in it follows `group`.
-data Month { month: YearMonth, entry: Entry?, group: GroupChange, method: Method }
+data Month { month: YearMonth, entry: Entry?, group: GroupChange, through_sales: Bool }
 
 fn Month.sighting(self) -> Sighting? {
   claim result?.price == @entry?.price()
@@ -78,7 +79,7 @@ fn closed_months(state: State, id: Str, product: Product) -> List<Month> {
       and found.group
         == (state.group_changes.row((found.month, product.group_in(found.month)))
           else GroupChange {})
-      and found.method == state.linking_in(found.month)
+      and found.through_sales == legacy.links_through_sales(state, found.month)
   }
 
   claim if state.rounds.entries().get(result.size) is some((month, round)) {
@@ -91,7 +92,7 @@ fn closed_months(state: State, id: Str, product: Product) -> List<Month> {
     month,
     entry: state.entries.get((month, id)),
     group: state.group_change(month, product.group_in(month)),
-    method: state.linking_in(month),
+    through_sales: legacy.links_through_sales(state, month),
   })
 }
 
@@ -110,7 +111,7 @@ fn follow_one_group(state: State, product: Product, months: [Month]) -> List<Mon
   claim result.size == months.size
   claim every at, found in result { found == Month { ..months[at], group: found.group } }
   claim every at, found in result {
-    if state.has_old_move_rules(found.month) {
+    if legacy.estimates_change_groups(state, found.month) {
       found.group == months[at].group
     } else {
       group = product.group_in(months[gap_start(months, at)].month)
@@ -122,7 +123,7 @@ fn follow_one_group(state: State, product: Product, months: [Month]) -> List<Mon
   for at, stored in months {
     invariant start == gap_start(months, at)
 
-    if state.has_old_move_rules(stored.month) {
+    if legacy.estimates_change_groups(state, stored.month) {
       followed.push(stored)
     } else {
       group = state.group_change(stored.month, product.group_in(months[start].month))
@@ -202,7 +203,7 @@ fn link(months: [Month]) -> List<Chain> {
     }
 
     chain = if chains.last() is some(earlier) {
-      earlier.next(month.sighting(), month.group.mean, month.method)
+      earlier.next(month.sighting(), month.group.mean, month.through_sales)
     } else {
       Chain.start(month.sighting() else panic("a series begins with a price"))
     }
@@ -231,7 +232,7 @@ fn point(product: Product, stored: Month, chain: Chain) -> Point {
     result.description == product.descriptions.get(entry.version)
   }
 
-  Month { month, entry, group, method: _ } = stored
+  Month { month, entry, group, through_sales: _ } = stored
   price = entry?.price()
   Point {
     month,
@@ -297,11 +298,7 @@ spec fn is_estimated(months: [Month], chains: [Chain], at: Int) -> Bool {
   0 < at < min(months.size, chains.size)
     and chains[at].is_estimate
     and linking.has_moved(
-      if months[at].method is :regular_prices {
-        chains[at - 1].trend
-      } else {
-        chains[at - 1].level
-      },
+      if months[at].through_sales { chains[at - 1].level } else { chains[at - 1].trend },
       chains[at].level,
       months[at].group.mean.after,
       months[at].group.mean.before,
@@ -316,7 +313,7 @@ spec fn follows_last_price(months: [Month], chains: [Chain], last: Int, at: Int)
   then = months[last].sighting() else return false
   now = months[at].sighting() else return true
   if now.version != then.version { return is_estimated(months, chains, at) }
-  if months[at].method is :regular_prices
+  if not months[at].through_sales
       and is_first_regular(months, at)
       and now.price.cents != then.price.cents {
     return is_estimated(months, chains, at)
@@ -334,7 +331,7 @@ spec fn follows_last_price(months: [Month], chains: [Chain], last: Int, at: Int)
 // It begins with a regular price, and then neither its regular prices nor its group's means move.
 spec fn is_steady(months: [Month]) -> Bool {
   months.first()?.sighting()?.is_regular == true and every at in 1..months.size {
-    months[at].method is :regular_prices
+    not months[at].through_sales
       and months[at].group.mean.after == months[at].group.mean.before
       and linking.is_quiet(last_seen(months, at), last_regular(months, at), months[at].sighting())
   }

@@ -7,7 +7,7 @@ import server/store
 import ./entries { Entry }
 import ./holds { Hold }
 import ./labels { Label }
-import ./linking { Method }
+import ./legacy
 import ./prices { Change }
 import ./products { Product }
 import ./roles
@@ -87,15 +87,12 @@ pub type State {
   // by month and group
   pub group_changes: store.Table<(YearMonth, Text), GroupChange> = store.Table(),
 
-  // The first month that was linked through regular prices. A series is linked as it's read, and
-  // the months before this one have to read as they were published.
-  pub regular_linking_from: YearMonth? = none,
-
   pub baskets: store.Table<YearMonth, Basket> = store.Table(),  // by the month that each begins
 
-  // The first month that was closed by today's rules for moved products. Earlier months have to
-  // read as they were published too.
-  pub move_rules_from: YearMonth? = none,
+  // These are only for old data (see legacy.stet).
+  // the first month that release 3 or a later one closed
+  pub regular_linking_from: YearMonth? = none,
+  pub move_rules_from: YearMonth? = none,  // the same for release 6
 }
 
 pub State is store.Tables
@@ -130,21 +127,6 @@ pub fn State.is_reported_in_open_round(self, product: Str) -> Bool {
 // There's no row for a group that had no reports that month.
 pub fn State.group_change(self, month: YearMonth, group: Str) -> GroupChange {
   @group_changes.get((month, group)) else GroupChange {}
-}
-
-pub fn State.linking_in(self, month: YearMonth) -> Method {
-  claim (result is :regular_prices) == (@regular_linking_from is some(first) and first <= month)
-
-  first = @regular_linking_from else return :all_prices
-  if first <= month { :regular_prices } else { :all_prices }
-}
-
-// Whether a closed month was closed by an earlier release, in which a group's index started at its
-// first price, and an estimate changed groups along with its product.
-pub fn State.has_old_move_rules(self, month: YearMonth) -> Bool {
-  claim result == not (@move_rules_from is some(first) and first <= month)
-
-  month < (@move_rules_from else return true)
 }
 
 pub fn State.check_open(self, month: YearMonth) {
@@ -209,9 +191,9 @@ pub State is saved_state.Stored {
       list_holds,
       entries,
       group_changes,
-      regular_linking_from,
+      regular_linking_from: _,
       baskets,
-      move_rules_from,
+      move_rules_from: _,
     } = after
 
     is_analyst = roles.is_analyst(tx.role)
@@ -323,23 +305,11 @@ pub State is saved_state.Stored {
       tx.keeps_rule("a round opens after the latest, once that's closed", opened_last)
     proved require kept_opened_last
 
-    linking_stays = regular_linking_from == before.regular_linking_from
-      or (before.regular_linking_from is none
-        and regular_linking_from is some(first_month)
-        and before.rounds.get(first_month) == :open)
-
-    kept_linking_stays =
-      tx.keeps_rule("the new way of linking begins once, with an open round", linking_stays)
-    proved require kept_linking_stays
-
-    move_rules_stay = move_rules_from == before.move_rules_from
-      or (before.move_rules_from is none
-        and move_rules_from is some(first_month)
-        and before.rounds.get(first_month) == :open)
-
-    kept_move_rules_stay =
-      tx.keeps_rule("the new rules for moves begin once, with an open round", move_rules_stay)
-    proved require kept_move_rules_stay
+    kept_first_months = tx.keeps_rule(
+      "a release's first month is recorded once, while its round is open",
+      legacy.keeps_first_months(before, after),
+    )
+    proved require kept_first_months
 
     weighed_by_analyst = baskets.all_changes(before.baskets, (_, _, _) => is_analyst)
     kept_weighed_by_analyst = tx.keeps_rule("only an analyst changes a basket", weighed_by_analyst)

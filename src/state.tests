@@ -163,24 +163,19 @@ test "a round opens after the latest, once that's closed" {
   expect not is_allowed_in(all_closed, "ada", state => state.rounds.put(december, :open))
 }
 
-test "the new way of linking begins once, with an open round" {
-  (month, may) = each((february, true), (january, false), (december, false))
-  expect is_allowed("ada", state => { state.regular_linking_from = month }) == may
-
-  var begun = sample()
-  begun.regular_linking_from = january
-  expect not is_allowed_in(begun, "ada", state => { state.regular_linking_from = february })
-  expect not is_allowed_in(begun, "ada", state => { state.regular_linking_from = none })
+fn record(edit state: State, release: Int, month: YearMonth?) {
+  if release == 3 { state.regular_linking_from = month } else { state.move_rules_from = month }
 }
 
-test "the new rules for moves begin once, with an open round" {
+test "a release's first month is recorded once, while its round is open" {
+  release = each(3, 6)
   (month, may) = each((february, true), (january, false), (december, false))
-  expect is_allowed("ada", state => { state.move_rules_from = month }) == may
+  expect is_allowed("ada", state => record(edit state, release, month)) == may
 
   var begun = sample()
-  begun.move_rules_from = january
-  expect not is_allowed_in(begun, "ada", state => { state.move_rules_from = february })
-  expect not is_allowed_in(begun, "ada", state => { state.move_rules_from = none })
+  record(edit begun, release, january)
+  expect not is_allowed_in(begun, "ada", state => record(edit state, release, february))
+  expect not is_allowed_in(begun, "ada", state => record(edit state, release, none))
 }
 
 fn basket(weight: Weight) -> Basket { Basket { weights: Map.of_pairs([("group", weight)]) } }
