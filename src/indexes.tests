@@ -1,6 +1,5 @@
 import tasks
 import server/scenarios
-import ./entries { Baseline }
 import ./fieldwork {
   add_group, add_product, move_product, nth_month, Percent, replace_product, run_round, Shelf,
   visit,
@@ -8,8 +7,16 @@ import ./fieldwork {
 import ./figures { figures }
 import ./helpers { Team, missing, priced, priced_alike, with_server }
 import ./market { Market }
-import ./prices { Change }
-import ./state { Basket, GroupChange, Weight }
+import ./state { Basket, Weight }
+
+// These two are for legacy.tests, which has no server to ask.
+pub fn group_figures(state: State, group: Str, regular: Bool) -> Text {
+  figures(json.encode(group_index(state, group, Kind { regular })))
+}
+
+pub fn overall_figures(state: State, regular: Bool) -> Text {
+  figures(json.encode(overall_index(state, Kind { regular })))
+}
 
 // ## A group's index
 
@@ -256,68 +263,6 @@ test "a basket that races its round's close is in the index exactly if it was ac
   })
 }
 
-// ## Months that an earlier release closed
-
-// Closes a month as the release that linked through sales did. Its entries had no regular price,
-// and its mean was of the change since the month before, whether or not either price was on sale.
-fn add_early_month(edit state: State, beans: Shelf, mean: GroupChange) {
-  run_round(edit state, (open, month) => {
-    visit(edit open, month, "beans", beans, 400)
-    expect open.entries.update((month, "beans"), entry => {
-      entry.baseline = entry.baseline.map(saved => Baseline { ..saved, regular: none })
-    })
-
-    open.group_changes.put((month, "coffee"), mean)
-  })
-}
-
-test "a month from before regular prices were saved still goes by the last of them" {
-  var state = State {}
-  add_product(edit state, "beans", "coffee")
-  add_early_month(edit state, :regular, GroupChange {})
-  for (beans, after, before) in [(Shelf.on_sale, 1, 2), (:on_sale, 1, 1), (:regular, 2, 1)] {
-    mean = Change { after: prices.Term(after), before: prices.Term(before) }
-    add_early_month(edit state, beans, GroupChange { mean, products: 1 })
-  }
-
-  // The upgrade is still to come, or came in the last of those months, or came after them.
-  state.regular_linking_from = each(none, some(nth_month(3)), some(nth_month(4)))
-  for regular in [false, true] {
-    expect figures(json.encode(group_index(state, "coffee", Kind { regular }))) == "100 50 50 100"
-  }
-}
-
-// Closes a month in which the coffee is 400, and both teas cost `cents`.
-fn add_split_month(edit state: State, cents: Int) {
-  run_round(edit state, (open, month) => {
-    visit(edit open, month, "beans", :regular, 400)
-    for id in ["chai", "mate"] { visit(edit open, month, id, :regular, cents) }
-  })
-}
-
-test "a group with a price from before the upgrade keeps its start, and any other needn't" {
-  var state = State { regular_linking_from: nth_month(0) }
-  for id in ["beans", "chai", "mate"] { add_product(edit state, id, "coffee") }
-  add_group(edit state, "tea")
-  weights: Map<Text, Weight> = Map.of_pairs([("coffee", 600), ("tea", 400)])
-  state.baskets.put(nth_month(0), Basket { weights })
-  add_split_month(edit state, 400)
-  for id in ["chai", "mate"] { move_product(edit state, id, "tea") }
-
-  (upgrade, tea, overall) = each(
-    (none, "100 83.3333 91.6667", "100 100e 93.3333 96.6667"),
-    (some(nth_month(3)), "100 83.3333 91.6667", "100 100e 93.3333 96.6667"),
-    (some(nth_month(2)), "100 83.3333 91.6667", "100 100e 93.3333 96.6667"),
-    (some(nth_month(1)), "100 120 100 110", "100 108 100 104"),
-  )
-  state.move_rules_from = upgrade
-  for cents in [480, 400, 440] { add_split_month(edit state, cents) }
-  for regular in [false, true] {
-    expect figures(json.encode(group_index(state, "tea", Kind { regular }))) == tea
-    expect figures(json.encode(overall_index(state, Kind { regular }))) == overall
-  }
-}
-
 // ## Drawn markets
 
 // What's found of a product in a month, and what's done with it afterward.
@@ -388,7 +333,7 @@ test "while no regular price moves, each index reads 100 in a month with no sale
   }
 }
 
-test "once an index has a point, that point never changes, even across the upgrade" (
+test "once an index has a point, that point never changes, even across the upgrade to release 6" (
   steps: Steps,
   regular: Bool,
   upgrade: MonthNumber,

@@ -104,13 +104,3 @@ test "a tenfold slip is rechecked wherever it falls in a product's life, and how
     expect report(edit tried, life.size, "coffee", "beans", slip, version)
   }
 }
-
-test "a report from before the upgrade counts in the mean if last month's price was regular" {
-  (is_monthly, on_sale, products) = each((true, false, 1), (true, true, 0), (false, false, 0))
-  baseline = Baseline { price: Price { cents: 400, size: 500, on_sale }, is_monthly }
-  first = Report { collector: "ann", at: Moment.epoch(), price: Price { cents: 440, size: 500 } }
-  month = YearMonth { year: 2026, month: 1 }
-  var state = State {}
-  save(edit state, month, "a", Entry { shop: "shop", group: "coffee", version: 0, baseline, first })
-  expect state.group_changes.get((month, "coffee"))?.products == products
-}

@@ -4,7 +4,6 @@ import ./fieldwork {
   add_product, move_product, nth_month, Percent, replace_product, run_round, Shelf, visit,
   visit_all,
 }
-import ./figures { figures }
 import ./helpers { Team, missing, priced, with_server }
 import ./market { Market }
 
@@ -391,7 +390,7 @@ data Step { percent: Percent, coffees: [Shelf; 3] }
 type Steps = List<Step> where it.size <= 8
 
 // Returns a market whose first month is closed, in which each product cost `cents`.
-fn first_month(cents: Int = 100_000) -> State {
+pub fn first_month(cents: Int = 100_000) -> State {
   var state = fieldwork.new_state()
   products: List<Text> = ["0", "1", "2", "beans"]
   for id in products { add_product(edit state, id, "coffee") }
@@ -400,12 +399,14 @@ fn first_month(cents: Int = 100_000) -> State {
 }
 
 // Closes another month, in which the other coffees cost 400.
-fn add_month(edit state: State, beans: Shelf, cents: Int = 400) {
+pub fn add_month(edit state: State, beans: Shelf, cents: Int = 400) {
   run_round(edit state, (open, month) => {
     for id in ["0", "1", "2"] { visit(edit open, month, id, :regular, 400) }
     visit(edit open, month, "beans", beans, cents)
   })
 }
+
+pub fn beans_series(state: State) -> Text { json.encode(series_of(state, "beans")) }
 
 fn latest_point(state: State) -> Point {
   series_of(state, "beans").points.last() else panic("the beans have a price")
@@ -455,7 +456,7 @@ data GapStep { percent: Percent, beans: Gap, coffee: Shelf, tea: Shelf, is_moved
 type GapSteps = List<GapStep> where 1 <= it.size <= 8
 
 // Adds Tea, whose one product cost `cents` in the first month.
-fn add_tea(edit state: State, cents: Int) {
+pub fn add_tea(edit state: State, cents: Int) {
   add_product(edit state, "leaves", "tea")
   visit(edit state, nth_month(0), "leaves", :regular, cents)
 }
@@ -475,85 +476,9 @@ fn series_across(steps: [GapStep], with_moves: Bool) -> Text {
 
   replace_product(edit state, "beans")
   for _ in 0..2 { add_month(edit state, :regular) }
-  json.encode(series_of(state, "beans"))
+  beans_series(state)
 }
 
 test "moving a product during a gap makes no difference to its series" (steps: GapSteps) {
   expect series_across(steps, with_moves: true) == series_across(steps, with_moves: false)
-}
-
-// ## Months that an earlier release closed
-
-// The beans were 400, then 200 on sale, and then missing.
-fn before_upgrade() -> State {
-  var state = first_month(400)
-  state.regular_linking_from = none
-  add_month(edit state, :on_sale)
-  for _ in 0..3 { add_month(edit state, :missing) }
-  state
-}
-
-test "months from before the upgrade read as they did, and later ones go on from them" {
-  (opening, published, august) = each(
-    (Shelf.regular, "100 50 50e 50e 50e 50e 50", "55"),
-    (Shelf.on_sale, "100 50 50e 50e 50e 50e 100", "110"),
-  )
-  var state = before_upgrade()
-  replace_product(edit state, "beans")
-  add_month(edit state, opening, 600)
-  add_month(edit state, :regular, 600)
-  expect figures(json.encode(series_of(state, "beans"))) == published
-
-  state.regular_linking_from = nth_month(7)
-  add_month(edit state, :regular, 660)
-  expect figures(json.encode(series_of(state, "beans"))) == "{published} {august}"
-}
-
-test "the first estimate after the upgrade goes back to a regular price, by the saved means" {
-  var state = before_upgrade()
-  saved = GroupChange { mean: prices.Change { after: 4, before: 5 }, products: 3 }
-  state.group_changes.put((nth_month(3), "coffee"), saved)
-  replace_product(edit state, "beans")
-  add_month(edit state, :on_sale, 600)
-
-  state.regular_linking_from = nth_month(6)
-  add_month(edit state, :regular, 600)
-  expect figures(json.encode(series_of(state, "beans"))) == "100 50 50e 40e 40e 40e 80e"
-}
-
-test "a disputed sale that an earlier release confirmed stays confirmed" {
-  var state = first_month(400)
-  add_month(edit state, :regular, 160)
-  expect state.entries.update((nth_month(1), "beans"), entry => {
-    entry.first.price = prices.Price { cents: 160, size: 500, on_sale: true }
-  })
-
-  for _ in 0..3 { add_month(edit state, :missing) }
-  replace_product(edit state, "beans")
-  for _ in 0..2 { add_month(edit state, :regular, 600) }
-  expect state.entries.get((nth_month(1), "beans"))?.is_outlier == true
-  expect series_of(state, "beans").points[1].unconfirmed == false
-  expect figures(json.encode(series_of(state, "beans"))) == "100 40 40e 40e 40e 40e 40"
-}
-
-test "estimates from before the upgrade keep the groups that they followed" {
-  (upgrade, series) = each(
-    (none, "100 120e 144e 144e 144e 144"),
-    (some(nth_month(6)), "100 120e 144e 144e 144e 144"),
-    (some(nth_month(3)), "100 120e 144e 144e 144e 144"),
-    (some(nth_month(2)), "100 120e 120e 120e 120e 120"),
-  )
-  var state = State { ..first_month(400), move_rules_from: upgrade }
-  add_tea(edit state, 400)
-
-  // The tea is missing in February, and the beans are moved to Tea after that.
-  for number in 1..6 {
-    if number == 4 { replace_product(edit state, "beans") }
-    tea: Shelf = if number == 1 { :missing } else { :regular }
-    beans: Shelf = if number < 4 { :missing } else { :regular }
-    visit_all(edit state, 480, [("0", :regular), ("leaves", tea), ("beans", beans)])
-    if number == 1 { move_product(edit state, "beans", "tea") }
-  }
-
-  expect figures(json.encode(series_of(state, "beans"))) == series
 }
