@@ -36,10 +36,10 @@ fn show(_: Staff<Text>, request: Request, id: Str) -> Series {
   database.read(request, state => series_of(state, id))
 }
 
-// All that's stored about a product's month. An estimate in it follows `group`.
-data Month { month: YearMonth, entry: Entry?, group: GroupChange, through_sales: Bool }
+// What was reported of a product in a closed month. There's no entry if nobody looked for it.
+data Reported { month: YearMonth, entry: Entry? }
 
-fn Month.sighting(self) -> Sighting? {
+fn Reported.sighting(self) -> Sighting? {
   claim result?.price == @entry?.price()
   claim if result is some(seen) { @entry?.version == seen.version }
   claim if result is some(seen) and @entry is some(entry) {
@@ -51,35 +51,36 @@ fn Month.sighting(self) -> Sighting? {
   Sighting { version: entry.version, price: try entry.price(), is_regular }
 }
 
+// All that a month's point rests on. `group_change` is of the group that an estimate would follow.
+data Month { reported: Reported, group_change: GroupChange, through_sales: Bool }
+
+fn Month.sighting(self) -> Sighting? { @reported.sighting() }
+
 fn series_of(state: State, id: Str) -> Series {
   claim succeeds == (state.products.row(id) is not none)
 
   // The points are the closed months from the first price on, each with its own level.
   claim if succeeds and state.products.row(id) is some(product) {
-    months = follow_one_group(state, product, from_first_price(closed_months(state, id, product)))
+    months = with_group_changes(state, product, from_first_price(history_of(state, id, product)))
     result.points.size == months.size and every at in 0..months.size {
       identical(result.points[at], point(product, months[at], link(months)[at]))
     }
   }
 
   product = error.found(state.products.get(id))
-  months = follow_one_group(state, product, from_first_price(closed_months(state, id, product)))
+  months = with_group_changes(state, product, from_first_price(history_of(state, id, product)))
   chains = link(months)
   points = List.filled_by(months.size, at => point(product, months[at], chains[at]))
   Series { product: id, unit: state.unit_of(product), points }
 }
 
 // Returns the rounds in order, up to the one that's open or that the product was retired from.
-fn closed_months(state: State, id: Str, product: Product) -> List<Month> {
+fn history_of(state: State, id: Str, product: Product) -> List<Reported> {
   claim result.size <= state.rounds.entries().size
   claim every at, found in result {
     state.rounds.entries()[at] == (found.month, :closed)
       and not product.is_retired_in(found.month)
       and found.entry == state.entries.row((found.month, id))
-      and found.group
-        == (state.group_changes.row((found.month, product.group_in(found.month)))
-          else GroupChange {})
-      and found.through_sales == legacy.links_through_sales(state, found.month)
   }
 
   claim if state.rounds.entries().get(result.size) is some((month, round)) {
@@ -88,59 +89,63 @@ fn closed_months(state: State, id: Str, product: Product) -> List<Month> {
 
   rounds = state.rounds.all().to_list()
   end = rounds.find_where(((month, round)) => round is :open or product.is_retired_in(month))
-  rounds.first_items(end else rounds.size).map(((month, _)) => Month {
-    month,
-    entry: state.entries.get((month, id)),
-    group: state.group_change(month, product.group_in(month)),
-    through_sales: legacy.links_through_sales(state, month),
-  })
+  rounds.first_items(end else rounds.size)
+    .map(((month, _)) => Reported { month, entry: state.entries.get((month, id)) })
 }
 
-fn from_first_price(months: [Month]) -> List<Month> {
-  claim result.size <= months.size and result == months[months.size - result.size..]
-  claim every at in 0..months.size - result.size { months[at].sighting() is none }
+fn from_first_price(history: [Reported]) -> List<Reported> {
+  claim result.size <= history.size and result == history[history.size - result.size..]
+  claim every at in 0..history.size - result.size { history[at].sighting() is none }
   claim if result.first() is some(first) { first.sighting() is not none }
 
-  start = months.find_where(month => month.sighting() is not none) else months.size
-  copy months[start..]
+  start = history.find_where(reported => reported.sighting() is not none) else history.size
+  copy history[start..]
 }
 
-// Gives each month the figures of the group that its estimate follows. Two groups can see one rise
-// in different months, so an estimate that changed groups could count it twice.
-fn follow_one_group(state: State, product: Product, months: [Month]) -> List<Month> {
-  claim result.size == months.size
-  claim every at, found in result { found == Month { ..months[at], group: found.group } }
+// An estimate follows the group that the product was in as its gap began. Two groups can see one
+// rise in different months, so an estimate that changed groups could count it twice.
+fn with_group_changes(state: State, product: Product, history: [Reported]) -> List<Month> {
+  claim result.size == history.size
   claim every at, found in result {
-    if legacy.estimates_change_groups(state, found.month) {
-      found.group == months[at].group
-    } else {
-      group = product.group_in(months[gap_start(months, at)].month)
-      found.group == (state.group_changes.row((found.month, group)) else GroupChange {})
-    }
+    found.reported == history[at]
+      and found.through_sales == legacy.links_through_sales(state, history[at].month)
   }
 
-  var followed = List<Month>(), start = 0
-  for at, stored in months {
-    invariant start == gap_start(months, at)
-
-    if legacy.estimates_change_groups(state, stored.month) {
-      followed.push(stored)
+  claim every at, found in result {
+    month = history[at].month
+    followed_from = if legacy.estimates_change_groups(state, month) {
+      at
     } else {
-      group = state.group_change(stored.month, product.group_in(months[start].month))
-      followed.push(Month { ..stored, group })
+      gap_start(history, at)
     }
 
-    if at == 0 or stored.sighting()?.is_regular == true { start = at + 1 }
+    group = product.group_in(history[followed_from].month)
+    found.group_change == (state.group_changes.row((month, group)) else GroupChange {})
   }
 
-  followed
+  var months = List<Month>(), start = 0
+  for at, reported in history {
+    invariant start == gap_start(history, at)
+
+    month = reported.month
+    followed_from = if legacy.estimates_change_groups(state, month) { at } else { start }
+    months.push(Month {
+      reported,
+      group_change: state.group_change(month, product.group_in(history[followed_from].month)),
+      through_sales: legacy.links_through_sales(state, month),
+    })
+
+    if at == 0 or reported.sighting()?.is_regular == true { start = at + 1 }
+  }
+
+  months
 }
 
 // The month after the point that an estimate at `at` goes on from, which is the latest regular
 // price, or else the first point.
-spec fn gap_start(months: [Month], at: Int) -> Int {
-  if not 1 < at <= months.size or months[at - 1].sighting()?.is_regular == true { return at }
-  gap_start(months, at - 1)
+spec fn gap_start(history: [Reported], at: Int) -> Int {
+  if not 1 < at <= history.size or history[at - 1].sighting()?.is_regular == true { return at }
+  gap_start(history, at - 1)
 }
 
 // Returns the series as it stood in each month.
@@ -199,11 +204,11 @@ fn link(months: [Month]) -> List<Chain> {
     }
 
     proof if is_steady(months) and at > 0 {
-      linking.stays_steady(chains[at - 1], month.sighting(), month.group.mean)
+      linking.stays_steady(chains[at - 1], month.sighting(), month.group_change.mean)
     }
 
     chain = if chains.last() is some(earlier) {
-      earlier.next(month.sighting(), month.group.mean, month.through_sales)
+      earlier.next(month.sighting(), month.group_change.mean, month.through_sales)
     } else {
       Chain.start(month.sighting() else panic("a series begins with a price"))
     }
@@ -215,12 +220,13 @@ fn link(months: [Month]) -> List<Chain> {
 }
 
 fn point(product: Product, stored: Month, chain: Chain) -> Point {
-  claim result.month == stored.month and RawJson.read_json(chain.level.rounded()) == result.index
+  claim result.month == stored.reported.month
+    and RawJson.read_json(chain.level.rounded()) == result.index
 
   // Its price is the one that was reported, even where its index is an estimate.
-  claim result.price_cents == stored.entry?.price()?.cents
-  claim result.size == stored.entry?.price()?.size
-  claim result.on_sale == stored.entry?.price()?.on_sale
+  claim result.price_cents == stored.reported.entry?.price()?.cents
+  claim result.size == stored.reported.entry?.price()?.size
+  claim result.on_sale == stored.reported.entry?.price()?.on_sale
 
   // Its three marks agree.
   claim result.estimated == chain.is_estimate
@@ -228,18 +234,18 @@ fn point(product: Product, stored: Month, chain: Chain) -> Point {
   claim result.estimated == (result.estimated_from is not none)
 
   // A later replacement doesn't relabel it.
-  claim if stored.entry is some(entry) {
+  claim if stored.reported.entry is some(entry) {
     result.description == product.descriptions.get(entry.version)
   }
 
-  Month { month, entry, group, through_sales: _ } = stored
+  Reported { month, entry } = stored.reported
   price = entry?.price()
   Point {
     month,
     index: RawJson.read_json(chain.level.rounded()) else panic("a level is a number"),
     estimated: chain.is_estimate,
     basis: basis(chain.is_estimate, was_visited: entry is not none, was_priced: price is not none),
-    estimated_from: if chain.is_estimate { group.products } else { none },
+    estimated_from: if chain.is_estimate { stored.group_change.products } else { none },
     description: entry.map(found => product.description_of(found.version)),
     price_cents: price?.cents,
     size: price?.size,
@@ -290,7 +296,7 @@ spec fn is_first_regular(months: [Month], at: Int) -> Bool {
 spec fn keeps_trend(months: [Month], chains: [Chain], at: Int) -> Bool {
   if not 0 < at < min(months.size, chains.size) { return false }
   if months[at].sighting()?.is_regular == true { return chains[at].trend == chains[at].level }
-  mean = months[at].group.mean
+  mean = months[at].group_change.mean
   linking.has_moved(chains[at - 1].trend, chains[at].trend, mean.after, mean.before)
 }
 
@@ -300,8 +306,8 @@ spec fn is_estimated(months: [Month], chains: [Chain], at: Int) -> Bool {
     and linking.has_moved(
       if months[at].through_sales { chains[at - 1].level } else { chains[at - 1].trend },
       chains[at].level,
-      months[at].group.mean.after,
-      months[at].group.mean.before,
+      months[at].group_change.mean.after,
+      months[at].group_change.mean.before,
     )
 }
 
@@ -332,7 +338,7 @@ spec fn follows_last_price(months: [Month], chains: [Chain], last: Int, at: Int)
 spec fn is_steady(months: [Month]) -> Bool {
   months.first()?.sighting()?.is_regular == true and every at in 1..months.size {
     not months[at].through_sales
-      and months[at].group.mean.after == months[at].group.mean.before
+      and months[at].group_change.mean.after == months[at].group_change.mean.before
       and linking.is_quiet(last_seen(months, at), last_regular(months, at), months[at].sighting())
   }
 }

@@ -330,7 +330,7 @@ test "a series ends at its product's retirement, even if that month had no round
   for month in [january, march] { state.rounds.put(month, :closed) }
   retired_from = YearMonth { year: 2026, month: 2 }
   beans = Product { shop: "shop", group: "group", descriptions: ["Beans"], retired_from }
-  expect closed_months(state, "beans", beans).map(found => found.month) == [january]
+  expect history_of(state, "beans", beans).map(found => found.month) == [january]
 }
 
 test "a report that races a round's close is in the series exactly if it was accepted"
