@@ -1,9 +1,10 @@
 // Saves reports straight into a State, for the tests that need no server.
 import time { YearMonth }
+import ./baselines
 import ./entries { Entry, Report }
+import ./group_screening
 import ./prices { Cents, Price }
 import ./products { Product }
-import ./review
 import ./state { Group, State }
 
 pub type Shelf = regular | on_sale | slip | missing | not_collected
@@ -69,8 +70,8 @@ pub fn visit(edit state: State, month: YearMonth, product: Str, shelf: Shelf, ce
   second = Report { ..first, collector: "bob", price: if shelf is :slip { none } else { price } }
   tracked = state.known_product(product)
   version = tracked.version()
-  baseline = review.find_baseline(state, month, product, version, tracked.group)
+  baseline = baselines.find(state, month, product, version, tracked.group)
   var entry = Entry { shop: "shop", group: tracked.group, version, baseline, first }
   entry.finish_recheck(second)
-  review.save(edit state, month, product, entry)
+  group_screening.save(edit state, month, product, entry)
 }

@@ -6,9 +6,9 @@ import server/http { Request, Staff }
 import server/verbs { Verbs }
 import ./chaining { Move, Overall, Part }
 import ./legacy
+import ./means { Mean }
 import ./prices
 import ./ratios { Ratio }
-import ./review
 import ./starts
 import ./state { Basket, database, State }
 
@@ -128,10 +128,10 @@ fn parts_of(state: State, month: YearMonth, basket: Basket, kind: Kind) -> List<
 
 fn move_of(state: State, month: YearMonth, group: Str, kind: Kind) -> Move {
   saved = state.group_change(month, group)
-  (shown, products) = if kind.regular {
-    (saved.mean, saved.products)
+  Mean { change: shown, products } = if kind.regular {
+    Mean { change: saved.mean, products: saved.products }
   } else {
-    review.mean_with_sales(state, month, group)
+    means.with_sales(state, month, group)
   }
 
   if products > 0 and legacy.skips_mean(state, month, group) {
@@ -159,7 +159,7 @@ spec fn has_steady_means(state: State) -> Bool {
 spec fn shows_no_change(state: State, month: YearMonth, kind: Kind) -> Bool {
   if kind.regular { return has_steady_means(state) }
   every group: Text {
-    chaining.is_flat(review.mean_with_sales(state, month, group).0)
+    chaining.is_flat(means.with_sales(state, month, group).change)
   }
 }
 

@@ -10,9 +10,9 @@
 // - Releases 1 to 5 overlooked a disagreement about a sale, so `Entry.is_sale_disputed` is false,
 //   and the prices that they confirmed stay confirmed.
 import time { YearMonth }
+import ./baselines
 import ./entries { Baseline, Entry, LastRegular }
 import ./prices { Change }
-import ./review
 import ./starts
 import ./state { State }
 
@@ -66,7 +66,7 @@ pub fn stand_in_for_regular(baseline: Baseline) -> LastRegular? {
 pub fn look_up_change(state: State, month: YearMonth, product: Str, entry: Entry) -> Change? {
   if state.regular_linking_from is some(first) and first < month { return none }
   price = try entry.confirmed_price()
-  last = try review.find_last_regular(state, month, product, entry.version, entry.group)
+  last = try baselines.find_last_regular(state, month, product, entry.version, entry.group)
   last.change_to(price)
 }
 

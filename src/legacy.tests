@@ -6,6 +6,7 @@ import ./fieldwork {
   visit_all,
 }
 import ./figures { figures }
+import ./group_screening
 import ./indexes { group_figures, overall_figures }
 import ./prices { Price }
 import ./series { add_month, add_tea, beans_series, first_month }
@@ -56,7 +57,7 @@ test "a report from before release 3 counts in the mean if last month's price wa
   first = Report { collector: "ann", at: Moment.epoch(), price: Price { cents: 440, size: 500 } }
   month = YearMonth { year: 2026, month: 1 }
   var state = State {}
-  review.save(edit state, month, "a", Entry {
+  group_screening.save(edit state, month, "a", Entry {
     shop: "shop",
     group: "coffee",
     version: 0,

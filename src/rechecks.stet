@@ -5,10 +5,10 @@ import time { YearMonth }
 import server/http { Created, Reply, Request, Response, SignedIn }
 import server/verbs { Verbs }
 import ./entries { Entry, Report }
+import ./group_screening
 import ./holds
 import ./paging { Page, Wanted }
 import ./reports { NewReport }
-import ./review
 import ./roles
 import ./state { database, State, Unit }
 
@@ -92,7 +92,7 @@ fn ask_for(caller: SignedIn<Text>, request: Request, month: YearMonth, product: 
     }
 
     entry.is_recheck_fixed = true
-    review.save(edit state, month, product, entry)
+    group_screening.save(edit state, month, product, entry)
     Created(view(state, product, entry, tx.now)).respond()
   })
 }
@@ -109,7 +109,7 @@ fn claim_recheck(
     check_not_own(entry, tx.user_id)
     entry.recheck_hold = holds.take_or_renew(entry.recheck_hold, tx.user_id, tx.now)
     entry.is_recheck_fixed = true
-    review.save(edit state, month, product, entry)
+    group_screening.save(edit state, month, product, entry)
     http.json_of(200, view(state, product, entry, tx.now))
   })
 }
@@ -126,7 +126,7 @@ fn release(caller: SignedIn<Text>, request: Request, month: YearMonth, product: 
     hold = error.found(entry.recheck_hold)
     if not roles.is_analyst(tx.role) { holds.check_held(hold, tx.user_id, tx.now) }
     entry.recheck_hold = none
-    review.save(edit state, month, product, entry)
+    group_screening.save(edit state, month, product, entry)
     http.empty(204)
   })
 }
@@ -142,7 +142,7 @@ fn report(
     in_month == month and of_product == product and new.says(second.price)
   }
 
-  claim never uses review.save except [save_second]
+  claim never uses group_screening.save except [save_second]
 
   price = new.price()
   database.write(request, caller, (state, tx) => {
@@ -171,7 +171,7 @@ fn save_second(edit state: State, month: YearMonth, product: Str, second: Report
   holds.check_held(entry.recheck_hold, second.collector, second.at)
 
   entry.finish_recheck(second)
-  review.save(edit state, month, product, entry)
+  group_screening.save(edit state, month, product, entry)
 
   // Finding the product ends its run of absences. Missing it again doesn't count twice.
   var tracked = state.known_product(product)

@@ -4,11 +4,12 @@ import json { Json }
 import time { YearMonth }
 import server/http { Created, Reply, Request, Response, SignedIn, Staff }
 import server/verbs { Verbs }
+import ./baselines
 import ./entries { Entry, Report }
+import ./group_screening
 import ./holds
 import ./paging { Page, Wanted }
 import ./prices { Cents, PackageSize, Price }
-import ./review
 import ./state { database, State }
 
 pub fn add_routes(edit router: http.Router<Text>) {
@@ -93,7 +94,7 @@ fn report(
     in_month == month and of_product == product and new.says(first.price)
   }
 
-  claim never uses review.save except [save_first]
+  claim never uses group_screening.save except [save_first]
 
   price = new.price()
   database.write(request, caller, (state, tx) => {
@@ -123,9 +124,9 @@ fn save_first(edit state: State, month: YearMonth, product: Str, first: Report) 
   }
 
   version = tracked.version()
-  baseline = review.find_baseline(state, month, product, version, tracked.group)
+  baseline = baselines.find(state, month, product, version, tracked.group)
   entry = Entry { shop: tracked.shop, group: tracked.group, version, baseline, first }
-  review.save(edit state, month, product, entry)
+  group_screening.save(edit state, month, product, entry)
   tracked.note_visit(was_found: first.price is not none)
   state.products.put(product, tracked)
 }

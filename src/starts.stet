@@ -9,11 +9,9 @@ pub fn first_point(state: State, group: Str) -> YearMonth? {
   month = try state.closed_months().first_where(closed => has_price(state, closed, group))
   if legacy.starts_at_first_price(state, month) { return month }
 
-  // Products that were moved in can give that month a mean, which needs a point to go on from.
-  has_mean = has_entry(state, month, group, entry => {
-    entry.confirmed_price() is not none and entry.baseline?.last_regular() is not none
-  })
-
+  // Products that were moved in can give that month a mean with sales, which needs a point to go on
+  // from.
+  has_mean = has_entry(state, month, group, entry => entry.change_with_sales() is not none)
   if has_mean { month.plus_months(-1) else panic("it had an earlier price") } else { month }
 }
 

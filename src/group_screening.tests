@@ -1,3 +1,4 @@
+import ./baselines
 import ./entries { Report }
 import ./fieldwork { nth_month, Percent }
 import ./prices { Cents, Price }
@@ -15,7 +16,7 @@ fn report(
   state.rounds.put(month, :open)
   price = cents.map(found => Price { cents: Cents(found), size: 500 })
   first = Report { collector: "ann", at: Moment.epoch(), price }
-  baseline = find_baseline(state, month, product, version, group)
+  baseline = baselines.find(state, month, product, version, group)
   save(edit state, month, product, Entry { shop: "shop", group, version, baseline, first })
   state.entries.get((month, product))?.needs_recheck() == true
 }
