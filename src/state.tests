@@ -64,6 +64,8 @@ fn may_edit_product(person: Str, id: Str, make_edit: fn(edit Product)) -> Bool {
   is_allowed(person, state => { expect state.products.update(id, make_edit) })
 }
 
+// ## Products, and their shops and groups
+
 test "only an analyst changes the catalog" {
   (person, may) = each(("ada", true), ("ann", false))
   expect is_allowed(person, state => state.shops.put("new", Shop { name: "a", address: "b" }))
@@ -146,6 +148,8 @@ test "a product is retired once, from a month that isn't closed and has no repor
   expect not may_edit_product("ada", "salt", product => { product.retired_from = none })
 }
 
+// ## Rounds
+
 test "an analyst opens a round, and then closes it for good" {
   expect is_allowed("ada", state => state.rounds.put(february, :closed))
   expect not is_allowed("ann", state => state.rounds.put(february, :closed))
@@ -163,6 +167,13 @@ test "a round opens after the latest, once that's closed" {
   expect not is_allowed_in(all_closed, "ada", state => state.rounds.put(december, :open))
 }
 
+test "only an open round's figures change" {
+  (month, may) = each((february, true), (january, false))
+  expect may_edit_entry("ada", (month, "beans"), saved => { saved.is_outlier = true }) == may
+  expect is_allowed("ada", state => state.group_changes.put((month, "group"), GroupChange {}))
+    == may
+}
+
 fn record(edit state: State, release: Int, month: YearMonth?) {
   if release == 3 { state.regular_linking_from = month } else { state.move_rules_from = month }
 }
@@ -177,6 +188,8 @@ test "a release's first month is recorded once, while its round is open" {
   expect not is_allowed_in(begun, "ada", state => record(edit state, release, february))
   expect not is_allowed_in(begun, "ada", state => record(edit state, release, none))
 }
+
+// ## Baskets
 
 fn basket(weight: Weight) -> Basket { Basket { weights: Map.of_pairs([("group", weight)]) } }
 
@@ -196,6 +209,8 @@ test "once the overall index has a point, closed months keep their baskets" {
   expect not is_allowed_in(before, "ada", state => state.baskets.remove(january))
 }
 
+// ## Claims on lists and rechecks
+
 test "only an analyst can take work from the collector who holds it" {
   (person, may) = each(("ada", true), ("cat", false))
   expect is_allowed(person, state => state.list_holds.put((february, "shop"), hold(person))) == may
@@ -213,6 +228,18 @@ test "a claim is for whoever makes it, and lasts 48 hours" {
   expect is_allowed("ada", state => state.list_holds.put((february, "shop"), taken)) == may
   expect may_edit_entry("ada", (february, "beans"), saved => { saved.recheck_hold = taken }) == may
 }
+
+test "nobody claims the recheck of their own report" {
+  var unclaimed = sample()
+  unclaimed.entries.put((february, "beans"), entry("ann"))
+  (holder, may) = each(("cat", true), ("ann", false))
+  claimed = Entry { ..entry("ann"), recheck_hold: hold(holder) }
+  expect is_allowed_in(unclaimed, holder, state => state.entries.put((february, "beans"), claimed))
+    == may
+  expect not may_add_entry("rice", claimed)
+}
+
+// ## Reports
 
 test "a report is never changed or removed" {
   person = each("ann", "bob", "ada")
@@ -250,13 +277,6 @@ test "what an entry is about never changes" {
   })
 }
 
-test "only an open round's figures change" {
-  (month, may) = each((february, true), (january, false))
-  expect may_edit_entry("ada", (month, "beans"), saved => { saved.is_outlier = true }) == may
-  expect is_allowed("ada", state => state.group_changes.put((month, "group"), GroupChange {}))
-    == may
-}
-
 test "a report comes from the collector who holds the work, under their own name" {
   expect is_allowed("ann", state => state.entries.put((february, "rice"), entry("ann")))
   expect not is_allowed("ann", state => state.entries.put((february, "rice"), entry("bob")))
@@ -265,14 +285,4 @@ test "a report comes from the collector who holds the work, under their own name
   expect may_edit_entry("bob", (february, "beans"), saved => { saved.second = report("bob") })
   expect not may_edit_entry("bob", (february, "beans"), saved => { saved.second = report("cat") })
   expect not may_edit_entry("cat", (february, "beans"), saved => { saved.second = report("cat") })
-}
-
-test "nobody claims the recheck of their own report" {
-  var unclaimed = sample()
-  unclaimed.entries.put((february, "beans"), entry("ann"))
-  (holder, may) = each(("cat", true), ("ann", false))
-  claimed = Entry { ..entry("ann"), recheck_hold: hold(holder) }
-  expect is_allowed_in(unclaimed, holder, state => state.entries.put((february, "beans"), claimed))
-    == may
-  expect not may_add_entry("rice", claimed)
 }
