@@ -3,29 +3,29 @@ import ./prices { Change }
 import ./ratios { Ratio, WeightedMean }
 import ./state { Weight }
 
-// How a group moved in a month. `shown` is the mean for that month's point, and is of `products`.
+// How a group changed in a month. `shown` is the mean for that month's point, and is of `products`.
 // Later months go on from `regular`, so a sale lasts no longer in the index than on the shelf.
-pub data Move { regular: Change, shown: Change, products: Size }
+pub data GroupMeans { regular: Change, shown: Change, products: Size }
 
 // Returns a group's index in each month, from its first.
-pub fn group_levels(moves: [Move]) -> List<Ratio> {
-  claim result.size == moves.size
+pub fn group_levels(months: [GroupMeans]) -> List<Ratio> {
+  claim result.size == months.size
   claim if result.first() is some(first) { first.is_one() }
 
   // No sale has a lasting effect.
-  claim if every move in moves { is_flat(move.regular) } {
-    every at, move in moves {
-      if is_flat(move.shown) { result[at].is_one() }
+  claim if every means in months { is_flat(means.regular) } {
+    every at, means in months {
+      if is_flat(means.shown) { result[at].is_one() }
     }
   }
 
   var levels = List<Ratio>(), regular = Ratio.one()
-  for at, move in moves {
+  for at, means in months {
     if at == 0 {
       levels.push(regular)
     } else {
-      levels.push(regular.times(Ratio.of(move.shown)))
-      regular = regular.times(Ratio.of(move.regular))
+      levels.push(regular.times(Ratio.of(means.shown)))
+      regular = regular.times(Ratio.of(means.regular))
     }
   }
 
@@ -33,7 +33,7 @@ pub fn group_levels(moves: [Move]) -> List<Ratio> {
 }
 
 // One of a basket's groups, in one month.
-pub data Part { group: Text, weight: Weight, move: Move }
+pub data Part { group: Text, weight: Weight, means: GroupMeans }
 
 // The overall index, as far as some month.
 pub type Overall {
@@ -52,7 +52,7 @@ pub fn Overall.start(parts: [Part]) -> Overall {
 
   var overall = Overall {}
   for part in parts {
-    overall.since_link.put(part.group, Ratio.of(part.move.regular.inverse()))
+    overall.since_link.put(part.group, Ratio.of(part.means.regular.inverse()))
   }
 
   overall.add_month(parts)
@@ -67,7 +67,7 @@ pub fn Overall.link(edit self) {
   @since_link = Map()
 }
 
-// A group doesn't move until after its first point, so it counts as 100 before its start.
+// A group doesn't change until after its first point, so it counts as 100 before its start.
 pub fn Overall.add_month(edit self, parts: [Part]) {
   claim if (old self).is_steady() and are_steady(parts) { @is_steady() }
   claim if (old self).is_steady() and are_steady(parts) and show_no_change(parts) {
@@ -83,8 +83,8 @@ pub fn Overall.add_month(edit self, parts: [Part]) {
     }
 
     last_month = @since_link.get(part.group) else Ratio.one()
-    this_month = last_month.times(Ratio.of(part.move.regular))
-    shown.add(last_month.times(Ratio.of(part.move.shown)), part.weight)
+    this_month = last_month.times(Ratio.of(part.means.regular))
+    shown.add(last_month.times(Ratio.of(part.means.shown)), part.weight)
     regular.add(this_month, part.weight)
     @since_link.put(part.group, this_month)
   }
@@ -93,16 +93,16 @@ pub fn Overall.add_month(edit self, parts: [Part]) {
   @regular = @regular_at_link.times(regular.value)
 }
 
-// ## While no regular price moves
+// ## While no regular price changes
 
 pub spec fn is_flat(change: Change) -> Bool { change.after == change.before }
 
 pub spec fn are_steady(parts: [Part]) -> Bool {
-  every part in parts { is_flat(part.move.regular) }
+  every part in parts { is_flat(part.means.regular) }
 }
 
 pub spec fn show_no_change(parts: [Part]) -> Bool {
-  every part in parts { is_flat(part.move.shown) }
+  every part in parts { is_flat(part.means.shown) }
 }
 
 // Everything that a later month goes on from is at 100.

@@ -1,10 +1,11 @@
 // What collectors saw of one product in one month. There's no place for an estimate in here: those
 // are worked out when a series is read.
+import server/store
 import ./holds { Hold }
 import ./legacy
 import ./prices { Change, Price }
 import ./products { Product }
-import ./screening { Movement, Norm }
+import ./screening { Comparison, Median }
 
 // `price` is none if the product was missing.
 pub data Report { collector: Text, at: Moment, price: Price? }
@@ -22,7 +23,7 @@ pub fn LastRegular.change_to(self, now: Price) -> Change {
 pub data Baseline {
   price: Price,
   is_monthly: Bool,
-  during_gap: Norm = screening.steady,  // how its group moved in the months in between
+  during_gap: Median = screening.steady,  // its group's, over the months in between
   regular: LastRegular? = none,
 }
 
@@ -37,8 +38,9 @@ pub data Entry {
   baseline: Baseline?,
   first: Report,
   is_outlier: Bool = false,  // among the group's reports so far
-  // It's been asked for or claimed, so later reports don't cancel it.
-  is_recheck_fixed: Bool = false,
+
+  // Its recheck has been asked for or claimed, so later reports don't cancel it.
+  is_recheck_pinned: Bool = false,
   recheck_hold: Hold? = none,
   second: Report? = none,
 
@@ -46,6 +48,9 @@ pub data Entry {
   // that the prices which releases 1 to 5 confirmed stay confirmed (see legacy.stet).
   is_sale_disputed: Bool = false,
 } where second?.collector != first.collector
+
+// The stored name is the one that the field had up to release 6.
+pub Entry is store.Row { is_recheck_pinned as "is_recheck_fixed" }
 
 pub fn Entry.finish_recheck(edit self, second: Report) {
   require second.collector != @first.collector
@@ -65,17 +70,17 @@ pub fn Entry.price(self) -> Price? {
   @second?.price else @first.price
 }
 
-pub fn Entry.movement(self) -> Movement? {
+pub fn Entry.comparison(self) -> Comparison? {
   Baseline { price: then, is_monthly, during_gap, regular: _ } = try @baseline
-  Movement { then, now: try @price(), is_monthly, during_gap }
+  Comparison { then, now: try @price(), is_monthly, during_gap }
 }
 
 // Whether it has a price, and its version has had none before but unconfirmed ones.
 pub fn Entry.is_first_price(self) -> Bool { @baseline is none and @price() is not none }
 
-pub fn Entry.needs_recheck(self) -> Bool { @second is none and (@is_outlier or @is_recheck_fixed) }
+pub fn Entry.needs_recheck(self) -> Bool { @second is none and (@is_outlier or @is_recheck_pinned) }
 
-// A price in doubt moves its own series, but isn't regular.
+// A price in doubt counts in its own series, but isn't regular.
 pub fn Entry.is_unconfirmed(self) -> Bool {
   price = @price() else return false
   second = @second else return @needs_recheck()

@@ -4,7 +4,7 @@
 import time { YearMonth }
 import ./entries { Entry }
 import ./means
-import ./screening { Norm }
+import ./screening { Median }
 import ./state { Entries, GroupChange, State }
 
 // Every route saves an entry through this, so that its group's outliers and figures are never out
@@ -41,9 +41,9 @@ spec fn keeps_reports(before: Entries, after: Entries, month: YearMonth) -> Bool
 
 // Returns the month's median, and each product that has become an outlier or stopped being one,
 // with whether it's one now.
-fn screen_group(state: State, month: YearMonth, group: Str) -> (Norm, List<(Text, Bool)>) {
+fn screen_group(state: State, month: YearMonth, group: Str) -> (Median, List<(Text, Bool)>) {
   rows = state.entries.all_with_key(it => it.group, (month, group)).to_list()
-  median = screening.norm(rows.filter_map(((_, entry)) => entry.movement()))
+  median = screening.median_change(rows.filter_map(((_, entry)) => entry.comparison()))
 
   // Only a first price needs this second sort, and most months have none.
   middle = if rows.any(((_, entry)) => entry.is_first_price()) {
@@ -53,8 +53,9 @@ fn screen_group(state: State, month: YearMonth, group: Str) -> (Norm, List<(Text
   }
 
   verdicts = rows.filter_map((((_, product), entry)) => {
-    is_outlier = match entry.movement() {
-      some(movement) => screening.is_outlier(movement, movement.during_gap.followed_by(median))
+    is_outlier = match entry.comparison() {
+      some(comparison) =>
+        screening.is_outlier(comparison, comparison.during_gap.followed_by(median))
       none => screening.is_first_outlier(try entry.price(), entry.version, middle)
     }
 

@@ -39,7 +39,7 @@ fn is_over_threefold(then: Int, now: Int) -> Bool { now > 3 * then or then > 3 *
 // The beans cost what every coffee does until the last month, when they're at `percent` of that.
 test "gaps make no difference to whether a price is rechecked, within a factor of three" (
   steps: Steps,
-  last_move: Percent,
+  last_change: Percent,
   percent: Percent,
 ) {
   var state = State {}, cents = 100_000, last_confirmed = cents
@@ -63,7 +63,7 @@ test "gaps make no difference to whether a price is rechecked, within a factor o
     }
   }
 
-  cents = cents * last_move / 100
+  cents = cents * last_change / 100
   for other in ["a", "b", "c"] {
     _ = report(edit state, all_steps.size, "coffee", other, cents)
   }

@@ -4,7 +4,7 @@ import json { Json, RawJson }
 import time { YearMonth }
 import server/http { Request, Staff }
 import server/verbs { Verbs }
-import ./chaining { Move, Overall, Part }
+import ./chaining { GroupMeans, Overall, Part }
 import ./legacy
 import ./means { Mean }
 import ./prices
@@ -38,14 +38,14 @@ fn group_index(state: State, group: Str, kind: Kind) -> GroupIndex {
   _ = error.found(state.groups.get(group))
   first = starts.first_point(state, group) else return GroupIndex { points: [] }
   months = state.closed_months().filter(month => first <= month)
-  moves = months.map(month => move_of(state, month, group, kind))
-  levels = chaining.group_levels(moves)
+  monthly = months.map(month => means_of(state, month, group, kind))
+  levels = chaining.group_levels(monthly)
   points = List.filled_by(months.size, at => GroupPoint {
     month: months[at],
     index: number(levels[at].as_index()),
     year_change: year_change(levels[at], levels[..at]),
-    products: if at == 0 { 0 } else { moves[at].products },
-    estimated: at > 0 and moves[at].products == 0,
+    products: if at == 0 { 0 } else { monthly[at].products },
+    estimated: at > 0 and monthly[at].products == 0,
   })
 
   GroupIndex { points }
@@ -105,7 +105,7 @@ fn overall_readings(state: State, kind: Kind) -> List<Reading> {
     if readings.last() is some(previous) {
       if previous.basket != from { overall.link() }
       overall.add_month(parts)
-      estimated_weight = parts.sum(part => if part.move.products == 0 { part.weight } else { 0 })
+      estimated_weight = parts.sum(part => if part.means.products == 0 { part.weight } else { 0 })
     } else {
       overall = Overall.start(parts)
     }
@@ -122,11 +122,11 @@ fn parts_of(state: State, month: YearMonth, basket: Basket, kind: Kind) -> List<
   claim if shows_no_change(state, month, kind) { chaining.show_no_change(result) }
 
   basket.weights.map((group, weight) => {
-    Part { group, weight, move: move_of(state, month, group, kind) }
+    Part { group, weight, means: means_of(state, month, group, kind) }
   })
 }
 
-fn move_of(state: State, month: YearMonth, group: Str, kind: Kind) -> Move {
+fn means_of(state: State, month: YearMonth, group: Str, kind: Kind) -> GroupMeans {
   saved = state.group_change(month, group)
   Mean { change: shown, products } = if kind.regular {
     Mean { change: saved.mean, products: saved.products }
@@ -135,10 +135,10 @@ fn move_of(state: State, month: YearMonth, group: Str, kind: Kind) -> Move {
   }
 
   if products > 0 and legacy.skips_mean(state, month, group) {
-    return Move { regular: prices.no_change, shown: prices.no_change, products: 0 }
+    return GroupMeans { regular: prices.no_change, shown: prices.no_change, products: 0 }
   }
 
-  Move { regular: saved.mean, shown, products }
+  GroupMeans { regular: saved.mean, shown, products }
 }
 
 // No month can be skipped, so a year is twelve points.
@@ -148,7 +148,7 @@ fn year_change(level: Ratio, earlier: [Ratio]) -> RawJson? {
 
 fn number(digits: Str) -> RawJson { RawJson.read_json(digits) else panic("a ratio is a number") }
 
-// ## While no regular price moves
+// ## While no regular price changes
 
 spec fn has_steady_means(state: State) -> Bool {
   every key: (YearMonth, Text) {

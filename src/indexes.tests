@@ -354,7 +354,7 @@ test "a product never counts in two groups in the same month" (steps: Steps, reg
   for number, step in steps {
     play(edit state, step, 10 * step.percent)
     counted = ["coffee", "tea"].sum(group => {
-      move_of(state, nth_month(number), group, Kind { regular }).products
+      means_of(state, nth_month(number), group, Kind { regular }).products
     })
 
     expect counted <= step.outcomes.count(outcome => outcome.shelf is :regular | :on_sale)

@@ -1,5 +1,6 @@
 // Links a product's months into one index, across gaps and replacements.
 import big { Integer }
+import ./digits
 import ./prices { Change, Price }
 
 // A value of the index, as an exact fraction, so that no rounding builds up from month to month.
@@ -26,13 +27,7 @@ fn Level.ten_thousandths(self) -> Integer {
 }
 
 // Rounds to four places, as in 104.1667.
-pub fn Level.rounded(self) -> Text { four_places(@ten_thousandths()) }
-
-pub fn four_places(ten_thousandths: Integer) -> Text {
-  sign = if ten_thousandths.negative { "-" } else { "" }
-  digits = ten_thousandths.magnitude.decimal().pad_start(5, '0')
-  "{sign}{digits.first_bytes(digits.size - 4)}.{digits.last_bytes(4)}"
-}
+pub fn Level.rounded(self) -> Text { digits.four_places(@ten_thousandths()) }
 
 // A price, and which version of the product had it. It's regular unless it's on sale or
 // unconfirmed.
@@ -75,8 +70,8 @@ fn Chain.joins_again_at(self, now: Sighting) -> Bool {
     and now.price.cents != @last_seen.price.cents
 }
 
-// Adds a month, in which similar products moved by `group`. `through_sales` is only for the months
-// that releases 1 and 2 closed (see `legacy.links_through_sales`).
+// Adds a month, in which similar products changed by `group`. `through_sales` is only for the
+// months that releases 1 and 2 closed (see `legacy.links_through_sales`).
 pub fn Chain.next(self, seen: Sighting?, group: Change, through_sales: Bool = false) -> Chain {
   claim result.is_estimate
     == not (seen is some(now)
@@ -84,7 +79,12 @@ pub fn Chain.next(self, seen: Sighting?, group: Change, through_sales: Bool = fa
       and (through_sales or not @joins_again_at(now)))
 
   claim if result.is_estimate {
-    has_moved(if through_sales { @level } else { @trend }, result.level, group.after, group.before)
+    has_changed(
+      if through_sales { @level } else { @trend },
+      result.level,
+      group.after,
+      group.before,
+    )
   }
 
   claim if seen is some(now) {
@@ -99,11 +99,11 @@ pub fn Chain.next(self, seen: Sighting?, group: Change, through_sales: Bool = fa
     result.last_regular == seen and result.trend == result.level
   } else {
     result.last_regular == @last_regular
-      and has_moved(@trend, result.trend, group.after, group.before)
+      and has_changed(@trend, result.trend, group.after, group.before)
   }
 
   claim if seen is some(now) and not result.is_estimate {
-    has_moved(
+    has_changed(
       @last_seen_level,
       result.level,
       now.price.cents * @last_seen.price.size.units,
@@ -136,10 +136,10 @@ pub fn Chain.next(self, seen: Sighting?, group: Change, through_sales: Bool = fa
 }
 
 // ## What's proved of any series
-// A chain here may have any history, and the groups may move in any way.
+// A chain here may have any history, and the groups may change in any way.
 
 // Whether `to` is `from` times `after / before`.
-pub spec fn has_moved(from: Level, to: Level, after: Int, before: Int) -> Bool {
+pub spec fn has_changed(from: Level, to: Level, after: Int, before: Int) -> Bool {
   to.numerator.value() * from.denominator.value() * before
     == from.numerator.value() * to.denominator.value() * after
 }
@@ -172,7 +172,7 @@ pub proof fn index_follows_unit_price(
     or now.price.cents == then.price.cents
     or later_through_sales
 
-  claim has_moved(
+  claim has_changed(
     chain.next(then, group, through_sales).level,
     chain.next(then, group, through_sales).next(now, later_group, later_through_sales).level,
     now.price.cents * then.price.size.units,
@@ -205,7 +205,7 @@ pub proof fn smaller_package_is_a_rise(
 }
 
 proof fn a_larger_term_raises(from: Level, to: Level, after: Int, before: Int) {
-  require has_moved(from, to, after, before) and after > before > 0
+  require has_changed(from, to, after, before) and after > before > 0
   claim is_above(to, from)
 }
 
@@ -222,13 +222,13 @@ pub proof fn a_switch_is_no_change(
   spec joined = chain.next(replacement, group, through_sales)
 
   // Whatever it costs, the index is where it would have been with no replacement at all.
-  claim has_moved(chain.next(none, group, through_sales).level, joined.level, 1, 1)
+  claim has_changed(chain.next(none, group, through_sales).level, joined.level, 1, 1)
   claim if group.after == group.before {
-    has_moved(if through_sales { chain.level } else { chain.trend }, joined.level, 1, 1)
+    has_changed(if through_sales { chain.level } else { chain.trend }, joined.level, 1, 1)
   }
 
   // Nor does its price catch up with the index a month later.
-  claim has_moved(
+  claim has_changed(
     joined.level,
     joined.next(replacement, later_group, later_through_sales).level,
     1,
@@ -236,7 +236,7 @@ pub proof fn a_switch_is_no_change(
   )
 }
 
-// ## While no regular price moves
+// ## While no regular price changes
 
 spec fn has_same_unit_price(one: Price, other: Price) -> Bool {
   one.cents * other.size.units == other.cents * one.size.units
@@ -284,7 +284,7 @@ pub proof fn stays_steady(chain: Chain, seen: Sighting?, group: Change) {
 
 proof fn changes_add_up(from: Level, to: Level, base: Price, then: Price, now: Price) {
   require is_level_of(from, then, base)
-  require has_moved(from, to, now.cents * then.size.units, then.cents * now.size.units)
+  require has_changed(from, to, now.cents * then.size.units, then.cents * now.size.units)
   claim is_level_of(to, now, base)
   claim if has_same_unit_price(now, base) { is_100(to) }
 

@@ -63,7 +63,8 @@ fn gcd(first: i128, second: i128) -> i128 {
 }
 
 // Returns the geometric mean, which is how a price index averages similar products: a doubling and
-// a halving cancel out. It's worked out in floating point, so it's only for estimates.
+// a halving cancel out. It's worked out in floating point, so it isn't exact. Every index and every
+// estimate rests on it, and only the observed changes in a series don't.
 pub fn mean_change(changes: [Change]) -> Change {
   if changes.is_empty() { return no_change }
   var total = 0.0

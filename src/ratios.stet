@@ -1,6 +1,6 @@
 // The arithmetic of an index. A ratio of 1 is an index of 100.
 import big { Integer }
-import ./linking
+import ./digits
 import ./prices { Change }
 
 // A positive fraction of any size. The exact sum of a thousand groups would run to millions of
@@ -63,7 +63,7 @@ pub fn Ratio.change_since(self, earlier: Ratio) -> Text {
 fn percent(part: Integer, whole: Integer) -> Text {
   ten_thousandths =
     part.mul_int(1_000_000).div_rounded(whole, :half_even) else panic("a term is positive")
-  linking.four_places(ten_thousandths)
+  digits.four_places(ten_thousandths)
 }
 
 // The weighted arithmetic mean of the ratios that have been added, or 1 if there are none.

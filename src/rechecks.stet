@@ -91,7 +91,7 @@ fn ask_for(caller: SignedIn<Text>, request: Request, month: YearMonth, product: 
       fail error.conflict("That report has been rechecked.", code: "already_rechecked")
     }
 
-    entry.is_recheck_fixed = true
+    entry.is_recheck_pinned = true
     group_screening.save(edit state, month, product, entry)
     Created(view(state, product, entry, tx.now)).respond()
   })
@@ -108,7 +108,7 @@ fn claim_recheck(
     check_due(entry)
     check_not_own(entry, tx.user_id)
     entry.recheck_hold = holds.take_or_renew(entry.recheck_hold, tx.user_id, tx.now)
-    entry.is_recheck_fixed = true
+    entry.is_recheck_pinned = true
     group_screening.save(edit state, month, product, entry)
     http.json_of(200, view(state, product, entry, tx.now))
   })
@@ -185,7 +185,7 @@ spec fn is_second_due(state: State, month: YearMonth, product: Str, second: Repo
   state.rounds.row(month) == :open
     and state.entries.row((month, product)) is some(entry)
     and entry.second is none
-    and (entry.is_outlier or entry.is_recheck_fixed)
+    and (entry.is_outlier or entry.is_recheck_pinned)
     and entry.first.collector != second.collector
     and entry.recheck_hold is some(hold)
     and hold.collector == second.collector

@@ -6,50 +6,53 @@ const min_peers = 3
 
 // A product's price beside its last one that isn't in doubt. It's monthly if that one is from the
 // month before, and only then does it count toward its group's median.
-pub data Movement { then: Price, now: Price, is_monthly: Bool, during_gap: Norm = steady }
+pub data Comparison { then: Price, now: Price, is_monthly: Bool, during_gap: Median = steady }
 
-pub fn Movement.change(self) -> Change { prices.unit_price_change(@then, @now) }
+pub fn Comparison.change(self) -> Change { prices.unit_price_change(@then, @now) }
 
 // A group's median change. An even number of changes has two in the middle, and both are kept.
-pub data Norm { low: Change, high: Change }
+pub data Median { low: Change, high: Change }
 
-pub const steady = Norm { low: no_change, high: no_change }
+pub const steady = Median { low: no_change, high: no_change }
 
-pub fn Norm.followed_by(self, later: Norm) -> Norm {
-  Norm { low: @low.followed_by(later.low), high: @high.followed_by(later.high) }
+pub fn Median.followed_by(self, later: Median) -> Median {
+  Median { low: @low.followed_by(later.low), high: @high.followed_by(later.high) }
 }
 
 // A sale that begins or ends says little about what other products should do, so it's left out.
-pub fn norm(movements: [Movement]) -> Norm {
+pub fn median_change(comparisons: [Comparison]) -> Median {
   var changes = List<Change>()
-  for movement in movements {
-    if movement.is_monthly and movement.then.on_sale == movement.now.on_sale {
-      changes.push(movement.change())
+  for comparison in comparisons {
+    if comparison.is_monthly and comparison.then.on_sale == comparison.now.on_sale {
+      changes.push(comparison.change())
     }
   }
 
   if changes.size < min_peers { return steady }
   changes.sort_with((a, b) => a.is_below(b))
-  Norm { low: changes[(changes.size - 1) / 2], high: changes[changes.size / 2] }
+  Median { low: changes[(changes.size - 1) / 2], high: changes[changes.size / 2] }
 }
 
-// A change is an outlier if it's over 1.25 times the norm, or the norm is over 1.25 times it. The
-// factor is 2 where a sale explains the difference. `usual` covers the same months as `movement`.
-// Slips can set the norm, so a change by over a factor of three is an outlier whatever that is.
-pub fn is_outlier(movement: Movement, usual: Norm) -> Bool {
-  claim result == is_surprising(movement.then, movement.now, usual)
+// A change is an outlier if it's over 1.25 times the median, or the median is over 1.25 times it.
+// The factor is 2 where a sale explains the difference. `usual` covers the same months as
+// `comparison`. Slips can set the median, so a change by over a factor of three is an outlier
+// whatever that is.
+pub fn is_outlier(comparison: Comparison, usual: Median) -> Bool {
+  claim result == is_surprising(comparison.then, comparison.now, usual)
 
   // The same price for the same package is never an outlier in a steady group.
   claim if usual.low == no_change and usual.high == no_change {
-    Movement { then, now, .. } = movement
+    Comparison { then, now, .. } = comparison
     if now.size == then.size and now.cents == then.cents { not result }
   }
 
   // A slip of a digit in the price or the size always is, on sale or not, whatever the group did.
-  claim if has_slip(movement.then, movement.now) or has_slip(movement.now, movement.then) { result }
+  claim if has_slip(comparison.then, comparison.now) or has_slip(comparison.now, comparison.then) {
+    result
+  }
 
-  Movement { then, now, .. } = movement
-  change = movement.change()
+  Comparison { then, now, .. } = comparison
+  change = comparison.change()
   is_over_triple(change)
     or is_over_triple(change.inverse())
     or is_far_above(change, usual.low, is_explained: then.on_sale and not now.on_sale)
@@ -64,7 +67,7 @@ fn is_far_above(upper: Change, lower: Change, is_explained: Bool) -> Bool {
 }
 
 // The rule as README.md gives it, in percent, with each fraction multiplied out.
-spec fn is_surprising(then: Price, now: Price, usual: Norm) -> Bool {
+spec fn is_surprising(then: Price, now: Price, usual: Median) -> Bool {
   after = now.cents * then.size.units
   before = then.cents * now.size.units
   most = if then.on_sale and not now.on_sale { 200 } else { 125 }

@@ -6,17 +6,19 @@ fn to(
   size: PackageSize = 500,
   was_on_sale: Bool = false,
   on_sale: Bool = false,
-) -> Movement {
-  Movement {
+) -> Comparison {
+  Comparison {
     then: Price { cents: 1_000, size: 500, on_sale: was_on_sale },
     now: Price { cents, size, on_sale },
     is_monthly: true,
   }
 }
 
-fn outliers(group: [Movement]) -> List<Int> {
-  usual = norm(group)
-  group.filter(movement => is_outlier(movement, usual)).map(movement => Int(movement.now.cents))
+fn outliers(group: [Comparison]) -> List<Int> {
+  usual = median_change(group)
+  group
+    .filter(comparison => is_outlier(comparison, usual))
+    .map(comparison => Int(comparison.now.cents))
 }
 
 test "an outlier is more than a factor of 1.25 from the median" {
@@ -49,13 +51,13 @@ test "a sale explains up to half off, and only in its own direction" {
   expect outliers([to(799, was_on_sale: true, on_sale: true)]) == [799]
 }
 
-test "sales and changes over several months don't set the norm" {
+test "sales and changes over several months don't set the median" {
   expect outliers([to(600, on_sale: true), to(600, on_sale: true), to(1_000)]).is_empty()
-  returned = Movement { ..to(2_000), is_monthly: false }
+  returned = Comparison { ..to(2_000), is_monthly: false }
   expect outliers([returned, returned, to(1_000)]) == [2_000, 2_000]
 }
 
-test "the order of the reports makes no difference" (group: List<Movement>) {
+test "the order of the reports makes no difference" (group: List<Comparison>) {
   expect outliers(group) == outliers(group.reversed()).reversed()
 }
 

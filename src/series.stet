@@ -158,7 +158,7 @@ fn link(months: [Month]) -> List<Chain> {
 
   claim every at in 1..months.size { keeps_trend(months, result, at) }
 
-  // A gap is marked, and moves with its group.
+  // A gap is marked, and follows its group.
   claim every at in 1..months.size {
     if months[at].sighting() is none { is_estimated(months, result, at) }
   }
@@ -292,18 +292,18 @@ spec fn is_first_regular(months: [Month], at: Int) -> Bool {
     and last_regular(months, at)?.version != now.version
 }
 
-// The trend is the level at a regular price, and in any other month it moves with the group.
+// The trend is the level at a regular price, and in any other month it follows the group.
 spec fn keeps_trend(months: [Month], chains: [Chain], at: Int) -> Bool {
   if not 0 < at < min(months.size, chains.size) { return false }
   if months[at].sighting()?.is_regular == true { return chains[at].trend == chains[at].level }
   mean = months[at].group_change.mean
-  linking.has_moved(chains[at - 1].trend, chains[at].trend, mean.after, mean.before)
+  linking.has_changed(chains[at - 1].trend, chains[at].trend, mean.after, mean.before)
 }
 
 spec fn is_estimated(months: [Month], chains: [Chain], at: Int) -> Bool {
   0 < at < min(months.size, chains.size)
     and chains[at].is_estimate
-    and linking.has_moved(
+    and linking.has_changed(
       if months[at].through_sales { chains[at - 1].level } else { chains[at - 1].trend },
       chains[at].level,
       months[at].group_change.mean.after,
@@ -311,7 +311,7 @@ spec fn is_estimated(months: [Month], chains: [Chain], at: Int) -> Bool {
     )
 }
 
-// A price moves the index by just the change in unit price, across any gap. But if it's the first
+// A price changes the index by just the change in unit price, across any gap. But if it's the first
 // of a replacement, it's treated as a gap, whatever it is. So is its first regular price, unless
 // that's at the same cents as the last.
 spec fn follows_last_price(months: [Month], chains: [Chain], last: Int, at: Int) -> Bool {
@@ -326,7 +326,7 @@ spec fn follows_last_price(months: [Month], chains: [Chain], last: Int, at: Int)
   }
 
   not chains[at].is_estimate
-    and linking.has_moved(
+    and linking.has_changed(
       chains[last].level,
       chains[at].level,
       now.price.cents * then.price.size.units,
@@ -334,7 +334,7 @@ spec fn follows_last_price(months: [Month], chains: [Chain], last: Int, at: Int)
     )
 }
 
-// It begins with a regular price, and then neither its regular prices nor its group's means move.
+// It begins with a regular price, and then neither its regular prices nor its group's means change.
 spec fn is_steady(months: [Month]) -> Bool {
   months.first()?.sighting()?.is_regular == true and every at in 1..months.size {
     not months[at].through_sales

@@ -11,7 +11,7 @@ import ./legacy
 import ./prices { Change }
 import ./products { Product }
 import ./rules
-import ./screening { Norm }
+import ./screening { Median }
 
 pub data Shop { name: Label, address: Label }
 
@@ -61,12 +61,12 @@ pub EntryIndexes is store.Indexes<(YearMonth, Text), Entry> {
 // by month and product
 pub type Entries = store.Table<(YearMonth, Text), Entry, store.InMemory, EntryIndexes>
 
-// How a group moved in a month. Gaps are estimated by the mean, which is of its regular prices, and
-// changes are screened by the median.
+// How a group changed in a month. Gaps are estimated by the mean, which is of its regular prices,
+// and changes are screened by the median.
 pub data GroupChange {
   mean: Change = prices.no_change,
   products: Size = 0,  // in the mean
-  median: Norm = screening.steady,
+  median: Median = screening.steady,
 }
 
 pub type Weight = Int where 1 <= it <= 1_000_000
