@@ -15,8 +15,7 @@
    moved, retired or replaced. For an index, that's in each month with no sale. For a series that begins
    with a regular price, it's at each regular price, and only the prices in its own groups need be steady.
    There are two exceptions: a series from a replacement's first regular price on, if that has the same
-   cents as its price before, and whatever rests on the points or means of a release that linked through
-   sales.
+   cents as its price before, and whatever rests on the points or means that release 1 or 2 left.
 9. A product never counts in two groups in the same month.
 10. Moving a product to another group is never a price change by itself. For a group that's still
     catching up with a rise, see [Limits](README.md#limits) in README.md.
@@ -54,8 +53,7 @@
   after a month with nothing collected, changes are screened against no change.
 - If a group has two middle changes, a change has to be near both to escape a recheck. The same goes
   for a first price and two middle prices.
-- A month of a gap counts as no change in screening if the group had fewer than three changes then, or
-  it closed before medians were saved.
+- A month of a gap counts as no change in screening if the group had fewer than three changes then.
 - A recheck is withdrawn if later reports show that the change or the first price was ordinary, unless
   someone has claimed it or asked for it. There's at most one for a product in a month.
 - If the second collector doesn't find the product, the first price stands, and it isn't an absence. If
