@@ -1,5 +1,6 @@
 // What's here only for the data that earlier releases saved. README.md numbers those releases,
-// under Upgrading. Each Bool below is true of old data, and false of what this release closes.
+// under Upgrading. Each question about a month is true of an old one, and false of any that this
+// release closes.
 //
 // A series or an index is worked out as it's read, and a closed month has to read as it was
 // published. So a release that works them out in a new way records the first month that it closes,

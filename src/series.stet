@@ -54,7 +54,11 @@ fn Reported.sighting(self) -> Sighting? {
 // All that a month's point rests on. `group_change` is of the group that an estimate would follow.
 data Month { reported: Reported, group_change: GroupChange, through_sales: Bool }
 
-fn Month.sighting(self) -> Sighting? { @reported.sighting() }
+fn Month.sighting(self) -> Sighting? {
+  claim result == @reported.sighting()
+
+  @reported.sighting()
+}
 
 fn series_of(state: State, id: Str) -> Series {
   claim succeeds == (state.products.row(id) is not none)
