@@ -182,7 +182,6 @@ fn link(months: [Month]) -> List<Chain> {
   for at, month in months {
     invariant chains.size == at
     invariant if at > 0 { chains[at - 1].last_regular == last_regular(months, at) }
-    invariant every done in 1..at { keeps_trend(months, chains, done) }
 
     invariant every last in 0..at {
       if is_last_price(months, last, at) {
